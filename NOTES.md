@@ -1,0 +1,13 @@
+# Notes
+
+## Open questions
+- **May a path return from a section that it never entered?** SPEC.md says that every closing edge on a witness matches the most recent unclosed opening, which rules that out. It also says that a slice is everything a node affects or depends on, and a value made inside a routine does affect the routine's callers. The default (`:balanced`) and the option that SPEC.md names (`:unfinished`) keep to the first sentence. A third rule, `:partial`, has to be asked for by name, and lets a path take a closing edge while nothing is open. It still never closes an opening with the wrong tag.
+- **"A tag of any type"** is taken to mean any type that can be a Map's key and owns its data. That leaves out floats, Maps and Sets.
+
+## Rules that must always hold
+1. A path never leaves a section by the wrong door: every closing edge on a witness matches the most recent unclosed opening.
+2. A witness is a real path. It's made of the graph's own edges, joined end to end, and runs between the nodes that I asked about.
+3. Nothing is missed. If a path that obeys my rule exists, its node is in the slice, however deep the nesting.
+4. Every query finishes, even when sections enter themselves.
+5. With only plain edges, the answers are those of ordinary reachability.
+6. Forward and backward agree: b is in a's forward slice exactly when a is in b's backward slice.
