@@ -1,0 +1,9 @@
+// Edges, and what makes a list of them a path.
+
+// An opening edge enters a section, and a closing edge with an equal tag leaves it.
+pub type Kind<Tag> = plain | open(Tag) | close(Tag)
+
+pub data Edge<Node, Tag> { from: Node, to: Node, kind: Kind<Tag> }
+
+// Inside the package, nodes and tags are numbered from 0.
+pub type NumberedEdge = Edge<Size, Size>

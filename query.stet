@@ -1,0 +1,26 @@
+// Searches a network from some of its nodes.
+
+import ./network { Network }
+import ./search { Place, Search, Step, Visit }
+
+// What a query found. `arrivals` has each node that it reached, nearest first, with the position of
+// the first visit to that node.
+pub type Found { visits: List<Visit>, pub readonly arrivals: Map<Size, Size> }
+
+// If there's a goal, the search stops as soon as it gets there.
+pub fn explore(network: Network, starts: [Size], goal: Size? = none) -> Found {
+  var search = Search(), arrivals = Map<Size, Size>()
+  for start in starts { search.begin_at(Place { context: 0, stop: start }) }
+  while search.next() is some(visit) {
+    place = search.visits[visit].place
+    arrivals[place.stop] = visit
+    if goal == place.stop { break }
+
+    for at in network.outgoing[place.stop] {
+      link = network.links[at]
+      search.follow(Step { visit, link: at }, link.length, Place { context: 0, stop: link.to })
+    }
+  }
+
+  Found { visits: search.visits, arrivals }
+}
