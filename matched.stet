@@ -30,6 +30,16 @@ pub fn Graph.add_node(edit self, node: Node) { @nodes.add(node) }
 
 pub fn Graph.add_plain(edit self, from: Node, to: Node) { @add(Edge { from, to, kind: :plain }) }
 
+// Adds an edge that enters a section. The tag says who is entering, as a call site does.
+pub fn Graph.add_open(edit self, from: Node, to: Node, tag: Tag) {
+  @add(Edge { from, to, kind: :open(tag) })
+}
+
+// Adds an edge that leaves a section, for paths whose most recent unclosed opening has this tag.
+pub fn Graph.add_close(edit self, from: Node, to: Node, tag: Tag) {
+  @add(Edge { from, to, kind: :close(tag) })
+}
+
 pub fn Graph.add(edit self, edge: Edge<Node, Tag>) {
   from = number_of(edit @nodes, edge.from)
   to = number_of(edit @nodes, edge.to)
@@ -69,7 +79,7 @@ type Tables<Node: Key + Copy + Owned, Tag: Key + Copy + Owned> {
 
 fn Tables.number(self, node: Node) -> Size { @nodes.position(node) else fail UnknownNode { node } }
 
-// Says whether a path leads from one node to the other. Every node reaches itself.
+// Says whether a balanced path leads from one node to the other. Every node reaches itself.
 pub fn Summaries.reaches(self, from: Node, to: Node) -> Bool fails UnknownNode<Node> {
   start = @tables.number(from)
   goal = @tables.number(to)

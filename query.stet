@@ -13,7 +13,7 @@ pub fn explore(network: Network, starts: [Size], goal: Size? = none) -> Found {
   for start in starts { search.begin_at(Place { context: 0, stop: start }) }
   while search.next() is some(visit) {
     place = search.visits[visit].place
-    arrivals[place.stop] = visit
+    if place.stop < network.node_count { arrivals[place.stop] = visit }
     if goal == place.stop { break }
 
     for at in network.outgoing[place.stop] {
