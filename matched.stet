@@ -8,6 +8,8 @@ pub module
 import ./network { Network }
 import ./paths { NumberedEdge }
 import ./query { Found }
+import ./search { too_long }
+import ./unfolding { Unfolding }
 
 pub type Kind<Tag> = paths.Kind<Tag>
 pub type Edge<Node, Tag> = paths.Edge<Node, Tag>
@@ -79,11 +81,26 @@ type Tables<Node: Key + Copy + Owned, Tag: Key + Copy + Owned> {
 
 fn Tables.number(self, node: Node) -> Size { @nodes.position(node) else fail UnknownNode { node } }
 
+fn Tables.named(self, edge: NumberedEdge) -> Edge<Node, Tag> {
+  kind: Kind<Tag> = match edge.kind {
+    :plain => :plain
+    :open(tag) => :open(@tags.key_at(tag))
+    :close(tag) => :close(@tags.key_at(tag))
+  }
+
+  Edge { from: @nodes.key_at(edge.from), to: @nodes.key_at(edge.to), kind }
+}
+
 // Says whether a balanced path leads from one node to the other. Every node reaches itself.
 pub fn Summaries.reaches(self, from: Node, to: Node) -> Bool fails UnknownNode<Node> {
+  @path(from, to) is not none
+}
+
+// Returns a shortest balanced path from one node to the other, if there is one.
+pub fn Summaries.path(self, from: Node, to: Node) -> Witness<Node, Tag>? fails UnknownNode<Node> {
   start = @tables.number(from)
   goal = @tables.number(to)
-  query.explore(@tables.network, [start], goal).arrivals.has(goal)
+  Slice { tables: @tables, found: query.explore(@tables.network, [start], goal) }.witness(to)
 }
 
 // Returns everything that any of the given nodes affects, including themselves.
@@ -105,4 +122,40 @@ pub fn Slice.has(self, node: Node) -> Bool {
 // Lists the slice's nodes, nearest first.
 pub fn Slice.nodes(self) -> List<Node> {
   @found.arrivals.map((number, _) => copy @tables.nodes.key_at(number))
+}
+
+// Returns a shortest path that shows why a node is in the slice, or none if it isn't.
+pub fn Slice.witness(self, node: Node) -> Witness<Node, Tag>? {
+  route = try @found.route(try @tables.nodes.position(node))
+  length = if route.length == too_long { none } else { route.length }
+  Witness { length, tables: @tables, links: route.links }
+}
+
+// A path. Its edges are worked out on demand, since even a shortest path can be exponentially
+// longer than its graph is large.
+pub type Witness<Node: Key + Copy + Owned, Tag: Key + Copy + Owned> {
+  // The number of edges, or none if that's 2^63 - 1 or more.
+  pub readonly length: Int?,
+  tables: Frozen<Tables<Node, Tag>>,
+  links: List<Size>,
+}
+
+// Lists the edges in order. If the graph isn't your own, look at `length` first, or use `iter`.
+pub fn Witness.edges(self) -> List<Edge<Node, Tag>> { @iter().list() }
+
+// Gives the edges one at a time, in memory that's bounded by the size of the summaries.
+pub fn Witness.iter(self) -> Edges<Node, Tag> {
+  Edges { tables: @tables, unfolding: Unfolding(@tables.network, @links) }
+}
+
+pub type Edges<Node: Key + Copy + Owned, Tag: Key + Copy + Owned> {
+  tables: Frozen<Tables<Node, Tag>>,
+  unfolding: Unfolding,
+}
+
+pub Edges<Node, Tag> is Iterator {
+  fn next(edit self) -> Edge<Node, Tag>? {
+    edge = try @unfolding.next(@tables.network)
+    @tables.named(@tables.network.edges[edge])
+  }
 }

@@ -1,7 +1,7 @@
 // Searches a network from some of its nodes.
 
 import ./network { Network }
-import ./search { Place, Search, Step, Visit }
+import ./search { Length, Place, Search, Step, Visit }
 
 // What a query found. `arrivals` has each node that it reached, nearest first, with the position of
 // the first visit to that node.
@@ -23,4 +23,20 @@ pub fn explore(network: Network, starts: [Size], goal: Size? = none) -> Found {
   }
 
   Found { visits: search.visits, arrivals }
+}
+
+// The positions of a path's links, in order, and the number of edges that they stand for.
+pub data Route { links: List<Size>, length: Length }
+
+// Returns the shortest way that the query found to a node.
+pub fn Found.route(self, node: Size) -> Route? {
+  var visit = @visits[try @arrivals.get(node)]
+  var route = Route { links: [], length: visit.length }
+  while visit.last is some(step) {
+    route.links.push(step.link)
+    visit = @visits[step.visit]
+  }
+
+  route.links.reverse()
+  route
 }

@@ -41,14 +41,39 @@ fn balanced_distances(node_count: Size, edges: [Edge<Int, Int>]) -> Distances {
   }
 }
 
+// Walks a path with a stack of open tags, and returns the node where it ends.
+fn walk(edges: [Edge<Int, Int>], from: Int, path: [Edge<Int, Int>]) -> Int {
+  var at = from, unclosed = List<Int>()
+  for edge in path {
+    expect edges.has(edge) and edge.from == at
+    at = edge.to
+    match edge.kind {
+      :plain => {}
+      :open(tag) => unclosed.push(tag)
+      :close(tag) => expect unclosed.pop() == tag
+    }
+  }
+
+  expect unclosed.is_empty()
+  at
+}
+
 fn expect_agreement(node_count: Size, edges: [Edge<Int, Int>]) {
   summaries = summarize(node_count, edges)
   distances = balanced_distances(node_count, edges)
   for from in 0..node_count {
     slice = summaries.forward_slice([from])
     for to in 0..node_count {
-      expect summaries.reaches(from, to) == distances.has((from, to))
-      expect slice.has(to) == distances.has((from, to))
+      distance = distances.get((from, to))
+      expect summaries.reaches(from, to) == (distance is not none)
+      expect slice.has(to) == (distance is not none)
+      for found in [summaries.path(from, to), slice.witness(to)] {
+        expect (found is none) == (distance is none)
+        witness = found else continue
+        path = witness.edges()
+        expect witness.length == distance and path.size == distance
+        expect walk(edges, from, path) == to
+      }
     }
   }
 }

@@ -1,0 +1,58 @@
+import matched { Edge, Graph }
+import ./samples { two_callers }
+
+test "a witness spells out the edges inside a section" {
+  witness = try two_callers().path("b calls", "b resumes")
+  expect witness.length == 3
+  expect witness.edges() == [
+    Edge<Text, Text> { from: "b calls", to: "in", kind: :open("b") },
+    Edge<Text, Text> { from: "in", to: "out", kind: :plain },
+    Edge<Text, Text> { from: "out", to: "b resumes", kind: :close("b") },
+  ]
+}
+
+test "a start's witness is empty, and a node outside the slice has none" {
+  slice = two_callers().forward_slice(["a calls"])
+  expect (try slice.witness("a calls")).edges() == []
+  expect slice.witness("b resumes") is none and slice.witness("nowhere") is none
+}
+
+test "with several starts, a witness begins at the nearest" {
+  var graph = Graph<Int, Int>.new()
+  for node in 0..5 { graph.add_plain(node, node + 1) }
+  witness = try graph.summarize().forward_slice([0, 3, 1, 3]).witness(5)
+  expect witness.edges().map(edge => edge.from) == [3, 4]
+}
+
+// Each routine calls the one below it twice, so crossing routine n takes 5 * 2^n - 4 edges.
+fn doubling(levels: Int) -> Graph<Text, Int> {
+  var graph = Graph<Text, Int>.new()
+  graph.add_plain("in 0", "out 0")
+  for level in 1..=levels {
+    graph.add_open("in {level}", "in {level - 1}", 1)
+    graph.add_close("out {level - 1}", "between {level}", 1)
+    graph.add_open("between {level}", "in {level - 1}", 2)
+    graph.add_close("out {level - 1}", "out {level}", 2)
+  }
+
+  graph
+}
+
+test "a witness that wouldn't fit in memory can be measured and begun" {
+  summaries = doubling(200).summarize()
+  expect (try summaries.path("in 10", "out 10")).iter().count() == 5 * 1024 - 4
+  expect (try summaries.path("in 60", "out 60")).length == 5 * (1 << 60) - 4
+  expect (try summaries.path("in 61", "out 61")).length is none
+  witness = try summaries.path("in 200", "out 200")
+  expect witness.length is none
+  expect witness.iter().get(200) == Edge<Text, Int> { from: "in 0", to: "out 0", kind: :plain }
+}
+
+test "a few plain edges beat one long summary" {
+  var graph = doubling(200)
+  for (from, to) in [("in 200", "a"), ("a", "b"), ("b", "c"), ("c", "d"), ("d", "out 200")] {
+    graph.add_plain(from, to)
+  }
+
+  expect (try graph.summarize().path("in 200", "out 200")).length == 5
+}
