@@ -13,6 +13,7 @@ import ./unfolding { Unfolding }
 
 pub type Kind<Tag> = paths.Kind<Tag>
 pub type Edge<Node, Tag> = paths.Edge<Node, Tag>
+pub type Rule = paths.Rule
 
 // A query named a node that the graph doesn't have. Answering "unreachable" would hide a misspelled
 // name.
@@ -91,22 +92,25 @@ fn Tables.named(self, edge: NumberedEdge) -> Edge<Node, Tag> {
   Edge { from: @nodes.key_at(edge.from), to: @nodes.key_at(edge.to), kind }
 }
 
-// Says whether a balanced path leads from one node to the other. Every node reaches itself.
-pub fn Summaries.reaches(self, from: Node, to: Node) -> Bool fails UnknownNode<Node> {
-  @path(from, to) is not none
+// Says whether a path leads from one node to the other. Every node reaches itself.
+pub fn Summaries.reaches(self, from: Node, to: Node, rule: Rule = :balanced) -> Bool
+    fails UnknownNode<Node> {
+  @path(from, to, rule) is not none
 }
 
-// Returns a shortest balanced path from one node to the other, if there is one.
-pub fn Summaries.path(self, from: Node, to: Node) -> Witness<Node, Tag>? fails UnknownNode<Node> {
+// Returns a shortest path from one node to the other, if there is one.
+pub fn Summaries.path(self, from: Node, to: Node, rule: Rule = :balanced) -> Witness<Node, Tag>?
+    fails UnknownNode<Node> {
   start = @tables.number(from)
   goal = @tables.number(to)
-  Slice { tables: @tables, found: query.explore(@tables.network, [start], goal) }.witness(to)
+  Slice { tables: @tables, found: query.explore(@tables.network, [start], rule, goal) }.witness(to)
 }
 
 // Returns everything that any of the given nodes affects, including themselves.
-pub fn Summaries.forward_slice(self, from: [Node]) -> Slice<Node, Tag> fails UnknownNode<Node> {
+pub fn Summaries.forward_slice(self, from: [Node], rule: Rule = :balanced) -> Slice<Node, Tag>
+    fails UnknownNode<Node> {
   starts = from.map(node => @tables.number(node))
-  Slice { tables: @tables, found: query.explore(@tables.network, starts) }
+  Slice { tables: @tables, found: query.explore(@tables.network, starts, rule) }
 }
 
 // The nodes that a query found.

@@ -13,7 +13,8 @@ data Door { entry: Size, tag: Size }
 // - level: a plain edge, or an opening edge that leads to its door.
 // - summary: a balanced stretch from a door's entry, and then a closing edge with the door's tag.
 //   It holds the stretch's position.
-pub type Role = level | summary(Size)
+// - enter: an opening edge that will never be closed.
+pub type Role = level | summary(Size) | enter
 
 // `edge` is the position of the last edge that the link stands for.
 pub data Link { from: Size, to: Size, edge: Size, role: Role, length: Length = 1 }
@@ -44,6 +45,7 @@ fn Network.link_edge(edit self, at: Size) {
     :open(tag) => {
       door = @add_door(Door { entry: to, tag })
       @add(Link { from, to: door, edge: at, role: :level })
+      @add(Link { from, to, edge: at, role: :enter })
     }
     :close(_) => {}
   }
@@ -101,6 +103,7 @@ fn Network.summarize(edit self) {
 
 fn Network.extend(self, edit search: Search, step: Step) {
   link = @links[step.link]
+  if link.role is :enter { return }
   entry = search.visits[step.visit].place.context
   search.follow(step, link.length, Place { context: entry, stop: link.to })
 }

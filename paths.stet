@@ -7,3 +7,12 @@ pub data Edge<Node, Tag> { from: Node, to: Node, kind: Kind<Tag> }
 
 // Inside the package, nodes and tags are numbered from 0.
 pub type NumberedEdge = Edge<Size, Size>
+
+// Which paths count. Under every rule, a closing edge has to match the most recent unclosed
+// opening.
+// - balanced: every opening is closed.
+// - unfinished: a path may end inside sections that it has entered.
+pub table Rule | may_end_inside: Bool {
+  balanced     | false
+  unfinished   | true
+}

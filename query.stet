@@ -1,6 +1,7 @@
 // Searches a network from some of its nodes.
 
 import ./network { Network }
+import ./paths { Rule }
 import ./search { Length, Place, Search, Step, Visit }
 
 // What a query found. `arrivals` has each node that it reached, nearest first, with the position of
@@ -8,7 +9,7 @@ import ./search { Length, Place, Search, Step, Visit }
 pub type Found { visits: List<Visit>, pub readonly arrivals: Map<Size, Size> }
 
 // If there's a goal, the search stops as soon as it gets there.
-pub fn explore(network: Network, starts: [Size], goal: Size? = none) -> Found {
+pub fn explore(network: Network, starts: [Size], rule: Rule, goal: Size? = none) -> Found {
   var search = Search(), arrivals = Map<Size, Size>()
   for start in starts { search.begin_at(Place { context: 0, stop: start }) }
   while search.next() is some(visit) {
@@ -18,6 +19,7 @@ pub fn explore(network: Network, starts: [Size], goal: Size? = none) -> Found {
 
     for at in network.outgoing[place.stop] {
       link = network.links[at]
+      if link.role is :enter and not rule.may_end_inside { continue }
       search.follow(Step { visit, link: at }, link.length, Place { context: 0, stop: link.to })
     }
   }

@@ -1,6 +1,6 @@
 // Compares the package with a slow model that's written from SPEC.md, and shares no code with it.
 
-import matched { Edge, Kind }
+import matched { Edge, Kind, Rule }
 import random
 import ./samples { summarize }
 
@@ -41,8 +41,35 @@ fn balanced_distances(node_count: Size, edges: [Edge<Int, Int>]) -> Distances {
   }
 }
 
+// Joins balanced paths with the openings that a rule lets a path leave unclosed.
+fn rule_distances(node_count: Size, edges: [Edge<Int, Int>], rule: Rule) -> Distances {
+  balanced = balanced_distances(node_count, edges)
+  openings = edges.filter(edge => edge.kind is :open(_))
+  match rule {
+    :balanced => balanced
+    :unfinished => continued(balanced, openings, balanced)
+  }
+}
+
+// Lets each path go on, any number of times, by one of the edges and then a balanced path.
+fn continued(take paths: Distances, edges: [Edge<Int, Int>], balanced: Distances) -> Distances {
+  var distances = paths
+  loop {
+    known = copy distances
+    for (from, middle), first in known {
+      for edge in edges.filter(edge => edge.from == middle) {
+        for (resumed, to), second in balanced {
+          if resumed == edge.to { shorten(edit distances, from, to, first + 1 + second) }
+        }
+      }
+    }
+
+    if distances == known { return distances }
+  }
+}
+
 // Walks a path with a stack of open tags, and returns the node where it ends.
-fn walk(edges: [Edge<Int, Int>], from: Int, path: [Edge<Int, Int>]) -> Int {
+fn walk(edges: [Edge<Int, Int>], from: Int, path: [Edge<Int, Int>], rule: Rule) -> Int {
   var at = from, unclosed = List<Int>()
   for edge in path {
     expect edges.has(edge) and edge.from == at
@@ -54,25 +81,29 @@ fn walk(edges: [Edge<Int, Int>], from: Int, path: [Edge<Int, Int>]) -> Int {
     }
   }
 
-  expect unclosed.is_empty()
+  expect unclosed.is_empty() or rule != :balanced
   at
 }
 
 fn expect_agreement(node_count: Size, edges: [Edge<Int, Int>]) {
+  for rule in Rule.all { expect_agreement_under(rule, node_count, edges) }
+}
+
+fn expect_agreement_under(rule: Rule, node_count: Size, edges: [Edge<Int, Int>]) {
   summaries = summarize(node_count, edges)
-  distances = balanced_distances(node_count, edges)
+  distances = rule_distances(node_count, edges, rule)
   for from in 0..node_count {
-    slice = summaries.forward_slice([from])
+    slice = summaries.forward_slice([from], rule)
     for to in 0..node_count {
       distance = distances.get((from, to))
-      expect summaries.reaches(from, to) == (distance is not none)
+      expect summaries.reaches(from, to, rule) == (distance is not none)
       expect slice.has(to) == (distance is not none)
-      for found in [summaries.path(from, to), slice.witness(to)] {
+      for found in [summaries.path(from, to, rule), slice.witness(to)] {
         expect (found is none) == (distance is none)
         witness = found else continue
         path = witness.edges()
         expect witness.length == distance and path.size == distance
-        expect walk(edges, from, path) == to
+        expect walk(edges, from, path, rule) == to
       }
     }
   }

@@ -1,5 +1,5 @@
 import graph as ordinary
-import matched { Graph, UnknownNode }
+import matched { Graph, Rule, UnknownNode }
 
 test "a slice lists its nodes nearest first, and a cycle doesn't repeat them" {
   var graph = Graph<Text, Int>.new()
@@ -47,10 +47,11 @@ test "with only plain edges, the answers are ordinary reachability" (edges: List
   }
 
   summaries = graph.summarize()
+  rule = each(Rule.all)
   for from in 0..node_count {
-    slice = summaries.forward_slice([from])
+    slice = summaries.forward_slice([from], rule)
     for to, is_reached in ordinary.Graph.of_lists(successors).reached([from]) {
-      expect summaries.reaches(from, to) == is_reached
+      expect summaries.reaches(from, to, rule) == is_reached
       expect slice.has(to) == is_reached
     }
   }
