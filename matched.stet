@@ -7,7 +7,7 @@ pub module
 
 import ./network { Network }
 import ./paths { NumberedEdge }
-import ./query { Found }
+import ./query { Direction, Found }
 import ./search { too_long }
 import ./unfolding { Unfolding }
 
@@ -103,14 +103,25 @@ pub fn Summaries.path(self, from: Node, to: Node, rule: Rule = :balanced) -> Wit
     fails UnknownNode<Node> {
   start = @tables.number(from)
   goal = @tables.number(to)
-  Slice { tables: @tables, found: query.explore(@tables.network, [start], rule, goal) }.witness(to)
+  found = query.explore(@tables.network, [start], :forward, rule, goal)
+  Slice { tables: @tables, found }.witness(to)
 }
 
 // Returns everything that any of the given nodes affects, including themselves.
 pub fn Summaries.forward_slice(self, from: [Node], rule: Rule = :balanced) -> Slice<Node, Tag>
     fails UnknownNode<Node> {
-  starts = from.map(node => @tables.number(node))
-  Slice { tables: @tables, found: query.explore(@tables.network, starts, rule) }
+  @slice(from, :forward, rule)
+}
+
+// Returns everything that any of the given nodes depends on, including themselves.
+pub fn Summaries.backward_slice(self, to: [Node], rule: Rule = :balanced) -> Slice<Node, Tag>
+    fails UnknownNode<Node> {
+  @slice(to, :backward, rule)
+}
+
+fn Summaries.slice(self, nodes: [Node], direction: Direction, rule: Rule) -> Slice<Node, Tag> {
+  starts = nodes.map(node => @tables.number(node))
+  Slice { tables: @tables, found: query.explore(@tables.network, starts, direction, rule) }
 }
 
 // The nodes that a query found.
@@ -128,7 +139,9 @@ pub fn Slice.nodes(self) -> List<Node> {
   @found.arrivals.map((number, _) => copy @tables.nodes.key_at(number))
 }
 
-// Returns a shortest path that shows why a node is in the slice, or none if it isn't.
+// Returns a shortest path that shows why a node is in the slice, or none if it isn't. It follows
+// the edges' own direction, so it ends at the node in a forward slice, and begins there in a
+// backward one.
 pub fn Slice.witness(self, node: Node) -> Witness<Node, Tag>? {
   route = try @found.route(try @tables.nodes.position(node))
   length = if route.length == too_long { none } else { route.length }

@@ -24,15 +24,17 @@ pub type Network {
   pub readonly edges: List<NumberedEdge>,
   doors: Set<Door> = Set(),
   pub readonly links: List<Link> = [],
-  // For each stop, the positions of the links that leave it.
+  // For each stop, the positions of the links that leave it, and of those that lead to it.
   pub readonly outgoing: List<List<Size>>,
+  pub readonly incoming: List<List<Size>>,
   // The shortest way from each entry to each stop that it reaches with nothing else left open. A
   // stretch's context is its entry.
   pub readonly stretches: List<Visit> = [],
 }
 
 pub fn Network.new(node_count: Size, take edges: List<NumberedEdge>) -> Network {
-  var network = Network { node_count, edges, outgoing: List.filled(node_count, []) }
+  no_links = List.filled(node_count, List<Size>())
+  var network = Network { node_count, edges, outgoing: no_links, incoming: no_links }
   for at in 0..network.edges.size { network.link_edge(at) }
   network.summarize()
   network
@@ -53,6 +55,7 @@ fn Network.link_edge(edit self, at: Size) {
 
 fn Network.add(edit self, link: Link) {
   @outgoing[link.from].push(@links.size)
+  @incoming[link.to].push(@links.size)
   @links.push(link)
 }
 
@@ -61,6 +64,7 @@ fn Network.add_door(edit self, door: Door) -> Size {
   if @stop_of(door) is some(stop) { return stop }
   @doors.add(door)
   @outgoing.push([])
+  @incoming.push([])
   @outgoing.size - 1
 }
 

@@ -92,13 +92,16 @@ fn expect_agreement(node_count: Size, edges: [Edge<Int, Int>]) {
 fn expect_agreement_under(rule: Rule, node_count: Size, edges: [Edge<Int, Int>]) {
   summaries = summarize(node_count, edges)
   distances = rule_distances(node_count, edges, rule)
+  backward_slices = List.filled_by(node_count, to => summaries.backward_slice([to], rule))
   for from in 0..node_count {
     slice = summaries.forward_slice([from], rule)
     for to in 0..node_count {
       distance = distances.get((from, to))
       expect summaries.reaches(from, to, rule) == (distance is not none)
       expect slice.has(to) == (distance is not none)
-      for found in [summaries.path(from, to, rule), slice.witness(to)] {
+      backward = backward_slices[to]
+      expect backward.has(from) == (distance is not none)
+      for found in [summaries.path(from, to, rule), slice.witness(to), backward.witness(from)] {
         expect (found is none) == (distance is none)
         witness = found else continue
         path = witness.edges()

@@ -53,6 +53,7 @@ test "with only plain edges, the answers are ordinary reachability" (edges: List
     for to, is_reached in ordinary.Graph.of_lists(successors).reached([from]) {
       expect summaries.reaches(from, to, rule) == is_reached
       expect slice.has(to) == is_reached
+      expect summaries.backward_slice([to], rule).has(from) == is_reached
     }
   }
 }
