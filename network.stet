@@ -14,7 +14,8 @@ data Door { entry: Size, tag: Size }
 // - summary: a balanced stretch from a door's entry, and then a closing edge with the door's tag.
 //   It holds the stretch's position.
 // - enter: an opening edge that will never be closed.
-pub type Role = level | summary(Size) | enter
+// - leave: a closing edge that was never opened.
+pub type Role = level | summary(Size) | enter | leave
 
 // `edge` is the position of the last edge that the link stands for.
 pub data Link { from: Size, to: Size, edge: Size, role: Role, length: Length = 1 }
@@ -49,7 +50,7 @@ fn Network.link_edge(edit self, at: Size) {
       @add(Link { from, to: door, edge: at, role: :level })
       @add(Link { from, to, edge: at, role: :enter })
     }
-    :close(_) => {}
+    :close(_) => @add(Link { from, to, edge: at, role: :leave })
   }
 }
 
@@ -107,7 +108,7 @@ fn Network.summarize(edit self) {
 
 fn Network.extend(self, edit search: Search, step: Step) {
   link = @links[step.link]
-  if link.role is :enter { return }
+  if link.role is :enter | :leave { return }
   entry = search.visits[step.visit].place.context
   search.follow(step, link.length, Place { context: entry, stop: link.to })
 }

@@ -12,7 +12,10 @@ pub type NumberedEdge = Edge<Size, Size>
 // opening.
 // - balanced: every opening is closed.
 // - unfinished: a path may end inside sections that it has entered.
-pub table Rule | may_end_inside: Bool {
-  balanced     | false
-  unfinished   | true
+// - partial: a path may also begin inside sections, and leave them by any closing edge while it has
+//   nothing open, since nothing says who had entered them.
+pub table Rule | may_end_inside: Bool | may_begin_inside: Bool {
+  balanced     | false                | false
+  unfinished   | true                 | false
+  partial      | true                 | true
 }

@@ -1,6 +1,6 @@
 // Searches a network from some of its nodes.
 
-import ./network { Link, Network }
+import ./network { Link, Network, Role }
 import ./paths { Rule }
 import ./search { Length, Place, Search, Step, Visit }
 
@@ -20,6 +20,22 @@ fn Direction.far_end(self, link: Link) -> Size {
   }
 }
 
+// A path has all its unopened closings before all its unclosed openings. So from either end, a
+// search may first climb out of sections and then descend into others, but never the reverse. These
+// are its two contexts.
+const climbing = 0
+const descending = 1
+
+// Returns the search's context once it has followed a link, or none if it mustn't follow it.
+fn context_after(context: Size, role: Role, direction: Direction, rule: Rule) -> Size? {
+  if role is :level | :summary(_) { return context }
+  is_allowed = if role is :enter { rule.may_end_inside } else { rule.may_begin_inside }
+  if not is_allowed { return none }
+
+  descends = (role is :enter) == (direction is :forward)
+  if descends { descending } else if context == climbing { climbing } else { none }
+}
+
 // What a query found. `arrivals` has each node that it reached, nearest first, with the position of
 // the first visit to that node.
 pub type Found { direction: Direction, visits: List<Visit>, pub readonly arrivals: Map<Size, Size> }
@@ -33,19 +49,23 @@ pub fn explore(
   goal: Size? = none,
 ) -> Found {
   var search = Search(), arrivals = Map<Size, Size>()
-  for start in starts { search.begin_at(Place { context: 0, stop: start }) }
+
+  // A search that can never climb needs only one context, which saves visiting stops twice.
+  first = if direction is :forward and not rule.may_begin_inside { descending } else { climbing }
+  for start in starts { search.begin_at(Place { context: first, stop: start }) }
   while search.next() is some(visit) {
     place = search.visits[visit].place
-    if place.stop < network.node_count { arrivals[place.stop] = visit }
+    if place.stop < network.node_count and not arrivals.has(place.stop) {
+      arrivals[place.stop] = visit
+    }
+
     if goal == place.stop { break }
 
     for at in direction.links_at(network, place.stop) {
       link = network.links[at]
-      if link.role is :enter and not rule.may_end_inside { continue }
-      search.follow(Step { visit, link: at }, link.length, Place {
-        context: 0,
-        stop: direction.far_end(link),
-      })
+      context = context_after(place.context, link.role, direction, rule) else continue
+      next = Place { context, stop: direction.far_end(link) }
+      search.follow(Step { visit, link: at }, link.length, next)
     }
   }
 

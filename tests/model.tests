@@ -41,13 +41,15 @@ fn balanced_distances(node_count: Size, edges: [Edge<Int, Int>]) -> Distances {
   }
 }
 
-// Joins balanced paths with the openings that a rule lets a path leave unclosed.
+// Joins balanced paths with the closings, and then the openings, that a rule lets go unmatched.
 fn rule_distances(node_count: Size, edges: [Edge<Int, Int>], rule: Rule) -> Distances {
   balanced = balanced_distances(node_count, edges)
   openings = edges.filter(edge => edge.kind is :open(_))
+  closings = edges.filter(edge => edge.kind is :close(_))
   match rule {
     :balanced => balanced
     :unfinished => continued(balanced, openings, balanced)
+    :partial => continued(continued(balanced, closings, balanced), openings, balanced)
   }
 }
 
@@ -77,7 +79,10 @@ fn walk(edges: [Edge<Int, Int>], from: Int, path: [Edge<Int, Int>], rule: Rule) 
     match edge.kind {
       :plain => {}
       :open(tag) => unclosed.push(tag)
-      :close(tag) => expect unclosed.pop() == tag
+      :close(tag) => match unclosed.pop() {
+        some(opened) => expect opened == tag
+        none => expect rule == :partial
+      }
     }
   }
 
