@@ -1,5 +1,7 @@
 // Edges, and what makes a list of them a path.
 
+part proofs/paths
+
 // An opening edge enters a section, and a closing edge with an equal tag leaves it.
 pub type Kind<Tag> = plain | open(Tag) | close(Tag)
 
@@ -18,4 +20,54 @@ pub table Rule | may_end_inside: Bool | may_begin_inside: Bool {
   balanced     | false                | false
   unfinished   | true                 | false
   partial      | true                 | true
+}
+
+// The definitions below are what the package's claims mean by a path. They're never compiled.
+
+// Where a walker is, and the tags of the openings that it hasn't closed, with the most recent last.
+pub spec data Position<Node, Tag> { node: Node, unclosed: List<Tag> = [] }
+
+// Returns none if the walker can't take the edge.
+pub spec fn after_edge<Node: Equal, Tag: Equal>(
+  at: Position<Node, Tag>,
+  edge: Edge<Node, Tag>,
+  may_begin_inside: Bool,
+) -> Position<Node, Tag>? {
+  if edge.from != at.node { return none }
+  match edge.kind {
+    :plain => Position { node: edge.to, unclosed: at.unclosed }
+    :open(tag) => Position { node: edge.to, unclosed: at.unclosed + [tag] }
+    :close(tag) => {
+      depth = at.unclosed.size
+      if depth == 0 {
+        return if may_begin_inside { Position { node: edge.to } } else { none }
+      }
+
+      if at.unclosed[depth - 1] != tag { return none }
+      Position { node: edge.to, unclosed: at.unclosed[..depth - 1] }
+    }
+  }
+}
+
+pub spec fn after_path<Node: Equal, Tag: Equal>(
+  at: Position<Node, Tag>,
+  path: [Edge<Node, Tag>],
+  may_begin_inside: Bool,
+) -> Position<Node, Tag>? {
+  last = path.last() else return at
+  after_edge(try after_path(at, path[..path.size - 1], may_begin_inside), last, may_begin_inside)
+}
+
+// The path is made of the graph's edges, leads from one node to the other, and obeys the rule.
+pub spec fn is_path<Node: Equal, Tag: Equal>(
+  graph: [Edge<Node, Tag>],
+  path: [Edge<Node, Tag>],
+  from: Node,
+  to: Node,
+  rule: Rule,
+) -> Bool {
+  (every edge in path { graph.has(edge) })
+    and after_path(Position<Node, Tag> { node: from }, path, rule is :partial) is some(end)
+    and end.node == to
+    and (rule is not :balanced or end.unclosed.size == 0)
 }

@@ -20,19 +20,49 @@ pub data Visit { place: Place, length: Length, last: Step? }
 
 type Mark = queued(Length) | visited
 
-pub type Search { pub readonly visits: List<Visit>, marks: Map<Place, Mark>, queue: Heap<Visit> }
+// A way to reach a place that the caller has proposed.
+pub data Offer { place: Place, last: Step? }
 
-pub fn Search.new() -> Search { Search { visits: [], marks: Map(), queue: Heap() } }
+pub type Search {
+  pub readonly visits: List<Visit> = [],
+  pub readonly offers: ProofOnly<List<Offer>> = proof_only([]),
+  marks: Map<Place, Mark> = Map(),
+  queue: Heap<Visit> = Heap(),
+}
+  // Nothing is visited that wasn't offered, and a visit comes after the one that it came from.
+  claim every at, visit in @visits { @was_offered(visit) and comes_before(visit, at) }
+  claim every visit in @queue.items() { @was_offered(visit) and comes_before(visit, @visits.size) }
+  // No place is forgotten.
+  claim every place, mark in @marks {
+    if mark is :visited { has_place(@visits, place) } else { has_place(@queue.items(), place) }
+  }
+  claim every visit in @queue.items() { @marks.has(visit.place) }
 
-pub fn Search.begin_at(edit self, place: Place) { @offer(Visit { place, length: 0, last: none }) }
+pub fn Search.new() -> Search {
+  claim result.visits.size == 0 and result.offers.size == 0
+
+  Search {}
+}
+
+pub fn Search.begin_at(edit self, place: Place) {
+  claim @has_added(old self, Offer { place, last: none })
+
+  @offer(Visit { place, length: 0, last: none })
+}
 
 // Proposes to reach a place from an earlier visit, by a link of the given length.
 pub fn Search.follow(edit self, step: Step, link_length: Length, place: Place) {
+  claim @has_added(old self, Offer { place, last: step })
+
   length = total_length(@visits[step.visit].length, link_length)
   @offer(Visit { place, length, last: step })
 }
 
 fn Search.offer(edit self, visit: Visit) {
+  proved require comes_before(visit, @visits.size)
+  claim @has_added(old self, Offer { place: visit.place, last: visit.last })
+
+  @offers = proof_only(@offers + [Offer { place: visit.place, last: visit.last }])
   is_best = match @marks.get(visit.place) {
     none => true
     some(:queued(length)) => visit.length < length
@@ -47,6 +77,15 @@ fn Search.offer(edit self, visit: Visit) {
 
 // Visits the nearest place that's waiting, and returns its position in `visits`.
 pub fn Search.next(edit self) -> Size? {
+  claim @offers == old @offers
+  claim every place: Place { @has_seen(place) == (old self).has_seen(place) }
+  claim if result is some(at) { at == @visits.size - 1 and @visits[..at] == old @visits }
+  claim if result is none {
+    @visits == old @visits and every place: Place {
+      if @has_seen(place) { has_place(@visits, place) }
+    }
+  }
+
   while @queue.pop(is_shorter) is some(visit) {
     // A place is queued again when a shorter way to it turns up.
     if @marks.put(visit.place, :visited) is some(:visited) { continue }
@@ -58,3 +97,27 @@ pub fn Search.next(edit self) -> Size? {
 }
 
 fn is_shorter(a: Visit, b: Visit) -> Bool { a.length < b.length }
+
+// The claims above are written in terms of these definitions.
+
+pub spec fn has_place(visits: [Visit], place: Place) -> Bool {
+  any visit in visits { visit.place == place }
+}
+
+// Whether the visit came from one of the first `count` visits, if it came from any.
+pub spec fn comes_before(visit: Visit, count: Int) -> Bool {
+  if visit.last is some(step) { step.visit < count } else { true }
+}
+
+// Whether the place has been visited or is waiting to be.
+pub spec fn Search.has_seen(self, place: Place) -> Bool { @marks.has(place) }
+
+pub spec fn Search.was_offered(self, visit: Visit) -> Bool {
+  @offers.has(Offer { place: visit.place, last: visit.last })
+}
+
+pub spec fn Search.has_added(self, before: Search, offer: Offer) -> Bool {
+  @visits == before.visits and @offers == before.offers + [offer] and every place: Place {
+    @has_seen(place) == (before.has_seen(place) or place == offer.place)
+  }
+}
