@@ -25,6 +25,7 @@ pub type Graph<Node: Key + Copy + Owned, Tag: Key + Copy + Owned> {
   tags: Set<Tag>,
   edges: List<NumberedEdge>,
 }
+  claim every edge in @edges { edge.from < @nodes.size and edge.to < @nodes.size }
 
 pub fn Graph.new() -> Graph<Node, Tag> { Graph { nodes: Set(), tags: Set(), edges: [] } }
 

@@ -1,0 +1,115 @@
+// What it means for a network to be right, once it's built and along the way.
+
+part of network
+
+// Each link and each stretch follows from the graph's edges and from earlier ones.
+pub spec fn Network.is_sound(self) -> Bool {
+  (every link in @links { @is_sound_link(link, @stretches) }) and @are_sound_stretches(@stretches)
+}
+
+pub spec fn Network.is_sound_link(self, link: Link, stretches: [Visit]) -> Bool {
+  edge = @edges.get(link.edge) else return false
+  has_same_ends = link.from == edge.from and link.to == edge.to
+  match (link.role, edge.kind) {
+    (:level, :plain) | (:enter, :open(_)) | (:leave, :close(_)) => has_same_ends
+    (:level, :open(tag)) => link.from == edge.from and @is_door(link.to, edge.to, tag)
+    (:summary(at), :close(tag)) => stretches.get(at) is some(stretch)
+      and @is_door(link.from, stretch.place.context, tag)
+      and stretch.place.stop == edge.from
+      and link.to == edge.to
+    else => false
+  }
+}
+
+pub spec fn Network.is_door(self, stop: Int, entry: Int, tag: Int) -> Bool {
+  @doors.get(stop - @node_count) is some(door) and door.entry == entry and door.tag == tag
+}
+
+pub spec fn Network.are_sound_stretches(self, stretches: [Visit]) -> Bool {
+  every at, stretch in stretches {
+    @is_sound_stretch(stretch.place, stretch.last, stretches, at)
+  }
+}
+
+// A stretch is empty, or else it adds one link to another. It only relies on the first `count`.
+pub spec fn Network.is_sound_stretch(
+  self,
+  place: Place,
+  last: Step?,
+  stretches: [Visit],
+  count: Int,
+) -> Bool {
+  if place.context >= @node_count { return false }
+  step = last else return place.stop == place.context
+  earlier = stretches.get(step.visit) else return false
+  link = @links.get(step.link) else return false
+  step.visit < count
+    and (link.role is :level or (link.role is :summary(inner) and inner < count))
+    and earlier.place.context == place.context
+    and earlier.place.stop == link.from
+    and place.stop == link.to
+}
+
+spec fn Network.is_sound_so_far(self, search: Search) -> Bool {
+  (every link in @links {
+    link.role is :level | :summary(_) and @is_sound_link(link, search.visits)
+  })
+    and @are_sound_stretches(search.visits)
+    and every offer in search.offers {
+      @is_sound_stretch(offer.place, offer.last, search.visits, search.visits.size)
+    }
+}
+
+spec fn Network.has_same_graph(self, other: Network) -> Bool {
+  @node_count == other.node_count and @edges == other.edges
+}
+
+// The lookup tables hold what their names say.
+
+pub spec fn is_index(index: [List<Size>], links: [Link], is_by_start: Bool) -> Bool {
+  (every stop, positions in index {
+    every at in positions {
+      at < links.size and stop == if is_by_start { links[at].from } else { links[at].to }
+    }
+  })
+    and every at, link in links {
+      index.get(if is_by_start { link.from } else { link.to }) is some(positions)
+        and any other in positions { other == at }
+    }
+}
+
+spec fn Network.lists_doors(self, doors: [Doors]) -> Bool {
+  doors.size == @node_count
+    and (every entry, here in doors {
+      every tag, stop in here { @is_door(stop, entry, tag) }
+    })
+}
+
+spec fn lists_closings(closings: [Closings], edges: [NumberedEdge], count: Int) -> Bool {
+  (every node, here in closings {
+    every tag, positions in here {
+      every at in positions {
+        at < edges.size and edges[at].from == node and edges[at].kind == :close(tag)
+      }
+    }
+  })
+    and every at, edge in edges {
+      if at < count and edge.kind is :close(tag) {
+        closings.get(edge.from) is some(here)
+          and here.get(tag) is some(positions)
+          and any other in positions { other == at }
+      } else {
+        true
+      }
+    }
+}
+
+spec fn is_matching_pair(doors: Doors, closings: Closings, pair: (Size, Size)) -> Bool {
+  any tag, edges in closings { doors.get(tag) == pair.0 and edges.has(pair.1) }
+}
+
+spec fn Network.lists_waiting(self, waiting: [List<Size>], stretches: [Visit]) -> Bool {
+  waiting.size == @outgoing.size and every door, positions in waiting {
+    every at in positions { at < stretches.size and stretches[at].place.stop == door }
+  }
+}
