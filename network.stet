@@ -47,7 +47,7 @@ type Closings = Map<Size, List<Size>>
 pub fn Network.new(node_count: Size, take edges: List<NumberedEdge>) -> Network {
   proved require every edge in edges { edge.from < node_count and edge.to < node_count }
   claim result.node_count == node_count and result.edges == edges
-  claim result.is_sound()
+  claim result.is_sound() and result.is_complete()
 
   no_links = List.filled(node_count, List<Size>())
   var network = Network { node_count, edges, outgoing: no_links, incoming: no_links }
@@ -82,12 +82,12 @@ fn Network.add_door(edit self, door: ProofOnly<Door>) -> Size {
 // Also adds the doors, and returns each node's.
 fn Network.add_level_links(edit self) -> List<Doors> {
   proved require @links.size == 0 and @doors.size == 0
-  claim @has_same_graph(old self) and @lists_doors(result)
+  claim @has_same_graph(old self) and @lists_doors(result) and @has_level_links(@edges.size)
   claim every link in @links { link.role is :level and @is_sound_link(link, []) }
 
   var doors = List.filled(@node_count, Doors())
   for edge in 0..@edges.size {
-    invariant @has_same_graph(old self) and @lists_doors(doors)
+    invariant @has_same_graph(old self) and @lists_doors(doors) and @has_level_links(edge)
     invariant every link in @links { link.role is :level and @is_sound_link(link, []) }
 
     Edge { from, to, kind } = @edges[edge]
@@ -108,11 +108,12 @@ fn Network.add_level_links(edit self) -> List<Doors> {
 }
 
 fn Network.add_unmatched_links(edit self) {
-  proved require @is_sound()
-  claim @has_same_graph(old self) and @is_sound()
+  proved require @is_sound() and @has_level_links(@edges.size) and @has_all_summaries()
+  claim @has_same_graph(old self) and @is_sound() and @is_complete()
 
   for edge in 0..@edges.size {
     invariant @has_same_graph(old self) and @is_sound()
+    invariant @has_level_links(@edges.size) and @has_unmatched_links(edge) and @has_all_summaries()
 
     Edge { from, to, kind } = @edges[edge]
     match kind {
@@ -140,11 +141,13 @@ fn closings_by_node(node_count: Size, edges: [NumberedEdge]) -> List<Closings> {
 // a tag for every caller in the graph, so this goes through whichever has fewer.
 fn matching_pairs(doors: Doors, closings: Closings) -> List<(Size, Size)> {
   claim every pair in result { is_matching_pair(doors, closings, pair) }
+  claim every tag, _ in doors { has_pairs_for(tag, doors, closings, result) }
 
   var pairs = List<(Size, Size)>()
   tags = if doors.size < closings.size { doors.keys() } else { closings.keys() }
-  for tag in tags {
+  for at, tag in tags {
     invariant every pair in pairs { is_matching_pair(doors, closings, pair) }
+    invariant every done in tags[..at] { has_pairs_for(done, doors, closings, pairs) }
 
     door = doors.get(tag) else continue
     edges = closings.get(tag) else continue
@@ -154,94 +157,126 @@ fn matching_pairs(doors: Doors, closings: Closings) -> List<(Size, Size)> {
   pairs
 }
 
+type Work {
+  search: Search = Search(),
+  // For each door, the stretches that end there.
+  waiting: List<List<Size>>,
+  // The two ends of each summary.
+  summarized: Set<(Size, Size)> = Set(),
+}
+
 // Searches from all the entries at once. Each new summary lets the stretches that have reached its
 // door go further, which may lead to more summaries. Recursion needs no special care, since each
 // entry visits each stop only once.
 fn Network.add_summaries(edit self, doors: [Doors], closings: [Closings]) {
-  proved require @lists_doors(doors)
+  proved require @lists_doors(doors) and @has_level_links(@edges.size)
   proved require closings.size == @node_count and lists_closings(closings, @edges, @edges.size)
   proved require every link in @links { link.role is :level and @is_sound_link(link, []) }
   claim @has_same_graph(old self) and @is_sound()
+  claim @has_level_links(@edges.size) and @has_all_summaries()
 
-  var search = Search(), summarized = Set<(Size, Size)>()
-  var waiting = List.filled(@outgoing.size, List<Size>())  // The stretches that end at each door.
+  var work = Work { waiting: List.filled(@outgoing.size, []) }
   for entry in 0..@node_count {
-    invariant search.visits.size == 0 and @is_sound_so_far(search)
+    invariant work.search.visits.size == 0 and @is_consistent(work, 0)
+    invariant @has_begun(work.search, entry)
 
-    if not doors[entry].is_empty() { search.begin_at(Place { context: entry, stop: entry }) }
+    if not doors[entry].is_empty() { work.search.begin_at(Place { context: entry, stop: entry }) }
   }
 
-  while search.next() is some(stretch) {
-    invariant @has_same_graph(old self) and @doors == old @doors and @is_sound_so_far(search)
-    invariant @lists_waiting(waiting, search.visits)
+  while work.search.next() is some(stretch) {
+    invariant @has_grown(old self)
+      and @is_consistent(work, work.search.visits.size)
+      and @has_begun(work.search, @node_count)
+    invariant every visit in work.search.visits { @is_summarized(visit.place) }
 
-    Visit { place, length, .. } = search.visits[stretch]
-    @extend_stretch(edit search, stretch)
-    if place.stop >= @node_count {
-      waiting[place.stop].push(stretch)
-      continue
-    }
-
-    spec visits = search.visits
-    for (door, edge) in matching_pairs(doors[place.context], closings[place.stop]) {
-      invariant @has_same_graph(old self) and @doors == old @doors and @is_sound_so_far(search)
-      invariant search.visits == visits
-
-      to = @edges[edge].to
-
-      // Stretches come shortest first, so a later summary with the same ends is no better.
-      if not summarized.add((door, to)) { continue }
-      summary = Link {
-        from: door,
-        to,
-        edge,
-        role: :summary(stretch),
-        length: total_length(length, 1),
-      }
-
-      @add_summary(edit search, summary, waiting[door])
+    @extend_stretch(edit work, stretch)
+    place = work.search.visits[stretch].place
+    if place.stop < @node_count {
+      @close_stretch(edit work, stretch, matching_pairs(doors[place.context], closings[place.stop]))
     }
   }
 
-  @stretches = search.visits
+  @stretches = work.search.visits
 }
 
-// Offers each link that leaves a stretch's end.
-fn Network.extend_stretch(self, edit search: Search, stretch: Size) {
-  proved require @is_sound_so_far(search)
-  claim @is_sound_so_far(search) and search.visits == old search.visits
+// Offers each link that leaves the newest stretch's end. At a door, more links may follow.
+fn Network.extend_stretch(self, edit work: Work, stretch: Size) {
+  proved require stretch == work.search.visits.size - 1 and @is_consistent(work, stretch)
+  claim @is_consistent(work, stretch + 1) and work.search.has_grown(old work.search)
 
-  for link in @outgoing[search.visits[stretch].place.stop] {
-    invariant @is_sound_so_far(search) and search.visits == old search.visits
+  place = work.search.visits[stretch].place
+  for at, link in @outgoing[place.stop] {
+    invariant @is_sound_so_far(work.search) and work.search.has_grown(old work.search)
+    invariant every done in @outgoing[place.stop][..at] {
+      work.search.has_seen(Place { context: place.context, stop: @links[done].to })
+    }
 
-    @extend(edit search, Step { visit: stretch, link })
+    @extend(edit work.search, Step { visit: stretch, link })
+  }
+
+  if place.stop >= @node_count { work.waiting[place.stop].push(stretch) }
+}
+
+// Makes a summary of a stretch for each door and closing edge that fit around it.
+fn Network.close_stretch(edit self, edit work: Work, stretch: Size, pairs: [(Size, Size)]) {
+  proved require @is_consistent(work, work.search.visits.size)
+  proved require every pair in pairs {
+    @edges.get(pair.1) is some(edge)
+      and @is_sound_link(
+        Link { from: pair.0, to: edge.to, edge: pair.1, role: :summary(stretch) },
+        work.search.visits,
+      )
+  }
+
+  claim @has_grown(old self) and work.search.has_grown(old work.search)
+  claim @is_consistent(work, work.search.visits.size)
+  claim every pair in pairs { @has_link(pair.0, @edges[pair.1].to) }
+
+  length = total_length(work.search.visits[stretch].length, 1)
+  for at, (door, edge) in pairs {
+    invariant @has_grown(old self) and work.search.has_grown(old work.search)
+    invariant @is_consistent(work, work.search.visits.size)
+    invariant every pair in pairs[..at] { @has_link(pair.0, @edges[pair.1].to) }
+
+    // Stretches come shortest first, so a later summary with the same ends is no better.
+    to = @edges[edge].to
+    if work.summarized.has((door, to)) { continue }
+    @add_summary(edit work, Link { from: door, to, edge, role: :summary(stretch), length })
   }
 }
 
 // Adds a summary, and offers it to each stretch that's waiting at its door.
-fn Network.add_summary(edit self, edit search: Search, summary: Link, waiting: [Size]) {
-  proved require @is_sound_so_far(search)
-  proved require summary.role is :summary(_) and @is_sound_link(summary, search.visits)
-  proved require every at in waiting {
-    at < search.visits.size and search.visits[at].place.stop == summary.from
-  }
-
-  claim @has_same_graph(old self) and @doors == old @doors and @links == old @links + [summary]
-  claim @is_sound_so_far(search) and search.visits == old search.visits
+fn Network.add_summary(edit self, edit work: Work, summary: Link) {
+  proved require @is_consistent(work, work.search.visits.size)
+  proved require summary.role is :summary(_) and @is_sound_link(summary, work.search.visits)
+  claim @has_grown(old self) and work.search.has_grown(old work.search)
+  claim @is_consistent(work, work.search.visits.size) and @has_link(summary.from, summary.to)
 
   @add(summary)
-  for visit in waiting {
-    invariant @is_sound_so_far(search) and search.visits == old search.visits
+  for at, visit in work.waiting[summary.from] {
+    invariant @is_sound_so_far(work.search) and work.search.has_grown(old work.search)
+    invariant every done in work.waiting[summary.from][..at] {
+      work.search.has_seen(Place {
+        context: work.search.visits[done].place.context,
+        stop: summary.to,
+      })
+    }
 
-    @extend(edit search, Step { visit, link: @links.size - 1 })
+    @extend(edit work.search, Step { visit, link: @links.size - 1 })
   }
+
+  work.summarized.add((summary.from, summary.to))
 }
 
 fn Network.extend(self, edit search: Search, step: Step) {
   proved require @is_sound_so_far(search)
   proved require step.visit < search.visits.size and step.link < @links.size
   proved require search.visits[step.visit].place.stop == @links[step.link].from
-  claim @is_sound_so_far(search) and search.visits == old search.visits
+  claim @is_sound_so_far(search) and search.has_grown(old search)
+  claim search.has_seen(Place {
+    context: search.visits[step.visit].place.context,
+    stop: @links[step.link].to,
+  })
 
   link = @links[step.link]
   entry = search.visits[step.visit].place.context

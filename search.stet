@@ -121,3 +121,8 @@ pub spec fn Search.has_added(self, before: Search, offer: Offer) -> Bool {
     @has_seen(place) == (before.has_seen(place) or place == offer.place)
   }
 }
+
+// The search has been offered more, but has visited nothing more.
+pub spec fn Search.has_grown(self, before: Search) -> Bool {
+  @visits == before.visits and every place: Place { @has_seen(place) or not before.has_seen(place) }
+}

@@ -60,6 +60,84 @@ spec fn Network.is_sound_so_far(self, search: Search) -> Bool {
     }
 }
 
+// Nothing that follows from the graph's edges is missing.
+pub spec fn Network.is_complete(self) -> Bool {
+  @has_level_links(@edges.size) and @has_unmatched_links(@edges.size) and @has_all_summaries()
+}
+
+pub spec fn Network.has_level_links(self, count: Int) -> Bool {
+  every at, edge in @edges {
+    at >= count
+      or edge.kind is :close(_)
+      or any link in @links { link.edge == at and link.role is :level }
+  }
+}
+
+pub spec fn Network.has_unmatched_links(self, count: Int) -> Bool {
+  every at, edge in @edges {
+    at >= count
+      or edge.kind is :plain
+      or any link in @links { link.edge == at and link.role is :enter | :leave }
+  }
+}
+
+// Stretches begin at every entry, go on by every link that they can, and make every summary.
+pub spec fn Network.has_all_summaries(self) -> Bool {
+  (every door in @doors {
+    has_place(@stretches, Place { context: door.entry, stop: door.entry })
+  })
+    and (every stretch in @stretches {
+      every link in @links {
+        link.from != stretch.place.stop
+          or link.role is :enter | :leave
+          or has_place(@stretches, Place { context: stretch.place.context, stop: link.to })
+      }
+    })
+    and every stretch in @stretches { @is_summarized(stretch.place) }
+}
+
+// Every closing edge at the stretch's end has a summary from the door that has its tag.
+pub spec fn Network.is_summarized(self, place: Place) -> Bool {
+  every at, door in @doors {
+    every edge in @edges {
+      door.entry != place.context
+        or edge.from != place.stop
+        or edge.kind != :close(door.tag)
+        or @has_link(@node_count + at, edge.to)
+    }
+  }
+}
+
+pub spec fn Network.has_link(self, from: Int, to: Int) -> Bool {
+  any link in @links { link.from == from and link.to == to }
+}
+
+// The search has seen where each link that leaves this place leads.
+spec fn Network.is_extended(self, search: Search, place: Place) -> Bool {
+  every link in @links {
+    link.from != place.stop or search.has_seen(Place { context: place.context, stop: link.to })
+  }
+}
+
+// The work agrees with the network, and its first `count` stretches have been extended.
+spec fn Network.is_consistent(self, work: Work, count: Int) -> Bool {
+  0 <= count <= work.search.visits.size
+    and @is_sound_so_far(work.search)
+    and @lists_waiting(work.waiting, work.search.visits[..count])
+    and (every ends in work.summarized { @has_link(ends.0, ends.1) })
+    and every at in 0..count { @is_extended(work.search, work.search.visits[at].place) }
+}
+
+spec fn Network.has_grown(self, before: Network) -> Bool {
+  @has_same_graph(before) and @doors == before.doors and before.links.is_prefix_of(@links)
+}
+
+spec fn Network.has_begun(self, search: Search, entry_count: Int) -> Bool {
+  every door in @doors {
+    door.entry >= entry_count or search.has_seen(Place { context: door.entry, stop: door.entry })
+  }
+}
+
 spec fn Network.has_same_graph(self, other: Network) -> Bool {
   @node_count == other.node_count and @edges == other.edges
 }
@@ -83,6 +161,11 @@ spec fn Network.lists_doors(self, doors: [Doors]) -> Bool {
     and (every entry, here in doors {
       every tag, stop in here { @is_door(stop, entry, tag) }
     })
+    and every at, door in @doors {
+      doors.get(door.entry) is some(here)
+        and here.get(door.tag) is some(stop)
+        and stop == @node_count + at
+    }
 }
 
 spec fn lists_closings(closings: [Closings], edges: [NumberedEdge], count: Int) -> Bool {
@@ -108,8 +191,22 @@ spec fn is_matching_pair(doors: Doors, closings: Closings, pair: (Size, Size)) -
   any tag, edges in closings { doors.get(tag) == pair.0 and edges.has(pair.1) }
 }
 
+spec fn has_pairs_for(tag: Size, doors: Doors, closings: Closings, pairs: [(Size, Size)]) -> Bool {
+  door = doors.get(tag) else return true
+  edges = closings.get(tag) else return true
+  every edge in edges { pairs.has((door, edge)) }
+}
+
 spec fn Network.lists_waiting(self, waiting: [List<Size>], stretches: [Visit]) -> Bool {
   waiting.size == @outgoing.size and every door, positions in waiting {
-    every at in positions { at < stretches.size and stretches[at].place.stop == door }
+    door < @node_count or lists_ends(positions, stretches, door)
   }
+}
+
+// The positions are those of just the stretches that end at the stop.
+spec fn lists_ends(positions: [Size], stretches: [Visit], stop: Int) -> Bool {
+  (every at in positions { at < stretches.size and stretches[at].place.stop == stop })
+    and every at, stretch in stretches {
+      stretch.place.stop != stop or any other in positions { other == at }
+    }
 }
