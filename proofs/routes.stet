@@ -1,0 +1,165 @@
+// Relates the network's routes, which are chains of links, to the graph's paths.
+
+import ../network { Link, Network }
+import ../paths {
+  NumberedEdge, NumberedPosition, Position, Rule, after_path, is_path, walks_inside, walks_join,
+}
+
+// The links lead from one stop to the other, and none leaves a section after one has entered.
+pub spec fn is_route(network: Network, links: [Link], from: Int, to: Int, rule: Rule) -> Bool {
+  (every link in links { network.links.has(link) and is_allowed(link, rule) })
+    and (if links.size == 0 {
+      from == to
+    } else {
+      links[0].from == from and links[links.size - 1].to == to
+    })
+    and (every at in 1..links.size { links[at - 1].to == links[at].from })
+    and every later in 0..links.size {
+      every earlier in 0..later {
+        not (links[earlier].role is :enter and links[later].role is :leave)
+      }
+    }
+}
+
+pub spec fn is_allowed(link: Link, rule: Rule) -> Bool {
+  match link.role {
+    :enter => rule is not :balanced
+    :leave => rule is :partial
+    else => true
+  }
+}
+
+// The edges that a stretch, a link and a route stand for.
+
+pub spec fn stretch_edges(network: Network, at: Int) -> [NumberedEdge] {
+  decreases max(at, 0)
+
+  stretch = network.stretches.get(at) else return []
+  step = stretch.last else return []
+  link = network.links.get(step.link) else return []
+  edge = network.edges.get(link.edge) else return []
+  before = if step.visit < at { stretch_edges(network, step.visit) } else { [] }
+  inside = if link.role is :summary(inner) and inner < at {
+    stretch_edges(network, inner)
+  } else {
+    []
+  }
+
+  before + inside + [edge]
+}
+
+pub spec fn link_edges(network: Network, link: Link) -> [NumberedEdge] {
+  edge = network.edges.get(link.edge) else return []
+  if link.role is :summary(inner) { stretch_edges(network, inner) + [edge] } else { [edge] }
+}
+
+pub spec fn route_edges(network: Network, links: [Link]) -> [NumberedEdge] {
+  links.flat_map(link => link_edges(network, link))
+}
+
+// The tags of the sections that a route enters and doesn't leave.
+spec fn entered(network: Network, links: [Link]) -> [Size] {
+  link = links.last() else return []
+  before = entered(network, links[..links.size - 1])
+  if link.role is :enter
+      and network.edges.get(link.edge) is some(edge)
+      and edge.kind is :open(tag) {
+    before + [tag]
+  } else {
+    before
+  }
+}
+
+// Being at a door is being at its entry, with its tag open.
+spec fn position(network: Network, stop: Size, outer: [Size]) -> NumberedPosition {
+  door = network.doors.get(stop - network.node_count)
+    else return Position { node: stop, unclosed: outer }
+  Position { node: door.entry, unclosed: outer + [door.tag] }
+}
+
+spec fn is_balanced(network: Network, at: Int) -> Bool {
+  network.stretches.get(at) is some(stretch)
+    and (every edge in stretch_edges(network, at) { network.edges.has(edge) })
+    and after_path(position(network, stretch.place.context, []), stretch_edges(network, at), false)
+      == some(position(network, stretch.place.stop, []))
+}
+
+proof fn level_link_is_walked(network: Network, link: Link, outer: [Size], lenient: Bool) {
+  require network.is_sound(), network.links.has(link)
+  require link.role is :level or (link.role is :summary(inner) and is_balanced(network, inner))
+  claim every edge in link_edges(network, link) { network.edges.has(edge) }
+  claim after_path(position(network, link.from, outer), link_edges(network, link), lenient)
+    == some(position(network, link.to, outer))
+
+  if link.role is :summary(inner) {
+    entry = position(network, network.stretches[inner].place.context, [])
+    walks_inside(
+      position(network, link.from, outer).unclosed,
+      entry,
+      stretch_edges(network, inner),
+      lenient,
+    )
+  }
+}
+
+proof fn stretch_is_balanced(network: Network, at: Int) {
+  require network.is_sound(), 0 <= at < network.stretches.size
+  decreases at
+  claim is_balanced(network, at)
+
+  stretch = network.stretches[at]
+  if stretch.last is some(step) {
+    link = network.links[step.link]
+    stretch_is_balanced(network, step.visit)
+    if link.role is :summary(inner) { stretch_is_balanced(network, inner) }
+    level_link_is_walked(network, link, [], false)
+    prove stretch_edges(network, at)
+      == stretch_edges(network, step.visit) + link_edges(network, link)
+    walks_join(
+      position(network, stretch.place.context, []),
+      stretch_edges(network, step.visit),
+      link_edges(network, link),
+      false,
+    )
+  }
+}
+
+proof fn nothing_entered(network: Network, links: [Link]) {
+  require every link in links { link.role is not :enter }
+  claim entered(network, links).size == 0
+}
+
+proof fn route_is_walked(network: Network, links: [Link], from: Size, to: Size, rule: Rule) {
+  require network.is_sound(), is_route(network, links, from, to, rule)
+  claim every edge in route_edges(network, links) { network.edges.has(edge) }
+  claim after_path(position(network, from, []), route_edges(network, links), rule is :partial)
+    == some(position(network, to, entered(network, links)))
+
+  if links.last() is some(link) {
+    before = links[..links.size - 1]
+    route_is_walked(network, before, from, link.from, rule)
+    prove route_edges(network, links) == route_edges(network, before) + link_edges(network, link)
+    walks_join(
+      position(network, from, []),
+      route_edges(network, before),
+      link_edges(network, link),
+      rule is :partial,
+    )
+    if link.role is :summary(inner) { stretch_is_balanced(network, inner) }
+    if link.role is :level | :summary(_) {
+      level_link_is_walked(network, link, entered(network, before), rule is :partial)
+    }
+
+    if link.role is :leave { nothing_entered(network, before) }
+  }
+}
+
+// Every route between two nodes stands for a path.
+pub proof fn route_is_path(network: Network, links: [Link], from: Size, to: Size, rule: Rule) {
+  require network.is_sound(), is_route(network, links, from, to, rule)
+  require from < network.node_count, to < network.node_count
+  claim is_path(network.edges, route_edges(network, links), from, to, rule)
+
+  route_is_walked(network, links, from, to, rule)
+  if rule is :balanced { nothing_entered(network, links) }
+}
