@@ -1,8 +1,12 @@
 // Relates the network's routes, which are chains of links, to the graph's paths.
 
-import ../network { Link, Network }
+part coverage
+
+import ../network { Link, Network, Role }
+import ../search { Place, has_place }
 import ../paths {
-  NumberedEdge, NumberedPosition, Position, Rule, after_path, is_path, walks_inside, walks_join,
+  NumberedEdge, NumberedPosition, Position, Rule, after_edge, after_path, is_path, walks_inside,
+  walks_join,
 }
 
 // The links lead from one stop to the other, and none leaves a section after one has entered.

@@ -1,0 +1,198 @@
+// Shows that every path has a route, by building one as the path goes along. An opening edge adds
+// an `enter` link. If it's closed later, that link and all that came after it give way to a
+// summary.
+
+part of routes
+
+// A path's beginning may have entries that it goes on to finish.
+spec fn midway(rule: Rule) -> Rule {
+  if rule is :balanced { :unfinished } else { rule }
+}
+
+pub spec fn route_for(network: Network, path: [NumberedEdge]) -> [Link] {
+  edge = path.last() else return []
+  with_edge(network, route_for(network, path[..path.size - 1]), edge)
+}
+
+spec fn with_edge(network: Network, links: [Link], edge: NumberedEdge) -> [Link] {
+  opaque
+
+  if edge.kind is :close(_) and links.find_last_where(link => link.role is :enter) is some(at) {
+    return links[..at] + summarized(network, links[at], edge.to)
+  }
+
+  role: Role = match edge.kind {
+    :plain => :level
+    :open(_) => :enter
+    :close(_) => :leave
+  }
+
+  link = network.links.first_where(
+    link => link.role == role and network.edges.get(link.edge) == edge
+  ) else return []
+  links + [link]
+}
+
+// The link to an opening's door, and the summary from there to a node.
+spec fn summarized(network: Network, opening: Link, to: Size) -> [Link] {
+  opaque
+
+  to_door = network.links.first_where(link => link.role is :level and link.edge == opening.edge)
+    else return []
+  summary =
+    network.links.first_where(link => link.from == to_door.to and link.to == to) else return []
+  [to_door, summary]
+}
+
+proof fn level_route_has_stretch(network: Network, links: [Link], entry: Size, to: Size) {
+  require network.has_all_summaries(), is_route(network, links, entry, to, :balanced)
+  require has_place(network.stretches, Place { context: entry, stop: entry })
+  claim has_place(network.stretches, Place { context: entry, stop: to })
+
+  if links.last() is some(link) {
+    level_route_has_stretch(network, links[..links.size - 1], entry, link.from)
+  }
+}
+
+proof fn section_has_summary(
+  network: Network,
+  opening: Link,
+  inside: [Link],
+  closing: NumberedEdge,
+  tag: Size,
+) {
+  require network.is_sound(), network.is_complete()
+  require network.links.has(opening), opening.role is :enter
+  require network.edges.get(opening.edge) is some(edge) and edge.kind == :open(tag)
+  require is_route(network, inside, opening.to, closing.from, :balanced)
+  require network.edges.has(closing), closing.kind == :close(tag)
+  claim is_route(
+    network,
+    summarized(network, opening, closing.to),
+    opening.from,
+    closing.to,
+    :balanced,
+  )
+
+  prove any link in network.links { link.role is :level and link.edge == opening.edge }
+
+  if network.links.first_where(link => link.role is :level and link.edge == opening.edge)
+      is some(to_door) {
+    prove network.is_door(to_door.to, opening.to, tag)
+    level_route_has_stretch(network, inside, opening.to, closing.from)
+    prove network.is_summarized(Place { context: opening.to, stop: closing.from })
+    prove network.has_link(to_door.to, closing.to)
+    unfold summarized(network, opening, closing.to)
+  }
+}
+
+proof fn entered_joins(network: Network, first: [Link], second: [Link]) {
+  claim entered(network, first + second) == entered(network, first) + entered(network, second)
+
+  if second.size > 0 { entered_joins(network, first, second[..second.size - 1]) }
+}
+
+proof fn something_entered(network: Network, links: [Link]) {
+  require network.is_sound(), every link in links { network.links.has(link) }
+  claim if entered(network, links).size == 0 {
+    every link in links { link.role is not :enter }
+  }
+
+  if links.size > 0 { something_entered(network, links[..links.size - 1]) }
+}
+
+// The route ends where the walker is, and has entered what the walker has left open.
+spec fn keeps_up(
+  network: Network,
+  links: [Link],
+  from: Size,
+  at: NumberedPosition,
+  rule: Rule,
+) -> Bool {
+  is_route(network, links, from, at.node, midway(rule)) and entered(network, links) == at.unclosed
+}
+
+proof fn closing_keeps_up(
+  network: Network,
+  links: [Link],
+  from: Size,
+  at: NumberedPosition,
+  edge: NumberedEdge,
+  rule: Rule,
+  last: Int,
+) {
+  require network.is_sound(), network.is_complete(), network.edges.has(edge)
+  require keeps_up(network, links, from, at, rule)
+  require edge.kind is :close(_), 0 <= last < links.size, links[last].role is :enter
+  require every later in last + 1..links.size { links[later].role is not :enter }
+  claim if after_edge(at, edge, rule is :partial) is some(next) {
+    keeps_up(network, links[..last] + summarized(network, links[last], edge.to), from, next, rule)
+  }
+
+  if after_edge(at, edge, rule is :partial) is some(next) and edge.kind is :close(tag) {
+    inside = links[last + 1..]
+    summary = summarized(network, links[last], edge.to)
+    nothing_entered(network, inside)
+    entered_joins(network, links[..last + 1], inside)
+    prove links[..last + 1] + inside == links
+    prove at.unclosed == entered(network, links[..last + 1])
+    prove at.unclosed == entered(network, links[..last]) + [tag]
+    prove is_route(network, inside, links[last].to, edge.from, :balanced)
+    section_has_summary(network, links[last], inside, edge, tag)
+    nothing_entered(network, summary)
+    entered_joins(network, links[..last], summary)
+    prove is_route(network, links[..last], from, links[last].from, midway(rule))
+    prove is_route(network, links[..last] + summary, from, next.node, midway(rule))
+  }
+}
+
+proof fn edge_keeps_up(
+  network: Network,
+  links: [Link],
+  from: Size,
+  at: NumberedPosition,
+  edge: NumberedEdge,
+  rule: Rule,
+) {
+  require network.is_sound(), network.is_complete(), network.edges.has(edge)
+  require keeps_up(network, links, from, at, rule)
+  claim if after_edge(at, edge, rule is :partial) is some(next) {
+    keeps_up(network, with_edge(network, links, edge), from, next, rule)
+  }
+
+  unfold with_edge(network, links, edge)
+  if links.find_last_where(link => link.role is :enter) is some(last) {
+    if edge.kind is :close(_) { closing_keeps_up(network, links, from, at, edge, rule, last) }
+  } else {
+    nothing_entered(network, links)
+  }
+}
+
+proof fn route_keeps_up(network: Network, path: [NumberedEdge], from: Size, rule: Rule) {
+  require network.is_sound(), network.is_complete(), every edge in path { network.edges.has(edge) }
+  claim if after_path(NumberedPosition { node: from }, path, rule is :partial) is some(end) {
+    keeps_up(network, route_for(network, path), from, end, rule)
+  }
+
+  if path.last() is some(edge) {
+    before = path[..path.size - 1]
+    route_keeps_up(network, before, from, rule)
+    if after_path(NumberedPosition { node: from }, before, rule is :partial) is some(at) {
+      edge_keeps_up(network, route_for(network, before), from, at, edge, rule)
+    }
+  }
+}
+
+pub proof fn path_has_route(
+  network: Network,
+  path: [NumberedEdge],
+  from: Size,
+  to: Size,
+  rule: Rule,
+) {
+  require network.is_sound(), network.is_complete(), is_path(network.edges, path, from, to, rule)
+  claim is_route(network, route_for(network, path), from, to, rule)
+
+  route_keeps_up(network, path, from, rule)
+  something_entered(network, route_for(network, path))
+}
