@@ -5,9 +5,9 @@
 
 pub module
 
-import ./network { Network }
+import ./network { Link, Network }
 import ./paths { NumberedEdge }
-import ./query { Direction, Found }
+import ./query { Direction, Found, Query }
 import ./search { too_long }
 import ./unfolding { Unfolding }
 
@@ -80,6 +80,7 @@ type Tables<Node: Key + Copy + Owned, Tag: Key + Copy + Owned> {
   tags: Set<Tag>,
   network: Network,
 }
+  claim @network.node_count == @nodes.size and @network.is_sound() and @network.is_complete()
 
 fn Tables.number(self, node: Node) -> Size { @nodes.position(node) else fail UnknownNode { node } }
 
@@ -104,7 +105,7 @@ pub fn Summaries.path(self, from: Node, to: Node, rule: Rule = :balanced) -> Wit
     fails UnknownNode<Node> {
   start = @tables.number(from)
   goal = @tables.number(to)
-  found = query.explore(@tables.network, [start], :forward, rule, goal)
+  found = Query { starts: [start], direction: :forward, rule }.run(@tables.network, goal)
   Slice { tables: @tables, found }.witness(to)
 }
 
@@ -122,7 +123,7 @@ pub fn Summaries.backward_slice(self, to: [Node], rule: Rule = :balanced) -> Sli
 
 fn Summaries.slice(self, nodes: [Node], direction: Direction, rule: Rule) -> Slice<Node, Tag> {
   starts = nodes.map(node => @tables.number(node))
-  Slice { tables: @tables, found: query.explore(@tables.network, starts, direction, rule) }
+  Slice { tables: @tables, found: Query { starts, direction, rule }.run(@tables.network) }
 }
 
 // The nodes that a query found.
@@ -130,6 +131,7 @@ pub type Slice<Node: Key + Copy + Owned, Tag: Key + Copy + Owned> {
   tables: Frozen<Tables<Node, Tag>>,
   found: Found,
 }
+  claim @found.is_sound(@tables.network)
 
 pub fn Slice.has(self, node: Node) -> Bool {
   @tables.nodes.position(node) is some(number) and @found.arrivals.has(number)
@@ -144,7 +146,7 @@ pub fn Slice.nodes(self) -> List<Node> {
 // the edges' own direction, so it ends at the node in a forward slice, and begins there in a
 // backward one.
 pub fn Slice.witness(self, node: Node) -> Witness<Node, Tag>? {
-  route = try @found.route(try @tables.nodes.position(node))
+  route = try @found.route(@tables.network, try @tables.nodes.position(node))
   length = if route.length == too_long { none } else { route.length }
   Witness { length, tables: @tables, links: route.links }
 }
@@ -155,7 +157,7 @@ pub type Witness<Node: Key + Copy + Owned, Tag: Key + Copy + Owned> {
   // The number of edges, or none if that's 2^63 - 1 or more.
   pub readonly length: Int?,
   tables: Frozen<Tables<Node, Tag>>,
-  links: List<Size>,
+  links: List<Link>,
 }
 
 // Lists the edges in order. If the graph isn't your own, look at `length` first, or use `iter`.
@@ -163,7 +165,7 @@ pub fn Witness.edges(self) -> List<Edge<Node, Tag>> { @iter().list() }
 
 // Gives the edges one at a time, in memory that's bounded by the size of the summaries.
 pub fn Witness.iter(self) -> Edges<Node, Tag> {
-  Edges { tables: @tables, unfolding: Unfolding(@tables.network, @links) }
+  Edges { tables: @tables, unfolding: Unfolding(@links) }
 }
 
 pub type Edges<Node: Key + Copy + Owned, Tag: Key + Copy + Owned> {

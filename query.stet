@@ -1,23 +1,24 @@
 // Searches a network from some of its nodes.
 
+part proofs/query
+
 import ./network { Link, Network, Role }
 import ./paths { Rule }
-import ./search { Length, Place, Search, Step, Visit }
+import ./proofs/routes { is_route }
+import ./search { Length, Place, Search, Step, Visit, has_place }
 
 pub type Direction = forward | backward
 
-fn Direction.links_at(self, network: Network, stop: Size) -> [Size] {
-  match self {
-    :forward => network.outgoing[stop]
-    :backward => network.incoming[stop]
-  }
+pub data Query { starts: List<Size>, direction: Direction, rule: Rule }
+
+fn Query.links_at(self, network: Network, stop: Size) -> [Size] {
+  from network
+
+  if @direction is :forward { network.outgoing[stop] } else { network.incoming[stop] }
 }
 
-fn Direction.far_end(self, link: Link) -> Size {
-  match self {
-    :forward => link.to
-    :backward => link.from
-  }
+fn Query.far_end(self, link: Link) -> Size {
+  if @direction is :forward { link.to } else { link.from }
 }
 
 // A path has all its unopened closings before all its unclosed openings. So from either end, a
@@ -26,64 +27,107 @@ fn Direction.far_end(self, link: Link) -> Size {
 const climbing = 0
 const descending = 1
 
+// A search that can never climb needs only one context, which saves visiting stops twice.
+fn Query.first_context(self) -> Size {
+  if @direction is :forward and not @rule.may_begin_inside { descending } else { climbing }
+}
+
 // Returns the search's context once it has followed a link, or none if it mustn't follow it.
-fn context_after(context: Size, role: Role, direction: Direction, rule: Rule) -> Size? {
+fn Query.context_after(self, context: Size, role: Role) -> Size? {
   if role is :level | :summary(_) { return context }
-  is_allowed = if role is :enter { rule.may_end_inside } else { rule.may_begin_inside }
+  is_allowed = if role is :enter { @rule.may_end_inside } else { @rule.may_begin_inside }
   if not is_allowed { return none }
 
-  descends = (role is :enter) == (direction is :forward)
+  descends = (role is :enter) == (@direction is :forward)
   if descends { descending } else if context == climbing { climbing } else { none }
 }
 
 // What a query found. `arrivals` has each node that it reached, nearest first, with the position of
 // the first visit to that node.
-pub type Found { direction: Direction, visits: List<Visit>, pub readonly arrivals: Map<Size, Size> }
-
-// If there's a goal, the search stops as soon as it gets there.
-pub fn explore(
-  network: Network,
-  starts: [Size],
-  direction: Direction,
-  rule: Rule,
-  goal: Size? = none,
-) -> Found {
-  var search = Search(), arrivals = Map<Size, Size>()
-
-  // A search that can never climb needs only one context, which saves visiting stops twice.
-  first = if direction is :forward and not rule.may_begin_inside { descending } else { climbing }
-  for start in starts { search.begin_at(Place { context: first, stop: start }) }
-  while search.next() is some(visit) {
-    place = search.visits[visit].place
-    if place.stop < network.node_count and not arrivals.has(place.stop) {
-      arrivals[place.stop] = visit
-    }
-
-    if goal == place.stop { break }
-
-    for at in direction.links_at(network, place.stop) {
-      link = network.links[at]
-      context = context_after(place.context, link.role, direction, rule) else continue
-      next = Place { context, stop: direction.far_end(link) }
-      search.follow(Step { visit, link: at }, link.length, next)
-    }
-  }
-
-  Found { direction, visits: search.visits, arrivals }
+pub type Found {
+  pub readonly query: Query,
+  visits: List<Visit>,
+  pub readonly arrivals: Map<Size, Size>,
 }
 
-// The positions of a path's links, in order, and the number of edges that they stand for.
-pub data Route { links: List<Size>, length: Length }
+// If there's a goal, the search stops as soon as it gets there.
+pub fn Query.run(take self, network: Network, goal: Size? = none) -> Found {
+  proved require every start in @starts { start < network.node_count }
+  proved require if goal is some(node) { node < network.node_count } else { true }
+  claim result.query == old self and result.is_sound(network)
+  claim result.is_complete(network) or (goal is some(node) and result.arrivals.has(node))
 
-// Returns the shortest way that the query found between its starts and a node.
-pub fn Found.route(self, node: Size) -> Route? {
-  var visit = @visits[try @arrivals.get(node)]
-  var route = Route { links: [], length: visit.length }
-  while visit.last is some(step) {
-    route.links.push(step.link)
-    visit = @visits[step.visit]
+  var search = Search(), arrivals = Map<Size, Size>()
+  for at, start in @starts {
+    invariant search.visits.size == 0
+      and @is_sound_so_far(network, search)
+      and @has_begun(search, at)
+
+    search.begin_at(Place { context: @first_context(), stop: start })
   }
 
-  if @direction is :forward { route.links.reverse() }
-  route
+  while search.next() is some(visit) {
+    invariant @is_sound_so_far(network, search) and @has_begun(search, @starts.size)
+    invariant lists_arrivals(network, arrivals, search.visits)
+    invariant every done in search.visits { @is_extended(network, search, done.place) }
+
+    stop = search.visits[visit].place.stop
+    if stop < network.node_count and not arrivals.has(stop) { arrivals[stop] = visit }
+    if goal == stop { break }
+    @extend(network, edit search, visit)
+  }
+
+  Found { query: self, visits: search.visits, arrivals }
+}
+
+// Offers each link that the query may follow from a visit.
+fn Query.extend(self, network: Network, edit search: Search, visit: Size) {
+  proved require @is_sound_so_far(network, search) and visit < search.visits.size
+  claim @is_sound_so_far(network, search) and search.has_grown(old search)
+  claim @is_extended(network, search, search.visits[visit].place)
+
+  place = search.visits[visit].place
+  positions = @links_at(network, place.stop)
+  for count, at in positions {
+    invariant @is_sound_so_far(network, search) and search.has_grown(old search)
+    invariant every done in positions[..count] { @has_followed(search, place, network.links[done]) }
+
+    link = network.links[at]
+    context = @context_after(place.context, link.role) else continue
+    search.follow(Step { visit, link: at }, link.length, Place { context, stop: @far_end(link) })
+  }
+}
+
+// A path's links, in order, and the number of edges that they stand for. `start` is the query's
+// start that's at one end of it.
+pub data Route { start: Size, links: List<Link>, length: Length }
+
+// Returns the shortest way that the query found between its starts and a node.
+pub fn Found.route(self, network: Network, node: Size) -> Route? {
+  proved require @is_sound(network)
+  claim (result is not none) == @arrivals.has(node)
+  claim if result is some(route) {
+    @query.starts.has(route.start) and @query.connects(network, route.links, route.start, node)
+  }
+
+  var at = try @arrivals.get(node), links = List<Link>()
+  length = @visits[at].length
+  while @visits[at].last is some(step) {
+    invariant at < @visits.size and @query.leads_on(network, links, @visits[at].place, node)
+    decreases at
+
+    proof @query.step_back(
+      network,
+      links,
+      @visits[step.visit].place,
+      network.links[step.link],
+      @visits[at].place,
+      node,
+    )
+    links.push(network.links[step.link])
+    at = step.visit
+  }
+
+  if @query.direction is :forward { links.reverse() }
+  Route { start: @visits[at].place.stop, links, length }
 }

@@ -9,10 +9,9 @@ type Piece = edge(Size) | stretch(Size)
 // A stack of what's left of the path, with its beginning on top.
 pub type Unfolding { pieces: List<Piece> }
 
-// Takes the positions of a path's links, in order.
-pub fn Unfolding.new(network: Network, links: [Size]) -> Unfolding {
+pub fn Unfolding.new(links: [Link]) -> Unfolding {
   var unfolding = Unfolding { pieces: [] }
-  for link in reverse links { unfolding.prepend(network.links[link]) }
+  for link in reverse links { unfolding.prepend(link) }
   unfolding
 }
 

@@ -1,0 +1,159 @@
+// What it means for a query's findings to be right, and why a complete search misses no route.
+
+part of query
+
+// The links are a route from the start to the stop, or the other way if the query goes backward.
+pub spec fn Query.connects(self, network: Network, links: [Link], start: Int, stop: Int) -> Bool {
+  if @direction is :forward {
+    is_route(network, links, start, stop, @rule)
+  } else {
+    is_route(network, links, stop, start, @rule)
+  }
+}
+
+spec fn Query.near_end(self, link: Link) -> Size {
+  if @direction is :forward { link.from } else { link.to }
+}
+
+spec fn Query.climbs(self, link: Link) -> Bool {
+  if @direction is :forward { link.role is :leave } else { link.role is :enter }
+}
+
+spec fn Query.descends(self, link: Link) -> Bool {
+  if @direction is :forward { link.role is :enter } else { link.role is :leave }
+}
+
+// Each visit is to a start, or follows an allowed link from an earlier visit.
+pub spec fn Found.is_sound(self, network: Network) -> Bool {
+  (every start in @query.starts { start < network.node_count })
+    and lists_arrivals(network, @arrivals, @visits)
+    and every at, visit in @visits {
+      @query.is_sound_visit(network, visit.place, visit.last, @visits, at)
+    }
+}
+
+spec fn Query.is_sound_visit(
+  self,
+  network: Network,
+  place: Place,
+  last: Step?,
+  visits: [Visit],
+  count: Int,
+) -> Bool {
+  step = last else return @starts.has(place.stop)
+  earlier = visits.get(step.visit) else return false
+  link = network.links.get(step.link) else return false
+  step.visit < count and @is_step(earlier.place, link, place)
+}
+
+spec fn Query.is_step(self, from: Place, link: Link, to: Place) -> Bool {
+  from.stop == @near_end(link)
+    and to.stop == @far_end(link)
+    and @context_after(from.context, link.role) == to.context
+}
+
+spec fn Query.is_sound_so_far(self, network: Network, search: Search) -> Bool {
+  (every at, visit in search.visits {
+    @is_sound_visit(network, visit.place, visit.last, search.visits, at)
+  })
+    and every offer in search.offers {
+      @is_sound_visit(network, offer.place, offer.last, search.visits, search.visits.size)
+    }
+}
+
+spec fn lists_arrivals(network: Network, arrivals: Map<Size, Size>, visits: [Visit]) -> Bool {
+  (every node, at in arrivals {
+    node < network.node_count and at < visits.size and visits[at].place.stop == node
+  })
+    and every visit in visits {
+      visit.place.stop >= network.node_count or arrivals.has(visit.place.stop)
+    }
+}
+
+// A search could have gone from the place to the node by these links, which are listed from the
+// node's end.
+spec fn Query.leads_on(self, network: Network, links: [Link], place: Place, node: Size) -> Bool {
+  @connects(
+    network,
+    if @direction is :forward { links.reversed() } else { links },
+    place.stop,
+    node,
+  ) and (place.context == climbing or every link in links { not @climbs(link) })
+}
+
+proof fn Query.step_back(
+  self,
+  network: Network,
+  links: [Link],
+  from: Place,
+  link: Link,
+  to: Place,
+  node: Size,
+) {
+  require @leads_on(network, links, to, node), network.links.has(link), @is_step(from, link, to)
+  claim @leads_on(network, links + [link], from, node)
+
+  prove (links + [link]).reversed() == [link] + links.reversed()
+}
+
+// The search visited every start, and followed every link that it could.
+pub spec fn Found.is_complete(self, network: Network) -> Bool {
+  (every start in @query.starts {
+    has_place(@visits, Place { context: @query.first_context(), stop: start })
+  })
+    and every visit in @visits {
+      every link in network.links {
+        @query.near_end(link) != visit.place.stop or @has_followed(visit.place, link)
+      }
+    }
+}
+
+spec fn Found.has_followed(self, place: Place, link: Link) -> Bool {
+  context = @query.context_after(place.context, link.role) else return true
+  has_place(@visits, Place { context, stop: @query.far_end(link) })
+}
+
+spec fn Query.has_begun(self, search: Search, count: Int) -> Bool {
+  every at, start in @starts {
+    at >= count or search.has_seen(Place { context: @first_context(), stop: start })
+  }
+}
+
+spec fn Query.is_extended(self, network: Network, search: Search, place: Place) -> Bool {
+  every link in network.links {
+    @near_end(link) != place.stop or @has_followed(search, place, link)
+  }
+}
+
+spec fn Query.has_followed(self, search: Search, place: Place, link: Link) -> Bool {
+  context = @context_after(place.context, link.role) else return true
+  search.has_seen(Place { context, stop: @far_end(link) })
+}
+
+spec fn Query.context_at_end(self, links: [Link]) -> Size {
+  if any link in links { @descends(link) } { descending } else { @first_context() }
+}
+
+proof fn Found.visits_end(self, network: Network, links: [Link], start: Size, stop: Size) {
+  require @is_complete(network),
+    @query.starts.has(start),
+    @query.connects(network, links, start, stop)
+  decreases links.size
+  claim has_place(@visits, Place { context: @query.context_at_end(links), stop })
+
+  if links.size > 0 {
+    link = if @query.direction is :forward { links[links.size - 1] } else { links[0] }
+    rest = if @query.direction is :forward { links[..links.size - 1] } else { links[1..] }
+    @visits_end(network, rest, start, @query.near_end(link))
+    prove @query.context_after(@query.context_at_end(rest), link.role)
+      == @query.context_at_end(links)
+  }
+}
+
+pub proof fn Found.has_route_end(self, network: Network, links: [Link], start: Size, node: Size) {
+  require @is_sound(network), @is_complete(network), node < network.node_count
+  require @query.starts.has(start), @query.connects(network, links, start, node)
+  claim @arrivals.has(node)
+
+  @visits_end(network, links, start, node)
+}
