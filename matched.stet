@@ -159,23 +159,22 @@ pub type Witness<Node: Key + Copy + Owned, Tag: Key + Copy + Owned> {
   tables: Frozen<Tables<Node, Tag>>,
   links: List<Link>,
 }
+  claim every link in @links { @tables.network.links.has(link) }
 
 // Lists the edges in order. If the graph isn't your own, look at `length` first, or use `iter`.
 pub fn Witness.edges(self) -> List<Edge<Node, Tag>> { @iter().list() }
 
 // Gives the edges one at a time, in memory that's bounded by the size of the summaries.
 pub fn Witness.iter(self) -> Edges<Node, Tag> {
-  Edges { tables: @tables, unfolding: Unfolding(@links) }
+  Edges { tables: @tables, unfolding: Unfolding(proof_only(@tables.network), @links) }
 }
 
 pub type Edges<Node: Key + Copy + Owned, Tag: Key + Copy + Owned> {
   tables: Frozen<Tables<Node, Tag>>,
   unfolding: Unfolding,
 }
+  claim @unfolding.fits(@tables.network)
 
 pub Edges<Node, Tag> is Iterator {
-  fn next(edit self) -> Edge<Node, Tag>? {
-    edge = try @unfolding.next(@tables.network)
-    @tables.named(@tables.network.edges[edge])
-  }
+  fn next(edit self) -> Edge<Node, Tag>? { @tables.named(try @unfolding.next(@tables.network)) }
 }
