@@ -5,6 +5,7 @@
 
 pub module
 
+import ./names { Names }
 import ./network { Link, Network }
 import ./paths { NumberedEdge }
 import ./query { Direction, Found, Query }
@@ -21,53 +22,60 @@ pub data UnknownNode<Node> { node: Node }
 
 // A directed graph. Nodes and tags can be of any type that can be a Map's key.
 pub type Graph<Node: Key + Copy + Owned, Tag: Key + Copy + Owned> {
-  nodes: Set<Node>,
-  tags: Set<Tag>,
+  names: Names<Node, Tag>,
   edges: List<NumberedEdge>,
 }
-  claim every edge in @edges { edge.from < @nodes.size and edge.to < @nodes.size }
+  claim @names.covers_all(@edges)
 
-pub fn Graph.new() -> Graph<Node, Tag> { Graph { nodes: Set(), tags: Set(), edges: [] } }
+pub fn Graph.new() -> Graph<Node, Tag> {
+  claim result.edge_list().size == 0 and result.node_set().size == 0
+
+  Graph { names: Names(), edges: [] }
+}
 
 // Adding an edge adds its ends too, so only a node that has no edges needs this.
-pub fn Graph.add_node(edit self, node: Node) { @nodes.add(node) }
+pub fn Graph.add_node(edit self, node: Node) {
+  claim @edge_list() == (old self).edge_list()
+  claim every other: Node {
+    @node_set().has(other) == ((old self).node_set().has(other) or other == node)
+  }
 
-pub fn Graph.add_plain(edit self, from: Node, to: Node) { @add(Edge { from, to, kind: :plain }) }
+  @names.add_node(node)
+}
+
+pub fn Graph.add_plain(edit self, from: Node, to: Node) {
+  claim @has_added(old self, Edge { from, to, kind: :plain })
+
+  @add(Edge { from, to, kind: :plain })
+}
 
 // Adds an edge that enters a section. The tag says who is entering, as a call site does.
 pub fn Graph.add_open(edit self, from: Node, to: Node, tag: Tag) {
+  claim @has_added(old self, Edge { from, to, kind: :open(tag) })
+
   @add(Edge { from, to, kind: :open(tag) })
 }
 
 // Adds an edge that leaves a section, for paths whose most recent unclosed opening has this tag.
 pub fn Graph.add_close(edit self, from: Node, to: Node, tag: Tag) {
+  claim @has_added(old self, Edge { from, to, kind: :close(tag) })
+
   @add(Edge { from, to, kind: :close(tag) })
 }
 
 pub fn Graph.add(edit self, edge: Edge<Node, Tag>) {
-  from = number_of(edit @nodes, edge.from)
-  to = number_of(edit @nodes, edge.to)
-  kind: Kind<Size> = match edge.kind {
-    :plain => :plain
-    :open(tag) => :open(number_of(edit @tags, tag))
-    :close(tag) => :close(number_of(edit @tags, tag))
-  }
+  claim @has_added(old self, edge)
 
-  @edges.push(Edge { from, to, kind })
-}
-
-// Returns a name's position, after adding it if it's new.
-fn number_of<Name: Key + Copy + Owned>(edit names: Set<Name>, name: Name) -> Size {
-  if names.position(name) is some(number) { return number }
-  names.add(name)
-  names.size - 1
+  @edges.push(@names.add_edge(edge))
 }
 
 // Does the work that all queries share. The result describes the graph as it is now, so summarize
 // again after adding to it.
 pub fn Graph.summarize(take self) -> Summaries<Node, Tag> {
-  network = Network(@nodes.size, @edges)
-  Summaries { tables: Frozen.of(Tables { nodes: @nodes, tags: @tags, network }) }
+  claim result.edge_list() == (old self).edge_list() and result.node_set() == (old self).node_set()
+
+  network = Network(@names.nodes.size, @edges)
+  Summaries { tables: Frozen.of(Tables { names: @names, network }) }
 }
 
 // A graph that's ready for queries. It never changes, and is cheap to copy.
@@ -76,22 +84,14 @@ pub type Summaries<Node: Key + Copy + Owned, Tag: Key + Copy + Owned> {
 }
 
 type Tables<Node: Key + Copy + Owned, Tag: Key + Copy + Owned> {
-  nodes: Set<Node>,
-  tags: Set<Tag>,
+  names: Names<Node, Tag>,
   network: Network,
 }
-  claim @network.node_count == @nodes.size and @network.is_sound() and @network.is_complete()
+  claim @network.node_count == @names.nodes.size and @names.covers_all(@network.edges)
+  claim @network.is_sound() and @network.is_complete()
 
-fn Tables.number(self, node: Node) -> Size { @nodes.position(node) else fail UnknownNode { node } }
-
-fn Tables.named(self, edge: NumberedEdge) -> Edge<Node, Tag> {
-  kind: Kind<Tag> = match edge.kind {
-    :plain => :plain
-    :open(tag) => :open(@tags.key_at(tag))
-    :close(tag) => :close(@tags.key_at(tag))
-  }
-
-  Edge { from: @nodes.key_at(edge.from), to: @nodes.key_at(edge.to), kind }
+fn Tables.number(self, node: Node) -> Size {
+  @names.nodes.position(node) else fail UnknownNode { node }
 }
 
 // Says whether a path leads from one node to the other. Every node reaches itself.
@@ -134,19 +134,19 @@ pub type Slice<Node: Key + Copy + Owned, Tag: Key + Copy + Owned> {
   claim @found.is_sound(@tables.network)
 
 pub fn Slice.has(self, node: Node) -> Bool {
-  @tables.nodes.position(node) is some(number) and @found.arrivals.has(number)
+  @tables.names.nodes.position(node) is some(number) and @found.arrivals.has(number)
 }
 
 // Lists the slice's nodes, nearest first.
 pub fn Slice.nodes(self) -> List<Node> {
-  @found.arrivals.map((number, _) => copy @tables.nodes.key_at(number))
+  @found.arrivals.map((number, _) => copy @tables.names.nodes.key_at(number))
 }
 
 // Returns a shortest path that shows why a node is in the slice, or none if it isn't. It follows
 // the edges' own direction, so it ends at the node in a forward slice, and begins there in a
 // backward one.
 pub fn Slice.witness(self, node: Node) -> Witness<Node, Tag>? {
-  route = try @found.route(@tables.network, try @tables.nodes.position(node))
+  route = try @found.route(@tables.network, try @tables.names.nodes.position(node))
   length = if route.length == too_long { none } else { route.length }
   Witness { length, tables: @tables, links: route.links }
 }
@@ -176,5 +176,27 @@ pub type Edges<Node: Key + Copy + Owned, Tag: Key + Copy + Owned> {
   claim @unfolding.fits(@tables.network)
 
 pub Edges<Node, Tag> is Iterator {
-  fn next(edit self) -> Edge<Node, Tag>? { @tables.named(try @unfolding.next(@tables.network)) }
+  fn next(edit self) -> Edge<Node, Tag>? {
+    @tables.names.named(try @unfolding.next(@tables.network))
+  }
 }
+
+// The claims above are written in terms of these definitions, and of those in paths.stet. None of
+// them is compiled.
+
+// The edges, as they were added.
+pub spec fn Graph.edge_list(self) -> [Edge<Node, Tag>] { @names.all_named(@edges) }
+
+pub spec fn Graph.node_set(self) -> Set<Node> { @names.nodes }
+
+pub spec fn Graph.has_added(self, before: Graph<Node, Tag>, edge: Edge<Node, Tag>) -> Bool {
+  @edge_list() == before.edge_list() + [edge] and every node: Node {
+    @node_set().has(node) == (before.node_set().has(node) or node == edge.from or node == edge.to)
+  }
+}
+
+pub spec fn Summaries.edge_list(self) -> [Edge<Node, Tag>] {
+  @tables.names.all_named(@tables.network.edges)
+}
+
+pub spec fn Summaries.node_set(self) -> Set<Node> { @tables.names.nodes }

@@ -1,0 +1,124 @@
+// Shows that a path is the same thing whether it's written with names or with numbers.
+
+part of names
+
+// Each of the edge's numbers has a name.
+pub spec fn Names.covers(self, edge: NumberedEdge) -> Bool {
+  edge.from < @nodes.size and edge.to < @nodes.size and match edge.kind {
+    :plain => true
+    :open(tag) | :close(tag) => tag < @tags.size
+  }
+}
+
+pub spec fn Names.covers_all(self, edges: [NumberedEdge]) -> Bool {
+  every edge in edges { @covers(edge) }
+}
+
+pub spec fn Names.with_names(self, edge: NumberedEdge) -> Edge<Node, Tag> {
+  require @covers(edge)
+
+  kind: Kind<Tag> = match edge.kind {
+    :plain => :plain
+    :open(tag) => :open(@tags.key_at(tag))
+    :close(tag) => :close(@tags.key_at(tag))
+  }
+
+  Edge { from: @nodes.key_at(edge.from), to: @nodes.key_at(edge.to), kind }
+}
+
+pub spec fn Names.all_named(self, edges: [NumberedEdge]) -> [Edge<Node, Tag>] {
+  claim if @covers_all(edges) {
+    result.size == edges.size and every at, edge in edges { result[at] == @with_names(edge) }
+  }
+
+  last = edges.last() else return []
+  if @covers(last) { @all_named(edges[..edges.size - 1]) + [@with_names(last)] } else { [] }
+}
+
+spec fn keeps_numbers<Name: Key + Copy + Owned>(before: Set<Name>, after: Set<Name>) -> Bool {
+  before.size <= after.size and every at in 0..before.size { after.key_at(at) == before.key_at(at) }
+}
+
+pub spec fn Names.extends(self, before: Names<Node, Tag>) -> Bool {
+  keeps_numbers(before.nodes, @nodes) and keeps_numbers(before.tags, @tags)
+}
+
+// The named position is the numbered one.
+spec fn Names.are_alike(self, numbered: NumberedPosition?, named: Position<Node, Tag>?) -> Bool {
+  at = numbered else return named is none
+  named is some(other)
+    and at.node < @nodes.size
+    and @nodes.key_at(at.node) == other.node
+    and at.unclosed.size == other.unclosed.size
+    and every depth, tag in at.unclosed {
+      tag < @tags.size and @tags.key_at(tag) == other.unclosed[depth]
+    }
+}
+
+proof fn Names.steps_alike(
+  self,
+  numbered: NumberedPosition,
+  named: Position<Node, Tag>,
+  edge: NumberedEdge,
+  lenient: Bool,
+) {
+  require @covers(edge), @are_alike(numbered, named)
+  claim @are_alike(
+    after_edge(numbered, edge, lenient),
+    after_edge(named, @with_names(edge), lenient),
+  )
+}
+
+proof fn Names.walks_alike(self, from: Size, path: [NumberedEdge], lenient: Bool) {
+  require @covers_all(path), from < @nodes.size
+  claim @are_alike(
+    after_path(NumberedPosition { node: from }, path, lenient),
+    after_path(Position<Node, Tag> { node: @nodes.key_at(from) }, @all_named(path), lenient),
+  )
+
+  if path.last() is some(edge) {
+    before = path[..path.size - 1]
+    @walks_alike(from, before, lenient)
+    if after_path(NumberedPosition { node: from }, before, lenient) is some(numbered)
+        and after_path(
+          Position<Node, Tag> { node: @nodes.key_at(from) },
+          @all_named(before),
+          lenient,
+        ) is some(named) {
+      @steps_alike(numbered, named, edge, lenient)
+    }
+  }
+}
+
+pub proof fn Names.paths_alike(
+  self,
+  graph: [NumberedEdge],
+  path: [NumberedEdge],
+  from: Size,
+  to: Size,
+  rule: Rule,
+) {
+  require @covers_all(graph), every edge in path { graph.has(edge) }
+  require from < @nodes.size, to < @nodes.size
+  claim is_path(graph, path, from, to, rule)
+    == is_path(@all_named(graph), @all_named(path), @nodes.key_at(from), @nodes.key_at(to), rule)
+
+  @walks_alike(from, path, rule is :partial)
+}
+
+// Finds each of a path's edges among the graph's numbered ones.
+pub spec fn Names.all_numbered(
+  self,
+  graph: [NumberedEdge],
+  path: [Edge<Node, Tag>],
+) -> [NumberedEdge] {
+  claim every edge in result { graph.has(edge) }
+  claim if @covers_all(graph) and every edge in path { @all_named(graph).has(edge) } {
+    @all_named(result) == path
+  }
+
+  last = path.last() else return []
+  at = @all_named(graph).find(last) else return []
+  edge = graph.get(at) else return []
+  @all_numbered(graph, path[..path.size - 1]) + [edge]
+}
