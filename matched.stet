@@ -5,9 +5,12 @@
 
 pub module
 
+part witness, proofs/answers
+
 import ./names { Names }
 import ./network { Link, Network }
-import ./paths { NumberedEdge }
+import ./paths { NumberedEdge, Path, is_connected, is_path }
+import ./proofs/routes { path_has_route, route_edges, route_for, route_is_path }
 import ./query { Direction, Found, Query }
 import ./search { too_long }
 import ./unfolding { Unfolding }
@@ -97,31 +100,81 @@ fn Tables.number(self, node: Node) -> Size {
 // Says whether a path leads from one node to the other. Every node reaches itself.
 pub fn Summaries.reaches(self, from: Node, to: Node, rule: Rule = :balanced) -> Bool
     fails UnknownNode<Node> {
+  claim succeeds == @has_nodes([from, to])
+  claim if succeeds { result == is_connected(@edge_list(), from, to, rule) }
+
   @path(from, to, rule) is not none
 }
 
 // Returns a shortest path from one node to the other, if there is one.
 pub fn Summaries.path(self, from: Node, to: Node, rule: Rule = :balanced) -> Witness<Node, Tag>?
     fails UnknownNode<Node> {
+  claim succeeds == @has_nodes([from, to])
+  claim if succeeds {
+    (result is not none) == is_connected(@edge_list(), from, to, rule)
+  }
+
+  claim if succeeds and result is some(witness) {
+    is_path(@edge_list(), witness.edge_list(), from, to, rule)
+  }
+
   start = @tables.number(from)
   goal = @tables.number(to)
   found = Query { starts: [start], direction: :forward, rule }.run(@tables.network, goal)
-  Slice { tables: @tables, found }.witness(to)
+  proof @tables.finds_what_is_connected(found, to)
+  Witness.of(@tables, found, goal)
 }
 
 // Returns everything that any of the given nodes affects, including themselves.
 pub fn Summaries.forward_slice(self, from: [Node], rule: Rule = :balanced) -> Slice<Node, Tag>
     fails UnknownNode<Node> {
+  claim succeeds == @has_nodes(from)
+  claim if succeeds {
+    every node: Node {
+      result.has(node) == any start in from { is_connected(@edge_list(), start, node, rule) }
+    }
+  }
+
+  claim if succeeds {
+    every node: Node {
+      if result.witness(node) is some(witness) {
+        any start in from {
+          is_path(@edge_list(), witness.edge_list(), start, node, rule)
+        }
+      }
+    }
+  }
+
   @slice(from, :forward, rule)
 }
 
 // Returns everything that any of the given nodes depends on, including themselves.
 pub fn Summaries.backward_slice(self, to: [Node], rule: Rule = :balanced) -> Slice<Node, Tag>
     fails UnknownNode<Node> {
+  claim succeeds == @has_nodes(to)
+  claim if succeeds {
+    every node: Node {
+      result.has(node) == any end in to { is_connected(@edge_list(), node, end, rule) }
+    }
+  }
+
+  claim if succeeds {
+    every node: Node {
+      if result.witness(node) is some(witness) {
+        any end in to { is_path(@edge_list(), witness.edge_list(), node, end, rule) }
+      }
+    }
+  }
+
   @slice(to, :backward, rule)
 }
 
 fn Summaries.slice(self, nodes: [Node], direction: Direction, rule: Rule) -> Slice<Node, Tag> {
+  claim succeeds == @has_nodes(nodes)
+  claim if succeeds {
+    identical(result.tables, @tables) and @tables.asks(result.found.query, nodes, direction, rule)
+  }
+
   starts = nodes.map(node => @tables.number(node))
   Slice { tables: @tables, found: Query { starts, direction, rule }.run(@tables.network) }
 }
@@ -131,14 +184,19 @@ pub type Slice<Node: Key + Copy + Owned, Tag: Key + Copy + Owned> {
   tables: Frozen<Tables<Node, Tag>>,
   found: Found,
 }
-  claim @found.is_sound(@tables.network)
+  claim @found.is_sound(@tables.network) and @found.is_complete(@tables.network)
 
 pub fn Slice.has(self, node: Node) -> Bool {
+  claim result == @tables.should_find(@found.query, node)
+
+  proof @tables.finds_what_is_connected(@found, node)
   @tables.names.nodes.position(node) is some(number) and @found.arrivals.has(number)
 }
 
 // Lists the slice's nodes, nearest first.
 pub fn Slice.nodes(self) -> List<Node> {
+  claim every node: Node { result.has(node) == @has(node) }
+
   @found.arrivals.map((number, _) => copy @tables.names.nodes.key_at(number))
 }
 
@@ -146,39 +204,10 @@ pub fn Slice.nodes(self) -> List<Node> {
 // the edges' own direction, so it ends at the node in a forward slice, and begins there in a
 // backward one.
 pub fn Slice.witness(self, node: Node) -> Witness<Node, Tag>? {
-  route = try @found.route(@tables.network, try @tables.names.nodes.position(node))
-  length = if route.length == too_long { none } else { route.length }
-  Witness { length, tables: @tables, links: route.links }
-}
+  claim (result is not none) == @has(node)
+  claim if result is some(witness) { @tables.explains(@found.query, witness.edge_list(), node) }
 
-// A path. Its edges are worked out on demand, since even a shortest path can be exponentially
-// longer than its graph is large.
-pub type Witness<Node: Key + Copy + Owned, Tag: Key + Copy + Owned> {
-  // The number of edges, or none if that's 2^63 - 1 or more.
-  pub readonly length: Int?,
-  tables: Frozen<Tables<Node, Tag>>,
-  links: List<Link>,
-}
-  claim every link in @links { @tables.network.links.has(link) }
-
-// Lists the edges in order. If the graph isn't your own, look at `length` first, or use `iter`.
-pub fn Witness.edges(self) -> List<Edge<Node, Tag>> { @iter().list() }
-
-// Gives the edges one at a time, in memory that's bounded by the size of the summaries.
-pub fn Witness.iter(self) -> Edges<Node, Tag> {
-  Edges { tables: @tables, unfolding: Unfolding(proof_only(@tables.network), @links) }
-}
-
-pub type Edges<Node: Key + Copy + Owned, Tag: Key + Copy + Owned> {
-  tables: Frozen<Tables<Node, Tag>>,
-  unfolding: Unfolding,
-}
-  claim @unfolding.fits(@tables.network)
-
-pub Edges<Node, Tag> is Iterator {
-  fn next(edit self) -> Edge<Node, Tag>? {
-    @tables.names.named(try @unfolding.next(@tables.network))
-  }
+  Witness.of(@tables, @found, try @tables.names.nodes.position(node))
 }
 
 // The claims above are written in terms of these definitions, and of those in paths.stet. None of
@@ -195,8 +224,10 @@ pub spec fn Graph.has_added(self, before: Graph<Node, Tag>, edge: Edge<Node, Tag
   }
 }
 
-pub spec fn Summaries.edge_list(self) -> [Edge<Node, Tag>] {
-  @tables.names.all_named(@tables.network.edges)
-}
+pub spec fn Summaries.edge_list(self) -> [Edge<Node, Tag>] { @tables.edge_list() }
 
 pub spec fn Summaries.node_set(self) -> Set<Node> { @tables.names.nodes }
+
+pub spec fn Summaries.has_nodes(self, nodes: [Node]) -> Bool {
+  every node in nodes { @node_set().has(node) }
+}

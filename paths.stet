@@ -71,3 +71,15 @@ pub spec fn is_path<Node: Equal, Tag: Equal>(
     and end.node == to
     and (rule is not :balanced or end.unclosed.size == 0)
 }
+
+// Unlike a List, this can be any length.
+pub spec data Path<Node, Tag> { edges: List<Edge<Node, Tag>> }
+
+pub spec fn is_connected<Node: Equal, Tag: Equal>(
+  graph: [Edge<Node, Tag>],
+  from: Node,
+  to: Node,
+  rule: Rule,
+) -> Bool {
+  any path: Path<Node, Tag> { is_path(graph, path.edges, from, to, rule) }
+}

@@ -122,3 +122,21 @@ pub spec fn Names.all_numbered(
   edge = graph.get(at) else return []
   @all_numbered(graph, path[..path.size - 1]) + [edge]
 }
+
+// No path joins a node that has a number to one that hasn't.
+pub proof fn Names.paths_stay_inside(
+  self,
+  graph: [NumberedEdge],
+  path: [Edge<Node, Tag>],
+  from: Node,
+  lenient: Bool,
+) {
+  require @covers_all(graph), every edge in path { @all_named(graph).has(edge) }
+  claim if after_path(Position<Node, Tag> { node: from }, path, lenient) is some(end) {
+    @nodes.has(from) == @nodes.has(end.node)
+  }
+
+  if path.size > 0 {
+    @paths_stay_inside(graph, path[..path.size - 1], from, lenient)
+  }
+}

@@ -1,0 +1,101 @@
+// Puts the other proofs together, to say what a query finds in terms of the user's own graph.
+
+part of matched
+
+spec fn Tables.edge_list(self) -> [Edge<Node, Tag>] { @names.all_named(@network.edges) }
+
+// The query is the numbered form of this question.
+spec fn Tables.asks(self, query: Query, starts: [Node], direction: Direction, rule: Rule) -> Bool {
+  query.direction == direction
+    and query.rule == rule
+    and query.starts.size == starts.size
+    and every at, start in query.starts {
+      start < @names.nodes.size and @names.nodes.key_at(start) == starts[at]
+    }
+}
+
+// The path joins one of the query's starts to the node, in the query's direction.
+spec fn Tables.explains(self, query: Query, path: [Edge<Node, Tag>], node: Node) -> Bool {
+  any start in query.starts {
+    start < @names.nodes.size and @joins(query, path, @names.nodes.key_at(start), node)
+  }
+}
+
+spec fn Tables.joins(self, query: Query, path: [Edge<Node, Tag>], start: Node, node: Node) -> Bool {
+  if query.direction is :forward {
+    is_path(@edge_list(), path, start, node, query.rule)
+  } else {
+    is_path(@edge_list(), path, node, start, query.rule)
+  }
+}
+
+spec fn Tables.should_find(self, query: Query, node: Node) -> Bool {
+  any path: Path<Node, Tag> { @explains(query, path.edges, node) }
+}
+
+spec fn Tables.has_found(self, found: Found, node: Node) -> Bool {
+  @names.nodes.position(node) is some(number) and found.arrivals.has(number)
+}
+
+proof fn Tables.route_explains(self, query: Query, links: [Link], start: Size, node: Size) {
+  require start < @names.nodes.size, node < @names.nodes.size, query.starts.has(start)
+  require query.connects(@network, links, start, node)
+  claim @explains(query, @names.all_named(route_edges(@network, links)), @names.nodes.key_at(node))
+  claim @should_find(query, @names.nodes.key_at(node))
+  claim @names.covers_all(route_edges(@network, links))
+
+  from = if query.direction is :forward { start } else { node }
+  to = if query.direction is :forward { node } else { start }
+  route_is_path(@network, links, from, to, query.rule)
+  @names.paths_alike(@network.edges, route_edges(@network, links), from, to, query.rule)
+  path = Path { edges: @names.all_named(route_edges(@network, links)) }
+  prove @explains(query, path.edges, @names.nodes.key_at(node))
+}
+
+proof fn Tables.path_is_found(
+  self,
+  found: Found,
+  path: [Edge<Node, Tag>],
+  start: Size,
+  node: Node,
+) {
+  require found.is_sound(@network), found.is_complete(@network), found.query.starts.has(start)
+  require start < @names.nodes.size, @joins(found.query, path, @names.nodes.key_at(start), node)
+  claim @has_found(found, node)
+
+  is_forward = found.query.direction is :forward
+  rule = found.query.rule
+  @names.paths_stay_inside(
+    @network.edges,
+    path,
+    if is_forward { @names.nodes.key_at(start) } else { node },
+    rule is :partial,
+  )
+  if @names.nodes.position(node) is some(number) {
+    from = if is_forward { start } else { number }
+    to = if is_forward { number } else { start }
+    numbered = @names.all_numbered(@network.edges, path)
+    @names.paths_alike(@network.edges, numbered, from, to, rule)
+    path_has_route(@network, numbered, from, to, rule)
+    found.has_route_end(@network, route_for(@network, numbered), start, number)
+  }
+}
+
+proof fn Tables.finds_what_is_connected(self, found: Found, node: Node) {
+  require found.is_sound(@network), found.is_complete(@network) or @has_found(found, node)
+  claim @has_found(found, node) == @should_find(found.query, node)
+
+  if @names.nodes.position(node) is some(number) and found.route(@network, number) is some(route) {
+    @route_explains(found.query, route.links, route.start, number)
+  }
+
+  if not @has_found(found, node) {
+    prove every path: Path<Node, Tag> {
+      every start in found.query.starts {
+        not @joins(found.query, path.edges, @names.nodes.key_at(start), node)
+      }
+    } by {
+      @path_is_found(found, path.edges, start, node)
+    }
+  }
+}

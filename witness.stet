@@ -1,0 +1,69 @@
+// The paths that queries give as evidence.
+
+part of matched
+
+// A path. Its edges are worked out on demand, since even a shortest path can be exponentially
+// longer than its graph is large.
+pub type Witness<Node: Key + Copy + Owned, Tag: Key + Copy + Owned> {
+  // The number of edges, or none if that's 2^63 - 1 or more.
+  pub readonly length: Int?,
+  tables: Frozen<Tables<Node, Tag>>,
+  links: List<Link>,
+}
+  claim every link in @links { @tables.network.links.has(link) }
+  claim @tables.names.covers_all(route_edges(@tables.network, @links))
+
+fn Witness.of(tables: Frozen<Tables<Node, Tag>>, found: Found, node: Size) -> Witness<Node, Tag>? {
+  proved require found.is_sound(tables.network) and node < tables.names.nodes.size
+  claim (result is not none) == found.arrivals.has(node)
+  claim if result is some(witness) {
+    tables.explains(found.query, witness.edge_list(), tables.names.nodes.key_at(node))
+  }
+
+  route = try found.route(tables.network, node)
+  proof tables.route_explains(found.query, route.links, route.start, node)
+  length = if route.length == too_long { none } else { route.length }
+  Witness { length, tables, links: route.links }
+}
+
+// Lists the edges in order. If the graph isn't your own, look at `length` first, or use `iter`.
+pub fn Witness.edges(self) -> List<Edge<Node, Tag>> {
+  claim result == @edge_list()
+
+  @iter().list()
+}
+
+// Gives the edges one at a time, in memory that's bounded by the size of the summaries.
+pub fn Witness.iter(self) -> Edges<Node, Tag> {
+  claim result.remaining() == @edge_list()
+
+  Edges { tables: @tables, unfolding: Unfolding(proof_only(@tables.network), @links) }
+}
+
+pub type Edges<Node: Key + Copy + Owned, Tag: Key + Copy + Owned> {
+  tables: Frozen<Tables<Node, Tag>>,
+  unfolding: Unfolding,
+}
+  claim @unfolding.fits(@tables.network)
+    and @tables.names.covers_all(@unfolding.remaining(@tables.network))
+
+pub Edges<Node, Tag> is Iterator {
+  fn next(edit self) -> Edge<Node, Tag>? {
+    claim if result is some(edge) {
+      (old self).remaining() == [edge] + @remaining()
+    } else {
+      (old self).remaining().size == 0
+    }
+
+    @tables.names.named(try @unfolding.next(@tables.network))
+  }
+}
+
+// All of the path's edges, however many there are.
+pub spec fn Witness.edge_list(self) -> [Edge<Node, Tag>] {
+  @tables.names.all_named(route_edges(@tables.network, @links))
+}
+
+pub spec fn Edges.remaining(self) -> [Edge<Node, Tag>] {
+  @tables.names.all_named(@unfolding.remaining(@tables.network))
+}
