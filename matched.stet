@@ -7,6 +7,9 @@ pub module
 
 part witness, proofs/answers
 
+must terminate
+must only panic explicitly
+
 import ./names { Names }
 import ./network { Link, Network }
 import ./paths { NumberedEdge, Path, is_connected, is_path }

@@ -60,6 +60,7 @@ pub fn Network.new(node_count: Size, take edges: List<NumberedEdge>) -> Network 
 }
 
 fn Network.add(edit self, link: Link) {
+  proved require link.from < @outgoing.size and link.to < @outgoing.size
   claim @links == old @links + [link]
   claim @has_same_graph(old self) and @doors == old @doors and @stretches == old @stretches
 
@@ -125,6 +126,7 @@ fn Network.add_unmatched_links(edit self) {
 }
 
 fn closings_by_node(node_count: Size, edges: [NumberedEdge]) -> List<Closings> {
+  proved require every edge in edges { edge.from < node_count }
   claim result.size == node_count and lists_closings(result, edges, edges.size)
 
   var closings = List.filled(node_count, Closings())
@@ -188,7 +190,9 @@ fn Network.add_summaries(edit self, doors: [Doors], closings: [Closings]) {
       and @is_consistent(work, work.search.visits.size)
       and @has_begun(work.search, @node_count)
     invariant every visit in work.search.visits { @is_summarized(visit.place) }
+    decreases @node_count * @outgoing.size - work.search.visits.size
 
+    proof work.search.visits_are_bounded(@node_count, @outgoing.size)
     @extend_stretch(edit work, stretch)
     place = work.search.visits[stretch].place
     if place.stop < @node_count {
@@ -219,7 +223,7 @@ fn Network.extend_stretch(self, edit work: Work, stretch: Size) {
 
 // Makes a summary of a stretch for each door and closing edge that fit around it.
 fn Network.close_stretch(edit self, edit work: Work, stretch: Size, pairs: [(Size, Size)]) {
-  proved require @is_consistent(work, work.search.visits.size)
+  proved require stretch < work.search.visits.size and @is_consistent(work, work.search.visits.size)
   proved require every pair in pairs {
     @edges.get(pair.1) is some(edge)
       and @is_sound_link(

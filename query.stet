@@ -13,6 +13,7 @@ pub data Query { starts: List<Size>, direction: Direction, rule: Rule }
 
 fn Query.links_at(self, network: Network, stop: Size) -> [Size] {
   from network
+  proved require stop < network.outgoing.size
 
   if @direction is :forward { network.outgoing[stop] } else { network.incoming[stop] }
 }
@@ -70,7 +71,9 @@ pub fn Query.run(take self, network: Network, goal: Size? = none) -> Found {
     invariant @is_sound_so_far(network, search) and @has_begun(search, @starts.size)
     invariant lists_arrivals(network, arrivals, search.visits)
     invariant every done in search.visits { @is_extended(network, search, done.place) }
+    decreases 2 * network.outgoing.size - search.visits.size
 
+    proof search.visits_are_bounded(2, network.outgoing.size)
     stop = search.visits[visit].place.stop
     if stop < network.node_count and not arrivals.has(stop) { arrivals[stop] = visit }
     if goal == stop { break }

@@ -37,6 +37,9 @@ pub type Search {
     if mark is :visited { has_place(@visits, place) } else { has_place(@queue.items(), place) }
   }
   claim every visit in @queue.items() { @marks.has(visit.place) }
+  // No place is visited twice.
+  claim @visits.all_distinct(visit => visit.place)
+  claim every visit in @visits { @marks.get(visit.place) is some(:visited) }
 
 pub fn Search.new() -> Search {
   claim result.visits.size == 0 and result.offers.size == 0
@@ -52,6 +55,7 @@ pub fn Search.begin_at(edit self, place: Place) {
 
 // Proposes to reach a place from an earlier visit, by a link of the given length.
 pub fn Search.follow(edit self, step: Step, link_length: Length, place: Place) {
+  proved require step.visit < @visits.size
   claim @has_added(old self, Offer { place, last: step })
 
   length = total_length(@visits[step.visit].length, link_length)
@@ -87,6 +91,8 @@ pub fn Search.next(edit self) -> Size? {
   }
 
   while @queue.pop(is_shorter) is some(visit) {
+    decreases @queue.size
+
     // A place is queued again when a shorter way to it turns up.
     if @marks.put(visit.place, :visited) is some(:visited) { continue }
     @visits.push(visit)
@@ -125,4 +131,20 @@ pub spec fn Search.has_added(self, before: Search, offer: Offer) -> Bool {
 // The search has been offered more, but has visited nothing more.
 pub spec fn Search.has_grown(self, before: Search) -> Bool {
   @visits == before.visits and every place: Place { @has_seen(place) or not before.has_seen(place) }
+}
+
+// This is why a search ends: it runs out of places.
+pub proof fn Search.visits_are_bounded(self, context_count: Size, stop_count: Size) {
+  require every visit in @visits {
+    visit.place.context < context_count and visit.place.stop < stop_count
+  }
+
+  claim @visits.size <= context_count * stop_count
+
+  pigeonhole_in_range(
+    @visits,
+    visit => visit.place.context * stop_count + visit.place.stop,
+    0,
+    context_count * stop_count,
+  )
 }

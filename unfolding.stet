@@ -30,6 +30,8 @@ fn Unfolding.prepend(edit self, network: ProofOnly<Network>, link: Link) {
   proved require network.is_sound() and network.links.has(link) and @fits(network)
   claim @fits(network)
     and @remaining(network) == link_edges(network, link) + (old self).remaining(network)
+  claim work_left(network, @pieces)
+    < work_left(network, old @pieces) + 2 * link_edges(network, link).size
 
   @pieces.push(:edge(link.edge))
   if link.role is :summary(stretch) { @pieces.push(:stretch(stretch)) }
@@ -45,6 +47,7 @@ pub fn Unfolding.next(edit self, network: Network) -> NumberedEdge? {
 
   while @pieces.pop() is some(piece) {
     invariant @fits(network) and @remaining(network) == (old self).remaining(network)
+    decreases work_left(network, @pieces)
 
     match piece {
       :edge(edge) => return network.edges[edge]
@@ -80,4 +83,15 @@ spec fn stack_edges(network: Network, pieces: [Piece]) -> [NumberedEdge] {
     :edge(at) => if network.edges.get(at) is some(edge) { [edge] + below } else { below }
     :stretch(at) => stretch_edges(network, at) + below
   }
+}
+
+// Splitting a stretch into its parts makes this smaller.
+spec fn work_left(network: Network, pieces: [Piece]) -> Int {
+  claim result >= 0
+
+  pieces.sum(piece => if piece is :stretch(at) {
+    2 * stretch_edges(network, at).size + 1
+  } else {
+    0
+  })
 }

@@ -40,6 +40,7 @@ spec fn Query.is_sound_visit(
   visits: [Visit],
   count: Int,
 ) -> Bool {
+  if place.context > descending or place.stop >= network.outgoing.size { return false }
   step = last else return @starts.has(place.stop)
   earlier = visits.get(step.visit) else return false
   link = network.links.get(step.link) else return false
