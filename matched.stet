@@ -8,7 +8,6 @@ pub module
 part witness, proofs/answers
 
 must terminate
-must only panic explicitly
 
 import ./names { Names }
 import ./network { Link, Network }

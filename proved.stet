@@ -1,6 +1,11 @@
 // The package's claims rest on `is_path`, which walks a path with a stack. These laws say what that
 // means in other words, so that a slip in the definition wouldn't go unnoticed.
 
+// This covers the whole package. In matched.stet, it would make every importer prove it again for
+// their own types, and refuse their release if that search failed.
+must only panic explicitly
+
+import ./matched
 import ./paths { NumberedEdge, NumberedPosition, Rule, after_path, is_path }
 
 // The edges are the graph's, and are joined end to end. Their kinds don't matter.
