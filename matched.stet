@@ -22,8 +22,15 @@ pub type Edge<Node, Tag> = paths.Edge<Node, Tag>
 pub type Rule = paths.Rule
 
 // A query named a node that the graph doesn't have. Answering "unreachable" would hide a misspelled
-// name.
-pub data UnknownNode<Node> { node: Node }
+// name. `position` is the node's place among those that the call was given, counting from 0. It
+// doesn't hold the node itself, so that one function can query graphs of different types.
+pub data UnknownNode { position: Size }
+
+pub UnknownNode is Shown {
+  fn text(self) -> LogLine {
+    "the query's node at position {@position} isn't in the graph"
+  }
+}
 
 // A directed graph. Nodes and tags can be of any type that can be a Map's key.
 pub type Graph<Node: Key + Copy + Owned, Tag: Key + Copy + Owned> {
@@ -95,13 +102,13 @@ type Tables<Node: Key + Copy + Owned, Tag: Key + Copy + Owned> {
   claim @network.node_count == @names.nodes.size and @names.covers_all(@network.edges)
   claim @network.is_sound() and @network.is_complete()
 
-fn Tables.number(self, node: Node) -> Size {
-  @names.nodes.position(node) else fail UnknownNode { node }
+fn Tables.number(self, node: Node, position: Size) -> Size {
+  @names.nodes.position(node) else fail UnknownNode { position }
 }
 
 // Says whether a path leads from one node to the other. Every node reaches itself.
 pub fn Summaries.reaches(self, from: Node, to: Node, rule: Rule = :balanced) -> Bool
-    fails UnknownNode<Node> {
+    fails UnknownNode {
   claim succeeds == @has_nodes([from, to])
   claim if succeeds { result == is_connected(@edge_list(), from, to, rule) }
 
@@ -110,7 +117,7 @@ pub fn Summaries.reaches(self, from: Node, to: Node, rule: Rule = :balanced) -> 
 
 // Returns a shortest path from one node to the other, if there is one.
 pub fn Summaries.path(self, from: Node, to: Node, rule: Rule = :balanced) -> Witness<Node, Tag>?
-    fails UnknownNode<Node> {
+    fails UnknownNode {
   claim succeeds == @has_nodes([from, to])
   claim if succeeds {
     (result is not none) == is_connected(@edge_list(), from, to, rule)
@@ -120,8 +127,8 @@ pub fn Summaries.path(self, from: Node, to: Node, rule: Rule = :balanced) -> Wit
     is_path(@edge_list(), witness.edge_list(), from, to, rule)
   }
 
-  start = @tables.number(from)
-  goal = @tables.number(to)
+  start = @tables.number(from, 0)
+  goal = @tables.number(to, 1)
   found = Query { starts: [start], direction: :forward, rule }.run(@tables.network, goal)
   proof @tables.finds_what_is_connected(found, to)
   Witness.of(@tables, found, goal)
@@ -129,7 +136,7 @@ pub fn Summaries.path(self, from: Node, to: Node, rule: Rule = :balanced) -> Wit
 
 // Returns everything that any of the given nodes affects, including themselves.
 pub fn Summaries.forward_slice(self, from: [Node], rule: Rule = :balanced) -> Slice<Node, Tag>
-    fails UnknownNode<Node> {
+    fails UnknownNode {
   claim succeeds == @has_nodes(from)
   claim if succeeds {
     every node: Node {
@@ -152,7 +159,7 @@ pub fn Summaries.forward_slice(self, from: [Node], rule: Rule = :balanced) -> Sl
 
 // Returns everything that any of the given nodes depends on, including themselves.
 pub fn Summaries.backward_slice(self, to: [Node], rule: Rule = :balanced) -> Slice<Node, Tag>
-    fails UnknownNode<Node> {
+    fails UnknownNode {
   claim succeeds == @has_nodes(to)
   claim if succeeds {
     every node: Node {
@@ -177,7 +184,7 @@ fn Summaries.slice(self, nodes: [Node], direction: Direction, rule: Rule) -> Sli
     identical(result.tables, @tables) and @tables.asks(result.found.query, nodes, direction, rule)
   }
 
-  starts = nodes.map(node => @tables.number(node))
+  starts = List.filled_by(nodes.size, at => @tables.number(nodes[at], at))
   Slice { tables: @tables, found: Query { starts, direction, rule }.run(@tables.network) }
 }
 

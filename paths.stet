@@ -7,6 +7,16 @@ pub type Kind<Tag> = plain | open(Tag) | close(Tag)
 
 pub data Edge<Node, Tag> { from: Node, to: Node, kind: Kind<Tag> }
 
+pub Edge<Node: Shown, Tag: Shown> is Shown {
+  fn text(self) -> Text {
+    match @kind {
+      :plain => "{@from} -> {@to}"
+      :open(tag) => "{@from} -> {@to} (open {tag})"
+      :close(tag) => "{@from} -> {@to} (close {tag})"
+    }
+  }
+}
+
 // Inside the package, nodes and tags are numbered from 0.
 pub type NumberedEdge = Edge<Size, Size>
 

@@ -18,5 +18,5 @@ test "a backward witness reads forward" {
 }
 
 test "an unknown node is refused" {
-  expect two_callers().backward_slice(["typo"]) fails UnknownNode { node: "typo" }
+  expect two_callers().backward_slice(["typo"]) fails UnknownNode { position: 0 }
 }

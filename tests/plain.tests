@@ -17,9 +17,20 @@ test "a node with no edges reaches itself, and an unknown one is refused" {
   graph.add_node("alone")
   summaries = graph.summarize()
   expect summaries.reaches("alone", "alone")
-  expect summaries.reaches("alone", "typo") fails UnknownNode { node: "typo" }
-  expect summaries.reaches("typo", "typo") fails UnknownNode { node: "typo" }
-  expect summaries.forward_slice(["alone", "typo"]) fails UnknownNode { node: "typo" }
+  expect summaries.reaches("alone", "typo") fails UnknownNode { position: 1 }
+  expect summaries.reaches("typo", "typo") fails UnknownNode { position: 0 }
+  expect summaries.forward_slice(["alone", "typo"]) fails UnknownNode { position: 1 }
+}
+
+test "one function can query graphs of different types" {
+  var words = Graph<Text, Int>.new(), numbers = Graph<Int, Int>.new()
+  words.add_plain("a", "b")
+  numbers.add_plain(1, 2)
+  expect reach_in_both(words, numbers)
+}
+
+fn reach_in_both(words: Graph<Text, Int>, numbers: Graph<Int, Int>) -> Bool {
+  words.summarize().reaches("a", "b") and numbers.summarize().reaches(1, 2)
 }
 
 test "an empty graph has an empty slice" {

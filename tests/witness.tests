@@ -11,6 +11,12 @@ test "a witness spells out the edges inside a section" {
   ]
 }
 
+test "edges can be printed" {
+  witness = try two_callers().path("a calls", "a resumes")
+  expect witness.edges().map(edge => "{edge}")
+    == ["a calls -> in (open a)", "in -> out", "out -> a resumes (close a)"]
+}
+
 test "a start's witness is empty, and a node outside the slice has none" {
   slice = two_callers().forward_slice(["a calls"])
   expect (try slice.witness("a calls")).edges() == []
