@@ -196,8 +196,14 @@ fn Network.add_summaries(edit self, doors: [Doors], closings: [Closings]) {
     @extend_stretch(edit work, stretch)
     place = work.search.visits[stretch].place
     if place.stop < @node_count {
-      @close_stretch(edit work, stretch, matching_pairs(doors[place.context], closings[place.stop]))
+      pairs = matching_pairs(doors[place.context], closings[place.stop])
+      spec before = self
+      @close_stretch(edit work, stretch, pairs)
+      proof @pairs_cover_closings(doors, closings, place, pairs)
+      proof @summaries_stay(before, work.search.visits[..stretch])
     }
+
+    prove @is_summarized(place)
   }
 
   @stretches = work.search.visits

@@ -210,3 +210,31 @@ spec fn lists_ends(positions: [Size], stretches: [Visit], stop: Int) -> Bool {
       stretch.place.stop != stop or any other in positions { other == at }
     }
 }
+
+// The prover can find this by itself, but it takes seconds, in each importer's release too.
+proof fn Network.pairs_cover_closings(
+  self,
+  doors: [Doors],
+  closings: [Closings],
+  place: Place,
+  pairs: [(Size, Size)],
+) {
+  require @lists_doors(doors),
+    closings.size == @node_count,
+    lists_closings(closings, @edges, @edges.size)
+  require place.context < @node_count, place.stop < @node_count
+  require every tag, _ in doors[place.context] {
+    has_pairs_for(tag, doors[place.context], closings[place.stop], pairs)
+  }
+
+  require every pair in pairs {
+    @edges.get(pair.1) is some(edge) and @has_link(pair.0, edge.to)
+  }
+
+  claim @is_summarized(place)
+}
+
+proof fn Network.summaries_stay(self, before: Network, stretches: [Visit]) {
+  require @has_grown(before), every stretch in stretches { before.is_summarized(stretch.place) }
+  claim every stretch in stretches { @is_summarized(stretch.place) }
+}
