@@ -131,11 +131,37 @@ test "generated graphs agree with the model" (edges: List<(Node, Node, KindNumbe
 }
 
 // Generated graphs tend to be dense, and it's in sparse ones that paths get long.
-test "sparse graphs agree with the model" (seed: u64) {
+fn sparse_edges(seed: u64) -> List<Edge<Int, Int>> {
   var rng = random.new(seed)
-  edges = List.filled_by(12 + rng.below(20), _ => {
+  List.filled_by(12 + rng.below(20), _ => {
     Edge<Int, Int> { from: rng.below(10), to: rng.below(10), kind: kinds[rng.below(kinds.size)] }
   })
+}
 
-  expect_agreement(10, edges)
+test "sparse graphs agree with the model" (seed: u64) { expect_agreement(10, sparse_edges(seed)) }
+
+test "a slice from several nodes goes by the distance to the nearest" (
+  seed: u64,
+  starts: List<Node>,
+  rule: Rule,
+  is_forward: Bool,
+) {
+  edges = sparse_edges(seed)
+  summaries = summarize(10, edges)
+  slice = if is_forward {
+    summaries.forward_slice(starts, rule)
+  } else {
+    summaries.backward_slice(starts, rule)
+  }
+
+  distances = rule_distances(10, edges, rule)
+  var nearest = Map<Int, Int>()
+  for node in 0..10 {
+    ends = starts.map(start => if is_forward { (Int(start), node) } else { (node, Int(start)) })
+    nearest[node] = ends.filter_map(pair => distances.get(pair)).min() else continue
+    expect (try slice.witness(node)).length == nearest[node]
+  }
+
+  expect slice.nodes().sorted() == nearest.keys()
+  expect slice.nodes().map(node => nearest[node]).is_sorted()
 }
