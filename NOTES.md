@@ -11,3 +11,10 @@
 4. Every query finishes, even when sections enter themselves.
 5. With only plain edges, the answers are those of ordinary reachability.
 6. Forward and backward agree: b is in a's forward slice exactly when a is in b's backward slice.
+
+## Other rules
+- `UnknownNode` gives the position of the first unknown node among those that the call was given, counting from 0.
+- `slice.has` and `slice.witness` don't fail on an unknown node. It's just not in the slice.
+- A slice from no nodes is empty, and repeating a node or an edge changes no answer.
+- Which of several equally short witnesses is returned isn't specified, and nor is the order of equally near nodes. Lengths of 2^63 - 1 edges or more all count as equal.
+- A backward slice's witness reads in the edges' own direction, so it begins at the node and ends at one of the given nodes.
