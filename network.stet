@@ -86,7 +86,6 @@ fn Network.add_level_links(edit self) -> List<Doors> {
   var doors = List.filled(@node_count, Doors())
   for edge in 0..@edges.size {
     invariant @has_same_graph(old self) and @lists_doors(doors) and @has_level_links(edge)
-    invariant every link in @links { link.role is :level and @is_sound_link(link, []) }
 
     Edge { from, to, kind } = @edges[edge]
     match kind {
@@ -111,7 +110,6 @@ fn Network.add_unmatched_links(edit self) {
 
   for edge in 0..@edges.size {
     invariant @has_same_graph(old self) and @is_sound()
-    invariant @has_level_links(@edges.size) and @has_unmatched_links(edge) and @has_all_summaries()
 
     Edge { from, to, kind } = @edges[edge]
     match kind {

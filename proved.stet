@@ -82,7 +82,6 @@ pub proof fn no_wrong_door(
   }
 
   beginnings_are_walked(path, from, rule is :partial, exit + 1)
-  prove path[..exit + 1][..exit] == path[..exit]
   if path[entry].kind is :open(tag) {
     tag_stays_open(path, from, rule is :partial, entry, exit, tag)
   }
@@ -111,8 +110,6 @@ proof fn tag_stays_open(
   claim if after_path(NumberedPosition { node: from }, path[..exit], lenient) is some(at) {
     at.unclosed.get(at.unclosed.size - 1 - (depth(path[..exit]) - depth(path[..entry + 1]))) == tag
   }
-
-  prove path[..exit][..exit - 1] == path[..exit - 1]
 
   if exit > entry + 1 { tag_stays_open(path, from, lenient, entry, exit - 1, tag) }
 }

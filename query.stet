@@ -92,7 +92,6 @@ fn Query.extend(self, network: Network, edit search: Search, visit: Size) {
   place = search.visits[visit].place
   positions = @links_at(network, place.stop)
   for count, at in positions {
-    invariant @is_sound_so_far(network, search) and search.has_grown(old search)
     invariant every done in positions[..count] { @has_followed(search, place, network.links[done]) }
 
     link = network.links[at]
@@ -116,6 +115,7 @@ pub fn Found.route(self, network: Network, node: Size) -> Route? {
   var at = try @arrivals.get(node), links = List<Link>()
   length = @visits[at].length
   while @visits[at].last is some(step) {
+    // The links so far are the rest of a route that obeys the rule.
     invariant at < @visits.size and @query.leads_on(network, links, @visits[at].place, node)
     decreases at
 

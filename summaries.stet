@@ -29,7 +29,6 @@ fn matching_pairs(doors: Doors, closings: Closings) -> List<(Size, Size)> {
   var pairs = List<(Size, Size)>()
   tags = if doors.size < closings.size { doors.keys() } else { closings.keys() }
   for at, tag in tags {
-    invariant every pair in pairs { is_matching_pair(doors, closings, pair) }
     invariant every done in tags[..at] { has_pairs_for(done, doors, closings, pairs) }
 
     door = doors.get(tag) else continue
@@ -83,8 +82,6 @@ fn Network.add_summaries(edit self, doors: [Doors], closings: [Closings]) {
       proof @pairs_cover_closings(doors, closings, place, pairs)
       proof @summaries_stay(before, work.search.visits[..stretch])
     }
-
-    prove @is_summarized(place)
   }
 
   @stretches = work.search.visits
@@ -124,10 +121,8 @@ fn Network.close_stretch(edit self, edit work: Work, stretch: Size, pairs: [(Siz
   claim every pair in pairs { @has_link(pair.0, @edges[pair.1].to) }
 
   length = total_length(work.search.visits[stretch].length, 1)
-  for at, (door, edge) in pairs {
+  for (door, edge) in pairs {
     invariant @has_grown(old self) and work.search.has_grown(old work.search)
-    invariant @is_consistent(work, work.search.visits.size)
-    invariant every pair in pairs[..at] { @has_link(pair.0, @edges[pair.1].to) }
 
     // Stretches come shortest first, so a later summary with the same ends is no better.
     to = @edges[edge].to

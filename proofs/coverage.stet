@@ -74,15 +74,10 @@ proof fn section_has_summary(
     :balanced,
   )
 
-  prove any link in network.links { link.role is :level and link.edge == opening.edge }
-
   if network.links.first_where(link => link.role is :level and link.edge == opening.edge)
       is some(to_door) {
     prove network.is_door(to_door.to, opening.to, tag)
     level_route_has_stretch(network, inside, opening.to, closing.from)
-    prove network.is_summarized(Place { context: opening.to, stop: closing.from })
-    prove network.has_link(to_door.to, closing.to)
-    unfold summarized(network, opening, closing.to)
   }
 }
 
@@ -134,15 +129,13 @@ proof fn closing_keeps_up(
     summary = summarized(network, links[last], edge.to)
     nothing_entered(network, inside)
     entered_joins(network, links[..last + 1], inside)
-    prove links[..last + 1] + inside == links
     prove at.unclosed == entered(network, links[..last + 1])
     prove at.unclosed == entered(network, links[..last]) + [tag]
+
+    // What came after the last `enter` link is a balanced route, so the network has summarized it.
     prove is_route(network, inside, links[last].to, edge.from, :balanced)
     section_has_summary(network, links[last], inside, edge, tag)
     nothing_entered(network, summary)
-    entered_joins(network, links[..last], summary)
-    prove is_route(network, links[..last], from, links[last].from, midway(rule))
-    prove is_route(network, links[..last] + summary, from, next.node, midway(rule))
   }
 }
 

@@ -93,8 +93,6 @@ proof fn Query.step_back(
 ) {
   require @leads_on(network, links, to, node), network.links.has(link), @is_step(from, link, to)
   claim @leads_on(network, links + [link], from, node)
-
-  prove (links + [link]).reversed() == [link] + links.reversed()
 }
 
 // The search visited every start, and followed every link that it could.

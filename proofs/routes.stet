@@ -117,8 +117,6 @@ proof fn stretch_is_balanced(network: Network, at: Int) {
     stretch_is_balanced(network, step.visit)
     if link.role is :summary(inner) { stretch_is_balanced(network, inner) }
     level_link_is_walked(network, link, [], false)
-    prove stretch_edges(network, at)
-      == stretch_edges(network, step.visit) + link_edges(network, link)
     walks_join(
       position(network, stretch.place.context, []),
       stretch_edges(network, step.visit),
