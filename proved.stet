@@ -65,6 +65,34 @@ pub spec fn stays_inside(path: [NumberedEdge], entry: Int, exit: Int) -> Bool {
     and every at in entry + 1..=exit { depth(path[..at]) >= depth(path[..entry + 1]) }
 }
 
+// Counting brackets, each closing edge comes while some opening is still unclosed.
+pub spec fn closes_only_what_is_open(path: [NumberedEdge]) -> Bool {
+  every at, edge in path { edge.kind is not :close(_) or depth(path[..at]) > 0 }
+}
+
+// Only a partial path leaves a section that it didn't enter, and a balanced one leaves them all.
+pub proof fn brackets_add_up(
+  graph: [NumberedEdge],
+  path: [NumberedEdge],
+  from: Size,
+  to: Size,
+  rule: Rule,
+) {
+  require is_path(graph, path, from, to, rule)
+  claim if rule is :balanced | :unfinished { closes_only_what_is_open(path) }
+  claim if rule is :balanced { depth(path) == 0 }
+
+  depth_is_unclosed(path, from)
+}
+
+proof fn depth_is_unclosed(path: [NumberedEdge], from: Size) {
+  claim if after_path(NumberedPosition { node: from }, path, false) is some(end) {
+    end.unclosed.size == depth(path) and closes_only_what_is_open(path)
+  }
+
+  if path.size > 0 { depth_is_unclosed(path[..path.size - 1], from) }
+}
+
 // Under every rule, the edge that ends a section has the tag of the edge that began it.
 pub proof fn no_wrong_door(
   graph: [NumberedEdge],
