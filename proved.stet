@@ -6,7 +6,9 @@
 must only panic explicitly
 
 import ./matched
-import ./paths { NumberedEdge, NumberedPosition, Rule, after_path, is_path }
+import ./paths {
+  NumberedEdge, NumberedPosition, Rule, after_path, is_path, walks_inside, walks_join,
+}
 
 // The edges are the graph's, and are joined end to end. Their kinds don't matter.
 pub spec fn is_ordinary_path(
@@ -93,6 +95,21 @@ proof fn depth_is_unclosed(path: [NumberedEdge], from: Size) {
   if path.size > 0 { depth_is_unclosed(path[..path.size - 1], from) }
 }
 
+// Counting brackets, the edge at `exit` is where the section that opens at `entry` could end.
+pub spec fn is_pair(path: [NumberedEdge], entry: Int, exit: Int) -> Bool {
+  exit < path.size
+    and stays_inside(path, entry, exit)
+    and depth(path[..exit]) == depth(path[..entry + 1])
+}
+
+pub spec fn tags_agree(opening: NumberedEdge, closing: NumberedEdge) -> Bool {
+  if opening.kind is :open(opened) and closing.kind is :close(closed) {
+    opened == closed
+  } else {
+    true
+  }
+}
+
 // Under every rule, the edge that ends a section has the tag of the edge that began it.
 pub proof fn no_wrong_door(
   graph: [NumberedEdge],
@@ -103,11 +120,8 @@ pub proof fn no_wrong_door(
   entry: Int,
   exit: Int,
 ) {
-  require is_path(graph, path, from, to, rule), exit < path.size
-  require stays_inside(path, entry, exit), depth(path[..exit]) == depth(path[..entry + 1])
-  claim if path[entry].kind is :open(opened) and path[exit].kind is :close(closed) {
-    opened == closed
-  }
+  require is_path(graph, path, from, to, rule), is_pair(path, entry, exit)
+  claim tags_agree(path[entry], path[exit])
 
   beginnings_are_walked(path, from, rule is :partial, exit + 1)
   if path[entry].kind is :open(tag) {
@@ -140,4 +154,104 @@ proof fn tag_stays_open(
   }
 
   if exit > entry + 1 { tag_stays_open(path, from, lenient, entry, exit - 1, tag) }
+}
+
+// The laws above are all that's asked of a path. Whatever keeps them is allowed.
+pub proof fn well_matched_paths_are_allowed(
+  graph: [NumberedEdge],
+  path: [NumberedEdge],
+  from: Size,
+  to: Size,
+  rule: Rule,
+) {
+  require is_ordinary_path(graph, path, from, to), pairs_agree(path)
+  require rule is :partial or closes_only_what_is_open(path)
+  require rule is not :balanced or depth(path) == 0
+  claim is_path(graph, path, from, to, rule)
+
+  well_matched_is_walked(path, from, to, rule is :partial, path.size)
+  walks_are_joined(path, from, to, rule is :partial)
+  depth_is_unclosed(path, from)
+}
+
+pub spec fn pairs_agree(path: [NumberedEdge]) -> Bool {
+  every exit in 0..path.size {
+    every entry in 0..exit {
+      not is_pair(path, entry, exit) or tags_agree(path[entry], path[exit])
+    }
+  }
+}
+
+proof fn well_matched_is_walked(
+  path: [NumberedEdge],
+  from: Size,
+  to: Size,
+  lenient: Bool,
+  size: Int,
+) {
+  require 0 <= size <= path.size, is_joined(path, from, to), pairs_agree(path)
+  require lenient or closes_only_what_is_open(path)
+  decreases size
+  claim after_path(NumberedPosition { node: from }, path[..size], lenient) is some(at)
+    and at.node == if size == 0 { from } else { path[size - 1].to }
+
+  if size > 0 {
+    well_matched_is_walked(path, from, to, lenient, size - 1)
+    depth_is_unclosed(path[..size - 1], from)
+    open_tag_has_entry(path, from, lenient, size - 1, 0)
+  }
+}
+
+// The tag that's `below` places under the top of the walker's stack came from an opening edge whose
+// section is still open.
+proof fn open_tag_has_entry(
+  path: [NumberedEdge],
+  from: Size,
+  lenient: Bool,
+  exit: Int,
+  below: Int,
+) {
+  require 0 <= exit <= path.size, below >= 0
+  decreases exit
+  claim if after_path(NumberedPosition { node: from }, path[..exit], lenient) is some(at)
+      and at.unclosed.get(at.unclosed.size - 1 - below) is some(tag) {
+    any entry in 0..exit {
+      path[entry].kind == :open(tag)
+        and stays_inside(path, entry, exit)
+        and depth(path[..exit]) == depth(path[..entry + 1]) + below
+    }
+  }
+
+  if exit > 0 {
+    earlier = match path[exit - 1].kind {
+      :plain => below
+      :open(_) => below - 1
+      :close(_) => below + 1
+    }
+
+    if earlier >= 0 { open_tag_has_entry(path, from, lenient, exit - 1, earlier) }
+  }
+}
+
+// Without counting anything: a balanced path between an opening and a closing edge makes a path,
+// under every rule, exactly if their tags are equal.
+pub proof fn sections_can_be_crossed(
+  graph: [NumberedEdge],
+  opening: NumberedEdge,
+  inside: [NumberedEdge],
+  closing: NumberedEdge,
+  rule: Rule,
+) {
+  require graph.has(opening),
+    opening.kind is :open(_),
+    graph.has(closing),
+    closing.kind is :close(_)
+  require is_path(graph, inside, opening.to, closing.from, :balanced)
+  claim is_path(graph, [opening] + inside + [closing], opening.from, closing.to, rule)
+    == tags_agree(opening, closing)
+
+  walks_join(NumberedPosition { node: opening.from }, [opening], inside, rule is :partial)
+  if opening.kind is :open(tag) {
+    walks_inside([tag], NumberedPosition { node: opening.to }, inside, rule is :partial)
+  }
 }
