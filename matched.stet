@@ -12,9 +12,9 @@ must terminate
 import ./names { Names }
 import ./network { Link, Network }
 import ./paths { NumberedEdge, Path, is_connected, is_path }
-import ./proofs/routes { path_has_route, route_edges, route_for, route_is_path }
+import ./proofs/routes { path_has_route, route_edges, route_for, route_is_measured, route_is_path }
 import ./query { Direction, Found, Query }
-import ./search { too_long }
+import ./search { capped, too_long }
 import ./unfolding { Unfolding }
 
 pub type Kind<Tag> = paths.Kind<Tag>

@@ -4,8 +4,8 @@ part proofs/query
 
 import ./network { Link, Network, Role }
 import ./paths { Rule }
-import ./proofs/routes { is_route }
-import ./search { Length, Place, Search, Step, Visit, has_place }
+import ./proofs/routes { is_route, route_length }
+import ./search { Length, Place, Search, Step, Visit, capped, has_place }
 
 pub type Direction = forward | backward
 
@@ -112,11 +112,14 @@ pub fn Found.route(self, network: Network, node: Size) -> Route? {
     @query.starts.has(route.start) and @query.connects(network, route.links, route.start, node)
   }
 
+  claim if result is some(route) { route.length == capped(route_length(route.links)) }
+
   var at = try @arrivals.get(node), links = List<Link>()
   length = @visits[at].length
   while @visits[at].last is some(step) {
     // The links so far are the rest of a route that obeys the rule.
     invariant at < @visits.size and @query.leads_on(network, links, @visits[at].place, node)
+    invariant length == capped(@visits[at].length + route_length(links))
     decreases at
 
     proof @query.step_back(

@@ -7,7 +7,14 @@ pub type Length = Int where it >= 0
 
 pub const too_long: Length = Int.max_value()
 
-pub fn total_length(a: Length, b: Length) -> Length { a.checked_add(b) else too_long }
+// The Length that stands for a number of edges.
+pub spec fn capped(count: Int) -> Int { min(count, too_long) }
+
+pub fn total_length(a: Length, b: Length) -> Length {
+  claim result == capped(a + b)
+
+  a.checked_add(b) else too_long
+}
 
 // A search can visit a stop once in each context. What a context means is up to the caller.
 pub data Place { context: Size, stop: Size }
@@ -20,18 +27,16 @@ pub data Visit { place: Place, length: Length, last: Step? }
 
 type Mark = queued(Length) | visited
 
-// A way to reach a place that the caller has proposed.
-pub data Offer { place: Place, last: Step? }
-
 pub type Search {
   pub readonly visits: List<Visit> = [],
-  pub readonly offers: ProofOnly<List<Offer>> = proof_only([]),
+  // Each way to reach a place that the caller has proposed.
+  pub readonly offers: ProofOnly<List<Visit>> = proof_only([]),
   marks: Map<Place, Mark> = Map(),
   queue: Heap<Visit> = Heap(),
 }
   // Nothing is visited that wasn't offered, and a visit comes after the one that it came from.
-  claim every at, visit in @visits { @was_offered(visit) and comes_before(visit, at) }
-  claim every visit in @queue.items() { @was_offered(visit) and comes_before(visit, @visits.size) }
+  claim every at, visit in @visits { @offers.has(visit) and comes_before(visit, at) }
+  claim every visit in @queue.items() { @offers.has(visit) and comes_before(visit, @visits.size) }
   // No place is forgotten.
   claim every place, mark in @marks {
     if mark is :visited { has_place(@visits, place) } else { has_place(@queue.items(), place) }
@@ -48,7 +53,7 @@ pub fn Search.new() -> Search {
 }
 
 pub fn Search.begin_at(edit self, place: Place) {
-  claim @has_added(old self, Offer { place, last: none })
+  claim @has_added(old self, Visit { place, length: 0, last: none })
 
   @offer(Visit { place, length: 0, last: none })
 }
@@ -56,7 +61,11 @@ pub fn Search.begin_at(edit self, place: Place) {
 // Proposes to reach a place from an earlier visit, by a link of the given length.
 pub fn Search.follow(edit self, step: Step, link_length: Length, place: Place) {
   proved require step.visit < @visits.size
-  claim @has_added(old self, Offer { place, last: step })
+  claim @has_added(old self, Visit {
+    place,
+    length: total_length(@visits[step.visit].length, link_length),
+    last: step,
+  })
 
   length = total_length(@visits[step.visit].length, link_length)
   @offer(Visit { place, length, last: step })
@@ -64,9 +73,9 @@ pub fn Search.follow(edit self, step: Step, link_length: Length, place: Place) {
 
 fn Search.offer(edit self, visit: Visit) {
   proved require comes_before(visit, @visits.size)
-  claim @has_added(old self, Offer { place: visit.place, last: visit.last })
+  claim @has_added(old self, visit)
 
-  @offers = proof_only(@offers + [Offer { place: visit.place, last: visit.last }])
+  @offers = proof_only(@offers + [visit])
   is_best = match @marks.get(visit.place) {
     none => true
     some(:queued(length)) => visit.length < length
@@ -118,11 +127,7 @@ pub spec fn comes_before(visit: Visit, count: Int) -> Bool {
 // Whether the place has been visited or is waiting to be.
 pub spec fn Search.has_seen(self, place: Place) -> Bool { @marks.has(place) }
 
-pub spec fn Search.was_offered(self, visit: Visit) -> Bool {
-  @offers.has(Offer { place: visit.place, last: visit.last })
-}
-
-pub spec fn Search.has_added(self, before: Search, offer: Offer) -> Bool {
+pub spec fn Search.has_added(self, before: Search, offer: Visit) -> Bool {
   @visits == before.visits and @offers == before.offers + [offer] and every place: Place {
     @has_seen(place) == (before.has_seen(place) or place == offer.place)
   }

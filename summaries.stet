@@ -111,7 +111,13 @@ fn Network.close_stretch(edit self, edit work: Work, stretch: Size, pairs: [(Siz
   proved require every pair in pairs {
     @edges.get(pair.1) is some(edge)
       and @is_sound_link(
-        Link { from: pair.0, to: edge.to, edge: pair.1, role: :summary(stretch) },
+        Link {
+          from: pair.0,
+          to: edge.to,
+          edge: pair.1,
+          role: :summary(stretch),
+          length: total_length(work.search.visits[stretch].length, 1),
+        },
         work.search.visits,
       )
   }

@@ -10,6 +10,11 @@ pub type Witness<Node: Key + Copy + Owned, Tag: Key + Copy + Owned> {
   tables: Frozen<Tables<Node, Tag>>,
   links: List<Link>,
 }
+  claim if @length is some(count) {
+    count == @edge_list().size and count < Int.max_value()
+  } else {
+    @edge_list().size >= Int.max_value()
+  }
   claim every link in @links { @tables.network.links.has(link) }
   claim @tables.names.covers_all(route_edges(@tables.network, @links))
 
@@ -22,6 +27,7 @@ fn Witness.of(tables: Frozen<Tables<Node, Tag>>, found: Found, node: Size) -> Wi
 
   route = try found.route(tables.network, node)
   proof tables.route_explains(found.query, route.links, route.start, node)
+  proof route_is_measured(tables.network, route.links)
   length = if route.length == too_long { none } else { route.length }
   Witness { length, tables, links: route.links }
 }

@@ -9,6 +9,7 @@ pub spec fn Network.is_sound(self) -> Bool {
 
 pub spec fn Network.is_sound_link(self, link: Link, stretches: [Visit]) -> Bool {
   edge = @edges.get(link.edge) else return false
+  if link.role is not :summary(_) and link.length != 1 { return false }
   has_same_ends = link.from == edge.from and link.to == edge.to
   match (link.role, edge.kind) {
     (:level, :plain) | (:enter, :open(_)) | (:leave, :close(_)) => has_same_ends
@@ -17,6 +18,7 @@ pub spec fn Network.is_sound_link(self, link: Link, stretches: [Visit]) -> Bool 
       and @is_door(link.from, stretch.place.context, tag)
       and stretch.place.stop == edge.from
       and link.to == edge.to
+      and link.length == capped(stretch.length + 1)
     else => false
   }
 }
@@ -26,21 +28,14 @@ pub spec fn Network.is_door(self, stop: Int, entry: Int, tag: Int) -> Bool {
 }
 
 pub spec fn Network.are_sound_stretches(self, stretches: [Visit]) -> Bool {
-  every at, stretch in stretches {
-    @is_sound_stretch(stretch.place, stretch.last, stretches, at)
-  }
+  every at, stretch in stretches { @is_sound_stretch(stretch, stretches, at) }
 }
 
 // A stretch is empty, or else it adds one link to another. It only relies on the first `count`.
-pub spec fn Network.is_sound_stretch(
-  self,
-  place: Place,
-  last: Step?,
-  stretches: [Visit],
-  count: Int,
-) -> Bool {
+pub spec fn Network.is_sound_stretch(self, stretch: Visit, stretches: [Visit], count: Int) -> Bool {
+  Visit { place, length, last } = stretch
   if place.context >= @node_count { return false }
-  step = last else return place.stop == place.context
+  step = last else return place.stop == place.context and length == 0
   earlier = stretches.get(step.visit) else return false
   link = @links.get(step.link) else return false
   step.visit < count
@@ -48,6 +43,7 @@ pub spec fn Network.is_sound_stretch(
     and earlier.place.context == place.context
     and earlier.place.stop == link.from
     and place.stop == link.to
+    and length == capped(earlier.length + link.length)
 }
 
 spec fn Network.is_sound_so_far(self, search: Search) -> Bool {
@@ -55,9 +51,7 @@ spec fn Network.is_sound_so_far(self, search: Search) -> Bool {
     link.role is :level | :summary(_) and @is_sound_link(link, search.visits)
   })
     and @are_sound_stretches(search.visits)
-    and every offer in search.offers {
-      @is_sound_stretch(offer.place, offer.last, search.visits, search.visits.size)
-    }
+    and every offer in search.offers { @is_sound_stretch(offer, search.visits, search.visits.size) }
 }
 
 // Nothing that follows from the graph's edges is missing.

@@ -27,24 +27,24 @@ spec fn Query.descends(self, link: Link) -> Bool {
 pub spec fn Found.is_sound(self, network: Network) -> Bool {
   (every start in @query.starts { start < network.node_count })
     and lists_arrivals(network, @arrivals, @visits)
-    and every at, visit in @visits {
-      @query.is_sound_visit(network, visit.place, visit.last, @visits, at)
-    }
+    and every at, visit in @visits { @query.is_sound_visit(network, visit, @visits, at) }
 }
 
 spec fn Query.is_sound_visit(
   self,
   network: Network,
-  place: Place,
-  last: Step?,
+  visit: Visit,
   visits: [Visit],
   count: Int,
 ) -> Bool {
+  Visit { place, length, last } = visit
   if place.context > descending or place.stop >= network.outgoing.size { return false }
-  step = last else return @starts.has(place.stop)
+  step = last else return @starts.has(place.stop) and length == 0
   earlier = visits.get(step.visit) else return false
   link = network.links.get(step.link) else return false
-  step.visit < count and @is_step(earlier.place, link, place)
+  step.visit < count
+    and @is_step(earlier.place, link, place)
+    and length == capped(earlier.length + link.length)
 }
 
 spec fn Query.is_step(self, from: Place, link: Link, to: Place) -> Bool {
@@ -54,11 +54,9 @@ spec fn Query.is_step(self, from: Place, link: Link, to: Place) -> Bool {
 }
 
 spec fn Query.is_sound_so_far(self, network: Network, search: Search) -> Bool {
-  (every at, visit in search.visits {
-    @is_sound_visit(network, visit.place, visit.last, search.visits, at)
-  })
+  (every at, visit in search.visits { @is_sound_visit(network, visit, search.visits, at) })
     and every offer in search.offers {
-      @is_sound_visit(network, offer.place, offer.last, search.visits, search.visits.size)
+      @is_sound_visit(network, offer, search.visits, search.visits.size)
     }
 }
 

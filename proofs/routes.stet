@@ -3,7 +3,7 @@
 part coverage
 
 import ../network { Link, Network, Role }
-import ../search { Place, has_place }
+import ../search { Place, capped, has_place }
 import ../paths {
   NumberedEdge, NumberedPosition, Position, Rule, after_edge, after_path, is_path, walks_inside,
   walks_join,
@@ -59,6 +59,32 @@ pub spec fn link_edges(network: Network, link: Link) -> [NumberedEdge] {
 
 pub spec fn route_edges(network: Network, links: [Link]) -> [NumberedEdge] {
   links.flat_map(link => link_edges(network, link))
+}
+
+// What a route's links say that they add up to. It's exact until it reaches `too_long`.
+pub spec fn route_length(links: [Link]) -> Int { links.sum(link => link.length) }
+
+proof fn stretch_is_measured(network: Network, at: Int) {
+  require network.is_sound(), 0 <= at < network.stretches.size
+  decreases at
+  claim network.stretches[at].length == capped(stretch_edges(network, at).size)
+
+  if network.stretches[at].last is some(step) {
+    stretch_is_measured(network, step.visit)
+    if network.links[step.link].role is :summary(inner) { stretch_is_measured(network, inner) }
+  }
+}
+
+pub proof fn route_is_measured(network: Network, links: [Link]) {
+  require network.is_sound(), every link in links { network.links.has(link) }
+  claim capped(route_length(links)) == capped(route_edges(network, links).size)
+
+  if links.last() is some(link) {
+    before = links[..links.size - 1]
+    route_is_measured(network, before)
+    prove route_edges(network, links) == route_edges(network, before) + link_edges(network, link)
+    if link.role is :summary(inner) { stretch_is_measured(network, inner) }
+  }
 }
 
 // The tags of the sections that a route enters and doesn't leave.
