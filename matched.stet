@@ -202,9 +202,17 @@ pub fn Slice.has(self, node: Node) -> Bool {
   @tables.names.nodes.position(node) is some(number) and @found.arrivals.has(number)
 }
 
-// Lists the slice's nodes, nearest first.
+// Lists each of the slice's nodes once, nearest first.
 pub fn Slice.nodes(self) -> List<Node> {
   claim every node: Node { result.has(node) == @has(node) }
+  claim result.all_distinct(node => node)
+  claim every later in 0..result.size {
+    every earlier in 0..later {
+      @witness(result[earlier]) is some(near)
+        and @witness(result[later]) is some(far)
+        and near.is_no_longer_than(far.edge_list())
+    }
+  }
 
   @found.arrivals.map((number, _) => copy @tables.names.nodes.key_at(number))
 }
@@ -215,6 +223,11 @@ pub fn Slice.nodes(self) -> List<Node> {
 pub fn Slice.witness(self, node: Node) -> Witness<Node, Tag>? {
   claim (result is not none) == @has(node)
   claim if result is some(witness) { @tables.explains(@found.query, witness.edge_list(), node) }
+  claim if result is some(witness) {
+    @tables.names.nodes.position(node) is some(number)
+      and @found.distance(number) is some(distance)
+      and distance == capped(witness.edge_list().size)
+  }
 
   Witness.of(@tables, @found, try @tables.names.nodes.position(node))
 }

@@ -8,7 +8,7 @@
 part summaries, proofs/network
 
 import ./paths { Edge, NumberedEdge }
-import ./search { Length, Place, Search, Step, Visit, capped, has_place, total_length }
+import ./search { Length, Place, Search, Step, Visit, capped, has_place, radius, total_length }
 
 // - level: a plain edge, or an opening edge that leads to its door.
 // - summary: a balanced stretch from a door's entry, and then a closing edge with the door's tag.

@@ -5,7 +5,7 @@ part proofs/query
 import ./network { Link, Network, Role }
 import ./paths { Rule }
 import ./proofs/routes { is_route, route_length }
-import ./search { Length, Place, Search, Step, Visit, capped, has_place }
+import ./search { Length, Place, Search, Step, Visit, capped, has_place, is_nearest_first }
 
 pub type Direction = forward | backward
 
@@ -83,9 +83,9 @@ pub fn Query.run(take self, network: Network, goal: Size? = none) -> Found {
   Found { query: self, visits: search.visits, arrivals }
 }
 
-// Offers each link that the query may follow from a visit.
+// Offers each link that the query may follow from the latest visit.
 fn Query.extend(self, network: Network, edit search: Search, visit: Size) {
-  proved require @is_sound_so_far(network, search) and visit < search.visits.size
+  proved require @is_sound_so_far(network, search) and visit == search.visits.size - 1
   claim @is_sound_so_far(network, search) and search.has_grown(old search)
   claim @is_extended(network, search, search.visits[visit].place)
 
@@ -112,7 +112,9 @@ pub fn Found.route(self, network: Network, node: Size) -> Route? {
     @query.starts.has(route.start) and @query.connects(network, route.links, route.start, node)
   }
 
-  claim if result is some(route) { route.length == capped(route_length(route.links)) }
+  claim if result is some(route) {
+    route.length == capped(route_length(route.links)) and route.length == @distance(node)
+  }
 
   var at = try @arrivals.get(node), links = List<Link>()
   length = @visits[at].length

@@ -45,6 +45,10 @@ pub type Search {
   // No place is visited twice.
   claim @visits.all_distinct(visit => visit.place)
   claim every visit in @visits { @marks.get(visit.place) is some(:visited) }
+  // Places are visited nearest first.
+  claim is_nearest_first(@visits)
+  claim is_heap(@queue.items(), is_shorter)
+  claim every visit in @queue.items() { visit.length >= radius(@visits) }
 
 pub fn Search.new() -> Search {
   claim result.visits.size == 0 and result.offers.size == 0
@@ -53,14 +57,17 @@ pub fn Search.new() -> Search {
 }
 
 pub fn Search.begin_at(edit self, place: Place) {
+  proved require @visits.size == 0
   claim @has_added(old self, Visit { place, length: 0, last: none })
 
   @offer(Visit { place, length: 0, last: none })
 }
 
-// Proposes to reach a place from an earlier visit, by a link of the given length.
+// Proposes to reach a place from an earlier visit, by a link of the given length. That mustn't be
+// a shorter way than the latest visit's, since a visit is never reconsidered.
 pub fn Search.follow(edit self, step: Step, link_length: Length, place: Place) {
   proved require step.visit < @visits.size
+  proved require @visits[step.visit].length + link_length >= radius(@visits)
   claim @has_added(old self, Visit {
     place,
     length: total_length(@visits[step.visit].length, link_length),
@@ -72,7 +79,7 @@ pub fn Search.follow(edit self, step: Step, link_length: Length, place: Place) {
 }
 
 fn Search.offer(edit self, visit: Visit) {
-  proved require comes_before(visit, @visits.size)
+  proved require comes_before(visit, @visits.size) and visit.length >= radius(@visits)
   claim @has_added(old self, visit)
 
   @offers = proof_only(@offers + [visit])
@@ -117,6 +124,17 @@ fn is_shorter(a: Visit, b: Visit) -> Bool { a.length < b.length }
 
 pub spec fn has_place(visits: [Visit], place: Place) -> Bool {
   any visit in visits { visit.place == place }
+}
+
+pub spec fn is_nearest_first(visits: [Visit]) -> Bool {
+  every later in 0..visits.size {
+    every earlier in 0..later { visits[earlier].length <= visits[later].length }
+  }
+}
+
+// How far the search has got.
+pub spec fn radius(visits: [Visit]) -> Int {
+  if visits.last() is some(latest) { latest.length } else { 0 }
 }
 
 // Whether the visit came from one of the first `count` visits, if it came from any.

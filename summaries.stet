@@ -107,7 +107,8 @@ fn Network.extend_stretch(self, edit work: Work, stretch: Size) {
 
 // Makes a summary of a stretch for each door and closing edge that fit around it.
 fn Network.close_stretch(edit self, edit work: Work, stretch: Size, pairs: [(Size, Size)]) {
-  proved require stretch < work.search.visits.size and @is_consistent(work, work.search.visits.size)
+  proved require stretch == work.search.visits.size - 1
+    and @is_consistent(work, work.search.visits.size)
   proved require every pair in pairs {
     @edges.get(pair.1) is some(edge)
       and @is_sound_link(
@@ -141,6 +142,7 @@ fn Network.close_stretch(edit self, edit work: Work, stretch: Size, pairs: [(Siz
 fn Network.add_summary(edit self, edit work: Work, summary: Link) {
   proved require @is_consistent(work, work.search.visits.size)
   proved require summary.role is :summary(_) and @is_sound_link(summary, work.search.visits)
+  proved require summary.length >= radius(work.search.visits)
   claim @has_grown(old self) and work.search.has_grown(old work.search)
   claim @is_consistent(work, work.search.visits.size) and @has_link(summary.from, summary.to)
 
@@ -164,6 +166,8 @@ fn Network.extend(self, edit search: Search, step: Step) {
   proved require @is_sound_so_far(search)
   proved require step.visit < search.visits.size and step.link < @links.size
   proved require search.visits[step.visit].place.stop == @links[step.link].from
+  proved require search.visits[step.visit].length + @links[step.link].length
+    >= radius(search.visits)
   claim @is_sound_so_far(search) and search.has_grown(old search)
   claim search.has_seen(Place {
     context: search.visits[step.visit].place.context,

@@ -25,6 +25,10 @@ fn Witness.of(tables: Frozen<Tables<Node, Tag>>, found: Found, node: Size) -> Wi
     tables.explains(found.query, witness.edge_list(), tables.names.nodes.key_at(node))
   }
 
+  claim if result is some(witness) {
+    found.distance(node) is some(distance) and distance == capped(witness.edge_list().size)
+  }
+
   route = try found.route(tables.network, node)
   proof tables.route_explains(found.query, route.links, route.start, node)
   proof route_is_measured(tables.network, route.links)
@@ -68,6 +72,11 @@ pub Edges<Node, Tag> is Iterator {
 // All of the path's edges, however many there are.
 pub spec fn Witness.edge_list(self) -> [Edge<Node, Tag>] {
   @tables.names.all_named(route_edges(@tables.network, @links))
+}
+
+// Lengths of 2^63 - 1 edges or more all count as equal.
+pub spec fn Witness.is_no_longer_than(self, path: [Edge<Node, Tag>]) -> Bool {
+  @edge_list().size <= path.size or path.size >= Int.max_value()
 }
 
 pub spec fn Edges.remaining(self) -> [Edge<Node, Tag>] {

@@ -26,6 +26,7 @@ spec fn Query.descends(self, link: Link) -> Bool {
 // Each visit is to a start, or follows an allowed link from an earlier visit.
 pub spec fn Found.is_sound(self, network: Network) -> Bool {
   (every start in @query.starts { start < network.node_count })
+    and is_nearest_first(@visits)
     and lists_arrivals(network, @arrivals, @visits)
     and every at, visit in @visits { @query.is_sound_visit(network, visit, @visits, at) }
 }
@@ -64,9 +65,18 @@ spec fn lists_arrivals(network: Network, arrivals: Map<Size, Size>, visits: [Vis
   (every node, at in arrivals {
     node < network.node_count and at < visits.size and visits[at].place.stop == node
   })
-    and every visit in visits {
-      visit.place.stop >= network.node_count or arrivals.has(visit.place.stop)
+    and (every at, visit in visits {
+      visit.place.stop >= network.node_count
+        or (arrivals.get(visit.place.stop) is some(first) and first <= at)
+    })
+    and every later in 0..arrivals.size {
+      every earlier in 0..later { arrivals.value_at(earlier) < arrivals.value_at(later) }
     }
+}
+
+// The length of the way by which the search first got to a node, if it did.
+pub spec fn Found.distance(self, node: Size) -> Length? {
+  (try @visits.get(try @arrivals.get(node))).length
 }
 
 // A search could have gone from the place to the node by these links, which are listed from the
