@@ -5,7 +5,9 @@ part proofs/query
 import ./network { Link, Network, Role }
 import ./paths { Rule }
 import ./proofs/routes { is_route, route_length }
-import ./search { Length, Place, Search, Step, Visit, capped, has_place, is_nearest_first }
+import ./search {
+  Length, Place, Search, Step, Visit, capped, has_place, is_nearest_first, too_long,
+}
 
 pub type Direction = forward | backward
 

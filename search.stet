@@ -37,9 +37,16 @@ pub type Search {
   // Nothing is visited that wasn't offered, and a visit comes after the one that it came from.
   claim every at, visit in @visits { @offers.has(visit) and comes_before(visit, at) }
   claim every visit in @queue.items() { @offers.has(visit) and comes_before(visit, @visits.size) }
-  // No place is forgotten.
+  // No offer is forgotten, unless there's one that's as good.
+  claim every offer in @offers {
+    has_place(@visits, offer.place, offer.length)
+      or has_place(@queue.items(), offer.place, offer.length)
+  }
   claim every place, mark in @marks {
-    if mark is :visited { has_place(@visits, place) } else { has_place(@queue.items(), place) }
+    match mark {
+      :queued(length) => has_place(@queue.items(), place, length)
+      :visited => has_place(@visits, place, radius(@visits))
+    }
   }
   claim every visit in @queue.items() { @marks.has(visit.place) }
   // No place is visited twice.
@@ -98,12 +105,10 @@ fn Search.offer(edit self, visit: Visit) {
 // Visits the nearest place that's waiting, and returns its position in `visits`.
 pub fn Search.next(edit self) -> Size? {
   claim @offers == old @offers
-  claim every place: Place { @has_seen(place) == (old self).has_seen(place) }
   claim if result is some(at) { at == @visits.size - 1 and @visits[..at] == old @visits }
   claim if result is none {
-    @visits == old @visits and every place: Place {
-      if @has_seen(place) { has_place(@visits, place) }
-    }
+    @visits == old @visits
+      and every offer in @offers { has_place(@visits, offer.place, offer.length) }
   }
 
   while @queue.pop(is_shorter) is some(visit) {
@@ -122,8 +127,9 @@ fn is_shorter(a: Visit, b: Visit) -> Bool { a.length < b.length }
 
 // The claims above are written in terms of these definitions.
 
-pub spec fn has_place(visits: [Visit], place: Place) -> Bool {
-  any visit in visits { visit.place == place }
+// Whether one of the visits gets to the place, by a way that's no longer than the limit.
+pub spec fn has_place(visits: [Visit], place: Place, limit: Int) -> Bool {
+  any visit in visits { visit.place == place and visit.length <= limit }
 }
 
 pub spec fn is_nearest_first(visits: [Visit]) -> Bool {
@@ -142,18 +148,18 @@ pub spec fn comes_before(visit: Visit, count: Int) -> Bool {
   if visit.last is some(step) { step.visit < count } else { true }
 }
 
-// Whether the place has been visited or is waiting to be.
-pub spec fn Search.has_seen(self, place: Place) -> Bool { @marks.has(place) }
+// Whether the place has been offered, by a way that's no longer than the limit.
+pub spec fn Search.has_seen(self, place: Place, limit: Int) -> Bool {
+  has_place(@offers, place, limit)
+}
 
 pub spec fn Search.has_added(self, before: Search, offer: Visit) -> Bool {
-  @visits == before.visits and @offers == before.offers + [offer] and every place: Place {
-    @has_seen(place) == (before.has_seen(place) or place == offer.place)
-  }
+  @visits == before.visits and @offers == before.offers + [offer]
 }
 
 // The search has been offered more, but has visited nothing more.
 pub spec fn Search.has_grown(self, before: Search) -> Bool {
-  @visits == before.visits and every place: Place { @has_seen(place) or not before.has_seen(place) }
+  @visits == before.visits and before.offers.is_prefix_of(@offers)
 }
 
 // This is why a search ends: it runs out of places.

@@ -69,7 +69,7 @@ fn Network.add_summaries(edit self, doors: [Doors], closings: [Closings]) {
     invariant @has_grown(old self)
       and @is_consistent(work, work.search.visits.size)
       and @has_begun(work.search, @node_count)
-    invariant every visit in work.search.visits { @is_summarized(visit.place) }
+    invariant every visit in work.search.visits { @is_summarized(visit) }
     decreases @node_count * @outgoing.size - work.search.visits.size
 
     proof work.search.visits_are_bounded(@node_count, @outgoing.size)
@@ -79,7 +79,7 @@ fn Network.add_summaries(edit self, doors: [Doors], closings: [Closings]) {
       pairs = matching_pairs(doors[place.context], closings[place.stop])
       spec before = self
       @close_stretch(edit work, stretch, pairs)
-      proof @pairs_cover_closings(doors, closings, place, pairs)
+      proof @pairs_cover_closings(doors, closings, work.search.visits[stretch], pairs)
       proof @summaries_stay(before, work.search.visits[..stretch])
     }
   }
@@ -96,7 +96,7 @@ fn Network.extend_stretch(self, edit work: Work, stretch: Size) {
   for at, link in @outgoing[place.stop] {
     invariant @is_sound_so_far(work.search) and work.search.has_grown(old work.search)
     invariant every done in @outgoing[place.stop][..at] {
-      work.search.has_seen(Place { context: place.context, stop: @links[done].to })
+      has_followed(work.search, work.search.visits[stretch], @links[done])
     }
 
     @extend(edit work.search, Step { visit: stretch, link })
@@ -125,7 +125,9 @@ fn Network.close_stretch(edit self, edit work: Work, stretch: Size, pairs: [(Siz
 
   claim @has_grown(old self) and work.search.has_grown(old work.search)
   claim @is_consistent(work, work.search.visits.size)
-  claim every pair in pairs { @has_link(pair.0, @edges[pair.1].to) }
+  claim every pair in pairs {
+    @has_link(pair.0, @edges[pair.1].to, work.search.visits[stretch].length + 1)
+  }
 
   length = total_length(work.search.visits[stretch].length, 1)
   for (door, edge) in pairs {
@@ -142,18 +144,16 @@ fn Network.close_stretch(edit self, edit work: Work, stretch: Size, pairs: [(Siz
 fn Network.add_summary(edit self, edit work: Work, summary: Link) {
   proved require @is_consistent(work, work.search.visits.size)
   proved require summary.role is :summary(_) and @is_sound_link(summary, work.search.visits)
-  proved require summary.length >= radius(work.search.visits)
+  proved require summary.length == capped(radius(work.search.visits) + 1)
   claim @has_grown(old self) and work.search.has_grown(old work.search)
-  claim @is_consistent(work, work.search.visits.size) and @has_link(summary.from, summary.to)
+  claim @is_consistent(work, work.search.visits.size)
+    and @has_link(summary.from, summary.to, summary.length)
 
   @add(summary)
   for at, visit in work.waiting[summary.from] {
     invariant @is_sound_so_far(work.search) and work.search.has_grown(old work.search)
     invariant every done in work.waiting[summary.from][..at] {
-      work.search.has_seen(Place {
-        context: work.search.visits[done].place.context,
-        stop: summary.to,
-      })
+      has_followed(work.search, work.search.visits[done], summary)
     }
 
     @extend(edit work.search, Step { visit, link: @links.size - 1 })
@@ -169,10 +169,7 @@ fn Network.extend(self, edit search: Search, step: Step) {
   proved require search.visits[step.visit].length + @links[step.link].length
     >= radius(search.visits)
   claim @is_sound_so_far(search) and search.has_grown(old search)
-  claim search.has_seen(Place {
-    context: search.visits[step.visit].place.context,
-    stop: @links[step.link].to,
-  })
+  claim has_followed(search, search.visits[step.visit], @links[step.link])
 
   link = @links[step.link]
   entry = search.visits[step.visit].place.context

@@ -1,6 +1,6 @@
-// Shows that every path has a route, by building one as the path goes along. An opening edge adds
-// an `enter` link. If it's closed later, that link and all that came after it give way to a
-// summary.
+// Shows that every path has a route that's no longer, by building one as the path goes along. An
+// opening edge adds an `enter` link. If it's closed later, that link and all that came after it
+// give way to a summary.
 
 part of routes
 
@@ -18,7 +18,7 @@ spec fn with_edge(network: Network, links: [Link], edge: NumberedEdge) -> [Link]
   opaque
 
   if edge.kind is :close(_) and links.find_last_where(link => link.role is :enter) is some(at) {
-    return links[..at] + summarized(network, links[at], edge.to)
+    return links[..at] + summarized(network, links[at], links[at + 1..], edge.to)
   }
 
   role: Role = match edge.kind {
@@ -33,21 +33,23 @@ spec fn with_edge(network: Network, links: [Link], edge: NumberedEdge) -> [Link]
   links + [link]
 }
 
-// The link to an opening's door, and the summary from there to a node.
-spec fn summarized(network: Network, opening: Link, to: Size) -> [Link] {
+// The link to an opening's door, and a summary from there to a node that's as short as going
+// through `inside`.
+spec fn summarized(network: Network, opening: Link, inside: [Link], to: Size) -> [Link] {
   opaque
 
   to_door = network.links.first_where(link => link.role is :level and link.edge == opening.edge)
     else return []
-  summary =
-    network.links.first_where(link => link.from == to_door.to and link.to == to) else return []
+  summary = network.links.first_where(
+    link => link.from == to_door.to and link.to == to and link.length <= route_length(inside) + 1
+  ) else return []
   [to_door, summary]
 }
 
 proof fn level_route_has_stretch(network: Network, links: [Link], entry: Size, to: Size) {
   require network.has_all_summaries(), is_route(network, links, entry, to, :balanced)
-  require has_place(network.stretches, Place { context: entry, stop: entry })
-  claim has_place(network.stretches, Place { context: entry, stop: to })
+  require has_place(network.stretches, Place { context: entry, stop: entry }, 0)
+  claim has_place(network.stretches, Place { context: entry, stop: to }, route_length(links))
 
   if links.last() is some(link) {
     level_route_has_stretch(network, links[..links.size - 1], entry, link.from)
@@ -68,11 +70,12 @@ proof fn section_has_summary(
   require network.edges.has(closing), closing.kind == :close(tag)
   claim is_route(
     network,
-    summarized(network, opening, closing.to),
+    summarized(network, opening, inside, closing.to),
     opening.from,
     closing.to,
     :balanced,
   )
+  claim route_length(summarized(network, opening, inside, closing.to)) <= route_length(inside) + 2
 
   if network.links.first_where(link => link.role is :level and link.edge == opening.edge)
       is some(to_door) {
@@ -120,13 +123,15 @@ proof fn closing_keeps_up(
   require keeps_up(network, links, from, at, rule)
   require edge.kind is :close(_), 0 <= last < links.size, links[last].role is :enter
   require every later in last + 1..links.size { links[later].role is not :enter }
+
+  spec closed = links[..last] + summarized(network, links[last], links[last + 1..], edge.to)
   claim if after_edge(at, edge, rule is :partial) is some(next) {
-    keeps_up(network, links[..last] + summarized(network, links[last], edge.to), from, next, rule)
+    keeps_up(network, closed, from, next, rule) and route_length(closed) <= route_length(links) + 1
   }
 
   if after_edge(at, edge, rule is :partial) is some(next) and edge.kind is :close(tag) {
     inside = links[last + 1..]
-    summary = summarized(network, links[last], edge.to)
+    summary = summarized(network, links[last], inside, edge.to)
     nothing_entered(network, inside)
     entered_joins(network, links[..last + 1], inside)
     prove at.unclosed == entered(network, links[..last + 1])
@@ -151,6 +156,7 @@ proof fn edge_keeps_up(
   require keeps_up(network, links, from, at, rule)
   claim if after_edge(at, edge, rule is :partial) is some(next) {
     keeps_up(network, with_edge(network, links, edge), from, next, rule)
+      and route_length(with_edge(network, links, edge)) <= route_length(links) + 1
   }
 
   unfold with_edge(network, links, edge)
@@ -165,6 +171,7 @@ proof fn route_keeps_up(network: Network, path: [NumberedEdge], from: Size, rule
   require network.is_sound(), network.is_complete(), every edge in path { network.edges.has(edge) }
   claim if after_path(NumberedPosition { node: from }, path, rule is :partial) is some(end) {
     keeps_up(network, route_for(network, path), from, end, rule)
+      and route_length(route_for(network, path)) <= path.size
   }
 
   if path.last() is some(edge) {
@@ -185,6 +192,7 @@ pub proof fn path_has_route(
 ) {
   require network.is_sound(), network.is_complete(), is_path(network.edges, path, from, to, rule)
   claim is_route(network, route_for(network, path), from, to, rule)
+  claim route_length(route_for(network, path)) <= path.size
 
   route_keeps_up(network, path, from, rule)
   something_entered(network, route_for(network, path))

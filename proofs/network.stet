@@ -75,42 +75,55 @@ pub spec fn Network.has_unmatched_links(self, count: Int) -> Bool {
   }
 }
 
-// Stretches begin at every entry, go on by every link that they can, and make every summary.
+// Stretches begin at every entry, go on by every link that they can, and make every summary. None
+// could be shortened by doing so.
 pub spec fn Network.has_all_summaries(self) -> Bool {
   (every door in @doors {
-    has_place(@stretches, Place { context: door.entry, stop: door.entry })
+    has_place(@stretches, Place { context: door.entry, stop: door.entry }, 0)
   })
     and (every stretch in @stretches {
       every link in @links {
         link.from != stretch.place.stop
           or link.role is :enter | :leave
-          or has_place(@stretches, Place { context: stretch.place.context, stop: link.to })
+          or has_place(
+            @stretches,
+            Place { context: stretch.place.context, stop: link.to },
+            stretch.length + link.length,
+          )
       }
     })
-    and every stretch in @stretches { @is_summarized(stretch.place) }
+    and every stretch in @stretches { @is_summarized(stretch) }
 }
 
-// Every closing edge at the stretch's end has a summary from the door that has its tag.
-pub spec fn Network.is_summarized(self, place: Place) -> Bool {
+// Every closing edge at the stretch's end has a summary from the door that has its tag, which is no
+// longer than the two together.
+pub spec fn Network.is_summarized(self, stretch: Visit) -> Bool {
   every at, door in @doors {
     every edge in @edges {
-      door.entry != place.context
-        or edge.from != place.stop
+      door.entry != stretch.place.context
+        or edge.from != stretch.place.stop
         or edge.kind != :close(door.tag)
-        or @has_link(@node_count + at, edge.to)
+        or @has_link(@node_count + at, edge.to, stretch.length + 1)
     }
   }
 }
 
-pub spec fn Network.has_link(self, from: Int, to: Int) -> Bool {
-  any link in @links { link.from == from and link.to == to }
+pub spec fn Network.has_link(self, from: Int, to: Int, limit: Int) -> Bool {
+  any link in @links { link.from == from and link.to == to and link.length <= limit }
 }
 
-// The search has seen where each link that leaves this place leads.
-spec fn Network.is_extended(self, search: Search, place: Place) -> Bool {
+// The search has been offered each link that leaves this stretch's end.
+spec fn Network.is_extended(self, search: Search, stretch: Visit) -> Bool {
   every link in @links {
-    link.from != place.stop or search.has_seen(Place { context: place.context, stop: link.to })
+    link.from != stretch.place.stop or has_followed(search, stretch, link)
   }
+}
+
+spec fn has_followed(search: Search, stretch: Visit, link: Link) -> Bool {
+  search.has_seen(
+    Place { context: stretch.place.context, stop: link.to },
+    stretch.length + link.length,
+  )
 }
 
 // The work agrees with the network, and its first `count` stretches have been extended.
@@ -118,8 +131,10 @@ spec fn Network.is_consistent(self, work: Work, count: Int) -> Bool {
   0 <= count <= work.search.visits.size
     and @is_sound_so_far(work.search)
     and @lists_waiting(work.waiting, work.search.visits[..count])
-    and (every ends in work.summarized { @has_link(ends.0, ends.1) })
-    and every at in 0..count { @is_extended(work.search, work.search.visits[at].place) }
+    and (every ends in work.summarized {
+      @has_link(ends.0, ends.1, radius(work.search.visits) + 1)
+    })
+    and every at in 0..count { @is_extended(work.search, work.search.visits[at]) }
 }
 
 spec fn Network.has_grown(self, before: Network) -> Bool {
@@ -128,7 +143,7 @@ spec fn Network.has_grown(self, before: Network) -> Bool {
 
 spec fn Network.has_begun(self, search: Search, entry_count: Int) -> Bool {
   every door in @doors {
-    door.entry >= entry_count or search.has_seen(Place { context: door.entry, stop: door.entry })
+    door.entry >= entry_count or search.has_seen(Place { context: door.entry, stop: door.entry }, 0)
   }
 }
 
@@ -210,9 +225,11 @@ proof fn Network.pairs_cover_closings(
   self,
   doors: [Doors],
   closings: [Closings],
-  place: Place,
+  stretch: Visit,
   pairs: [(Size, Size)],
 ) {
+  spec place = stretch.place
+
   require @lists_doors(doors),
     closings.size == @node_count,
     lists_closings(closings, @edges, @edges.size)
@@ -222,13 +239,13 @@ proof fn Network.pairs_cover_closings(
   }
 
   require every pair in pairs {
-    @edges.get(pair.1) is some(edge) and @has_link(pair.0, edge.to)
+    @edges.get(pair.1) is some(edge) and @has_link(pair.0, edge.to, stretch.length + 1)
   }
 
-  claim @is_summarized(place)
+  claim @is_summarized(stretch)
 }
 
 proof fn Network.summaries_stay(self, before: Network, stretches: [Visit]) {
-  require @has_grown(before), every stretch in stretches { before.is_summarized(stretch.place) }
-  claim every stretch in stretches { @is_summarized(stretch.place) }
+  require @has_grown(before), every stretch in stretches { before.is_summarized(stretch) }
+  claim every stretch in stretches { @is_summarized(stretch) }
 }

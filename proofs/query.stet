@@ -106,7 +106,7 @@ proof fn Query.step_back(
 // The search visited every start, and followed every link that it could.
 pub spec fn Found.is_complete(self, network: Network) -> Bool {
   (every start in @query.starts {
-    has_place(@visits, Place { context: @query.first_context(), stop: start })
+    has_place(@visits, Place { context: @query.first_context(), stop: start }, too_long)
   })
     and every visit in @visits {
       every link in network.links {
@@ -117,12 +117,12 @@ pub spec fn Found.is_complete(self, network: Network) -> Bool {
 
 spec fn Found.has_followed(self, place: Place, link: Link) -> Bool {
   context = @query.context_after(place.context, link.role) else return true
-  has_place(@visits, Place { context, stop: @query.far_end(link) })
+  has_place(@visits, Place { context, stop: @query.far_end(link) }, too_long)
 }
 
 spec fn Query.has_begun(self, search: Search, count: Int) -> Bool {
   every at, start in @starts {
-    at >= count or search.has_seen(Place { context: @first_context(), stop: start })
+    at >= count or search.has_seen(Place { context: @first_context(), stop: start }, too_long)
   }
 }
 
@@ -134,7 +134,7 @@ spec fn Query.is_extended(self, network: Network, search: Search, place: Place) 
 
 spec fn Query.has_followed(self, search: Search, place: Place, link: Link) -> Bool {
   context = @context_after(place.context, link.role) else return true
-  search.has_seen(Place { context, stop: @far_end(link) })
+  search.has_seen(Place { context, stop: @far_end(link) }, too_long)
 }
 
 spec fn Query.context_at_end(self, links: [Link]) -> Size {
@@ -146,7 +146,7 @@ proof fn Found.visits_end(self, network: Network, links: [Link], start: Size, st
     @query.starts.has(start),
     @query.connects(network, links, start, stop)
   decreases links.size
-  claim has_place(@visits, Place { context: @query.context_at_end(links), stop })
+  claim has_place(@visits, Place { context: @query.context_at_end(links), stop }, too_long)
 
   if links.size > 0 {
     link = if @query.direction is :forward { links[links.size - 1] } else { links[0] }
