@@ -14,7 +14,7 @@ import ./network { Link, Network }
 import ./paths { NumberedEdge, Path, is_connected, is_path }
 import ./proofs/routes { path_has_route, route_edges, route_for, route_is_measured, route_is_path }
 import ./query { Direction, Found, Query }
-import ./search { capped, too_long }
+import ./search { Length, capped, too_long }
 import ./unfolding { Unfolding }
 
 pub type Kind<Tag> = paths.Kind<Tag>
@@ -125,6 +125,7 @@ pub fn Summaries.path(self, from: Node, to: Node, rule: Rule = :balanced) -> Wit
 
   claim if succeeds and result is some(witness) {
     is_path(@edge_list(), witness.edge_list(), from, to, rule)
+      and witness.is_unbeaten(@edge_list(), from, to, rule)
   }
 
   start = @tables.number(from, 0)
@@ -154,6 +155,14 @@ pub fn Summaries.forward_slice(self, from: [Node], rule: Rule = :balanced) -> Sl
     }
   }
 
+  claim if succeeds {
+    every node: Node {
+      if result.witness(node) is some(witness) {
+        every start in from { witness.is_unbeaten(@edge_list(), start, node, rule) }
+      }
+    }
+  }
+
   @slice(from, :forward, rule)
 }
 
@@ -171,6 +180,14 @@ pub fn Summaries.backward_slice(self, to: [Node], rule: Rule = :balanced) -> Sli
     every node: Node {
       if result.witness(node) is some(witness) {
         any end in to { is_path(@edge_list(), witness.edge_list(), node, end, rule) }
+      }
+    }
+  }
+
+  claim if succeeds {
+    every node: Node {
+      if result.witness(node) is some(witness) {
+        every end in to { witness.is_unbeaten(@edge_list(), node, end, rule) }
       }
     }
   }
@@ -194,6 +211,7 @@ pub type Slice<Node: Key + Copy + Owned, Tag: Key + Copy + Owned> {
   found: Found,
 }
   claim @found.is_sound(@tables.network) and @found.is_complete(@tables.network)
+  claim not @found.stopped_at_goal
 
 pub fn Slice.has(self, node: Node) -> Bool {
   claim result == @tables.should_find(@found.query, node)
@@ -224,9 +242,14 @@ pub fn Slice.witness(self, node: Node) -> Witness<Node, Tag>? {
   claim (result is not none) == @has(node)
   claim if result is some(witness) { @tables.explains(@found.query, witness.edge_list(), node) }
   claim if result is some(witness) {
-    @tables.names.nodes.position(node) is some(number)
-      and @found.distance(number) is some(distance)
+    @tables.distance(@found, node) is some(distance)
       and distance == capped(witness.edge_list().size)
+  }
+
+  claim if result is some(witness) {
+    every path: Path<Node, Tag> {
+      if @tables.explains(@found.query, path.edges, node) { witness.is_no_longer_than(path.edges) }
+    }
   }
 
   Witness.of(@tables, @found, try @tables.names.nodes.position(node))

@@ -5,9 +5,7 @@ part proofs/query
 import ./network { Link, Network, Role }
 import ./paths { Rule }
 import ./proofs/routes { is_route, route_length }
-import ./search {
-  Length, Place, Search, Step, Visit, capped, has_place, is_nearest_first, too_long,
-}
+import ./search { Length, Place, Search, Step, Visit, capped, has_place, is_nearest_first, radius }
 
 pub type Direction = forward | backward
 
@@ -51,14 +49,15 @@ pub type Found {
   pub readonly query: Query,
   visits: List<Visit>,
   pub readonly arrivals: Map<Size, Size>,
+  pub readonly stopped_at_goal: ProofOnly<Bool>,
 }
 
 // If there's a goal, the search stops as soon as it gets there.
 pub fn Query.run(take self, network: Network, goal: Size? = none) -> Found {
   proved require every start in @starts { start < network.node_count }
   proved require if goal is some(node) { node < network.node_count } else { true }
-  claim result.query == old self and result.is_sound(network)
-  claim result.is_complete(network) or (goal is some(node) and result.arrivals.has(node))
+  claim result.query == old self and result.is_sound(network) and result.is_complete(network)
+  claim result.stopped_at_goal == (goal is some(node) and result.arrivals.has(node))
 
   var search = Search(), arrivals = Map<Size, Size>()
   for at, start in @starts {
@@ -72,7 +71,8 @@ pub fn Query.run(take self, network: Network, goal: Size? = none) -> Found {
   while search.next() is some(visit) {
     invariant @is_sound_so_far(network, search) and @has_begun(search, @starts.size)
     invariant lists_arrivals(network, arrivals, search.visits)
-    invariant every done in search.visits { @is_extended(network, search, done.place) }
+    invariant every done in search.visits { @is_extended(network, search, done) }
+    invariant not (goal is some(node) and arrivals.has(node))
     decreases 2 * network.outgoing.size - search.visits.size
 
     proof search.visits_are_bounded(2, network.outgoing.size)
@@ -82,19 +82,22 @@ pub fn Query.run(take self, network: Network, goal: Size? = none) -> Found {
     @extend(network, edit search, visit)
   }
 
-  Found { query: self, visits: search.visits, arrivals }
+  stopped_at_goal: ProofOnly<Bool> = proof_only(goal is some(node) and arrivals.has(node))
+  Found { query: self, visits: search.visits, arrivals, stopped_at_goal }
 }
 
 // Offers each link that the query may follow from the latest visit.
 fn Query.extend(self, network: Network, edit search: Search, visit: Size) {
   proved require @is_sound_so_far(network, search) and visit == search.visits.size - 1
   claim @is_sound_so_far(network, search) and search.has_grown(old search)
-  claim @is_extended(network, search, search.visits[visit].place)
+  claim @is_extended(network, search, search.visits[visit])
 
   place = search.visits[visit].place
   positions = @links_at(network, place.stop)
   for count, at in positions {
-    invariant every done in positions[..count] { @has_followed(search, place, network.links[done]) }
+    invariant every done in positions[..count] {
+      @has_followed(search, search.visits[visit], network.links[done])
+    }
 
     link = network.links[at]
     context = @context_after(place.context, link.role) else continue

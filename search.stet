@@ -106,9 +106,10 @@ fn Search.offer(edit self, visit: Visit) {
 pub fn Search.next(edit self) -> Size? {
   claim @offers == old @offers
   claim if result is some(at) { at == @visits.size - 1 and @visits[..at] == old @visits }
-  claim if result is none {
-    @visits == old @visits
-      and every offer in @offers { has_place(@visits, offer.place, offer.length) }
+  claim if result is none { @visits == old @visits }
+  claim every offer in @offers {
+    has_place(@visits, offer.place, offer.length)
+      or (result is not none and offer.length >= radius(@visits))
   }
 
   while @queue.pop(is_shorter) is some(visit) {

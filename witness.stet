@@ -19,7 +19,8 @@ pub type Witness<Node: Key + Copy + Owned, Tag: Key + Copy + Owned> {
   claim @tables.names.covers_all(route_edges(@tables.network, @links))
 
 fn Witness.of(tables: Frozen<Tables<Node, Tag>>, found: Found, node: Size) -> Witness<Node, Tag>? {
-  proved require found.is_sound(tables.network) and node < tables.names.nodes.size
+  proved require found.is_sound(tables.network) and found.is_complete(tables.network)
+  proved require node < tables.names.nodes.size
   claim (result is not none) == found.arrivals.has(node)
   claim if result is some(witness) {
     tables.explains(found.query, witness.edge_list(), tables.names.nodes.key_at(node))
@@ -29,8 +30,17 @@ fn Witness.of(tables: Frozen<Tables<Node, Tag>>, found: Found, node: Size) -> Wi
     found.distance(node) is some(distance) and distance == capped(witness.edge_list().size)
   }
 
+  claim if result is some(witness) {
+    every path: Path<Node, Tag> {
+      if tables.explains(found.query, path.edges, tables.names.nodes.key_at(node)) {
+        witness.is_no_longer_than(path.edges)
+      }
+    }
+  }
+
   route = try found.route(tables.network, node)
   proof tables.route_explains(found.query, route.links, route.start, node)
+  proof tables.finds_the_shortest(found, tables.names.nodes.key_at(node))
   proof route_is_measured(tables.network, route.links)
   length = if route.length == too_long { none } else { route.length }
   Witness { length, tables, links: route.links }
@@ -77,6 +87,19 @@ pub spec fn Witness.edge_list(self) -> [Edge<Node, Tag>] {
 // Lengths of 2^63 - 1 edges or more all count as equal.
 pub spec fn Witness.is_no_longer_than(self, path: [Edge<Node, Tag>]) -> Bool {
   @edge_list().size <= path.size or path.size >= Int.max_value()
+}
+
+// No path between the two nodes is shorter than the witness.
+pub spec fn Witness.is_unbeaten(
+  self,
+  graph: [Edge<Node, Tag>],
+  from: Node,
+  to: Node,
+  rule: Rule,
+) -> Bool {
+  every path: Path<Node, Tag> {
+    if is_path(graph, path.edges, from, to, rule) { @is_no_longer_than(path.edges) }
+  }
 }
 
 pub spec fn Edges.remaining(self) -> [Edge<Node, Tag>] {

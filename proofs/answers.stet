@@ -37,6 +37,10 @@ spec fn Tables.has_found(self, found: Found, node: Node) -> Bool {
   @names.nodes.position(node) is some(number) and found.arrivals.has(number)
 }
 
+spec fn Tables.distance(self, found: Found, node: Node) -> Length? {
+  found.distance(try @names.nodes.position(node))
+}
+
 proof fn Tables.route_explains(self, query: Query, links: [Link], start: Size, node: Size) {
   require start < @names.nodes.size, node < @names.nodes.size, query.starts.has(start)
   require query.connects(@network, links, start, node)
@@ -59,7 +63,11 @@ proof fn Tables.path_is_found(
 ) {
   require found.is_sound(@network), found.is_complete(@network), found.query.starts.has(start)
   require start < @names.nodes.size, @joins(found.query, path, @names.nodes.key_at(start), node)
-  claim @has_found(found, node)
+  claim if @distance(found, node) is some(distance) {
+    distance <= path.size
+  } else {
+    found.stopped_at_goal
+  }
 
   is_forward = found.query.direction is :forward
   rule = found.query.rule
@@ -80,7 +88,8 @@ proof fn Tables.path_is_found(
 }
 
 proof fn Tables.finds_what_is_connected(self, found: Found, node: Node) {
-  require found.is_sound(@network), found.is_complete(@network) or @has_found(found, node)
+  require found.is_sound(@network), found.is_complete(@network)
+  require not found.stopped_at_goal or @has_found(found, node)
   claim @has_found(found, node) == @should_find(found.query, node)
 
   if @names.nodes.position(node) is some(number) and found.route(@network, number) is some(route) {
@@ -91,6 +100,26 @@ proof fn Tables.finds_what_is_connected(self, found: Found, node: Node) {
     prove every path: Path<Node, Tag> {
       every start in found.query.starts {
         not @joins(found.query, path.edges, @names.nodes.key_at(start), node)
+      }
+    } by {
+      @path_is_found(found, path.edges, start, node)
+    }
+  }
+}
+
+proof fn Tables.finds_the_shortest(self, found: Found, node: Node) {
+  require found.is_sound(@network), found.is_complete(@network)
+  claim if @distance(found, node) is some(distance) {
+    every path: Path<Node, Tag> {
+      not @explains(found.query, path.edges, node) or distance <= path.edges.size
+    }
+  }
+
+  if @distance(found, node) is some(distance) {
+    prove every path: Path<Node, Tag> {
+      every start in found.query.starts {
+        not @joins(found.query, path.edges, @names.nodes.key_at(start), node)
+          or distance <= path.edges.size
       }
     } by {
       @path_is_found(found, path.edges, start, node)

@@ -1,4 +1,5 @@
-// What it means for a query's findings to be right, and why a complete search misses no route.
+// What it means for a query's findings to be right, and why a complete search misses no route and
+// no shortcut.
 
 part of query
 
@@ -103,38 +104,43 @@ proof fn Query.step_back(
   claim @leads_on(network, links + [link], from, node)
 }
 
-// The search visited every start, and followed every link that it could.
+// The search visited every start, and followed every link that it could, as far as it had to go.
 pub spec fn Found.is_complete(self, network: Network) -> Bool {
   (every start in @query.starts {
-    has_place(@visits, Place { context: @query.first_context(), stop: start }, too_long)
+    @has_reached(Place { context: @query.first_context(), stop: start }, 0)
   })
     and every visit in @visits {
       every link in network.links {
-        @query.near_end(link) != visit.place.stop or @has_followed(visit.place, link)
+        @query.near_end(link) != visit.place.stop or @has_followed(visit, link)
       }
     }
 }
 
-spec fn Found.has_followed(self, place: Place, link: Link) -> Bool {
-  context = @query.context_after(place.context, link.role) else return true
-  has_place(@visits, Place { context, stop: @query.far_end(link) }, too_long)
+// The search got to the place within the limit, unless it had met its goal by then.
+spec fn Found.has_reached(self, place: Place, limit: Int) -> Bool {
+  has_place(@visits, place, limit) or (@stopped_at_goal and limit >= radius(@visits))
+}
+
+spec fn Found.has_followed(self, visit: Visit, link: Link) -> Bool {
+  context = @query.context_after(visit.place.context, link.role) else return true
+  @has_reached(Place { context, stop: @query.far_end(link) }, visit.length + link.length)
 }
 
 spec fn Query.has_begun(self, search: Search, count: Int) -> Bool {
   every at, start in @starts {
-    at >= count or search.has_seen(Place { context: @first_context(), stop: start }, too_long)
+    at >= count or search.has_seen(Place { context: @first_context(), stop: start }, 0)
   }
 }
 
-spec fn Query.is_extended(self, network: Network, search: Search, place: Place) -> Bool {
+spec fn Query.is_extended(self, network: Network, search: Search, visit: Visit) -> Bool {
   every link in network.links {
-    @near_end(link) != place.stop or @has_followed(search, place, link)
+    @near_end(link) != visit.place.stop or @has_followed(search, visit, link)
   }
 }
 
-spec fn Query.has_followed(self, search: Search, place: Place, link: Link) -> Bool {
-  context = @context_after(place.context, link.role) else return true
-  search.has_seen(Place { context, stop: @far_end(link) }, too_long)
+spec fn Query.has_followed(self, search: Search, visit: Visit, link: Link) -> Bool {
+  context = @context_after(visit.place.context, link.role) else return true
+  search.has_seen(Place { context, stop: @far_end(link) }, visit.length + link.length)
 }
 
 spec fn Query.context_at_end(self, links: [Link]) -> Size {
@@ -146,7 +152,7 @@ proof fn Found.visits_end(self, network: Network, links: [Link], start: Size, st
     @query.starts.has(start),
     @query.connects(network, links, start, stop)
   decreases links.size
-  claim has_place(@visits, Place { context: @query.context_at_end(links), stop }, too_long)
+  claim @has_reached(Place { context: @query.context_at_end(links), stop }, route_length(links))
 
   if links.size > 0 {
     link = if @query.direction is :forward { links[links.size - 1] } else { links[0] }
@@ -160,7 +166,11 @@ proof fn Found.visits_end(self, network: Network, links: [Link], start: Size, st
 pub proof fn Found.has_route_end(self, network: Network, links: [Link], start: Size, node: Size) {
   require @is_sound(network), @is_complete(network), node < network.node_count
   require @query.starts.has(start), @query.connects(network, links, start, node)
-  claim @arrivals.has(node)
+  claim if @distance(node) is some(distance) {
+    distance <= route_length(links)
+  } else {
+    @stopped_at_goal
+  }
 
   @visits_end(network, links, start, node)
 }
