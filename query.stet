@@ -76,14 +76,32 @@ pub fn Query.run(take self, network: Network, goal: Size? = none) -> Found {
     decreases 2 * network.outgoing.size - search.visits.size
 
     proof search.visits_are_bounded(2, network.outgoing.size)
-    stop = search.visits[visit].place.stop
-    if stop < network.node_count and not arrivals.has(stop) { arrivals[stop] = visit }
-    if goal == stop { break }
+    prove @is_sound_so_far(network, search)
+    prove every done in search.visits[..visit] { @is_extended(network, search, done) }
+    note_arrival(network, edit arrivals, search.visits)
+    if goal == search.visits[visit].place.stop { break }
+    spec before = search
     @extend(network, edit search, visit)
+    proof @extensions_stay(network, before, search, search.visits[..visit])
   }
 
   stopped_at_goal: ProofOnly<Bool> = proof_only(goal is some(node) and arrivals.has(node))
+  proof @search_is_complete(network, search, arrivals, stopped_at_goal)
   Found { query: self, visits: search.visits, arrivals, stopped_at_goal }
+}
+
+// Records the latest visit, if it's the first one to a node.
+fn note_arrival(network: Network, edit arrivals: Map<Size, Size>, visits: [Visit]) {
+  proved require visits.size > 0 and lists_arrivals(network, arrivals, visits[..visits.size - 1])
+  claim lists_arrivals(network, arrivals, visits)
+  claim every node: Size {
+    arrivals.has(node)
+      == ((old arrivals).has(node)
+        or (node < network.node_count and node == visits[visits.size - 1].place.stop))
+  }
+
+  stop = visits[visits.size - 1].place.stop
+  if stop < network.node_count and not arrivals.has(stop) { arrivals[stop] = visits.size - 1 }
 }
 
 // Offers each link that the query may follow from the latest visit.

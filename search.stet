@@ -113,10 +113,15 @@ pub fn Search.next(edit self) -> Size? {
   }
 
   while @queue.pop(is_shorter) is some(visit) {
+    invariant @visits == old @visits and @offers == old @offers
+    invariant every done in @visits { @marks.get(done.place) is some(:visited) }
     decreases @queue.size
 
     // A place is queued again when a shorter way to it turns up.
     if @marks.put(visit.place, :visited) is some(:visited) { continue }
+
+    // Without this step, the proof that no place is visited twice takes a long search.
+    prove every done in @visits { done.place != visit.place }
     @visits.push(visit)
     return @visits.size - 1
   }

@@ -73,7 +73,15 @@ fn Network.add_summaries(edit self, doors: [Doors], closings: [Closings]) {
     decreases @node_count * @outgoing.size - work.search.visits.size
 
     proof work.search.visits_are_bounded(@node_count, @outgoing.size)
+    prove @is_sound_so_far(work.search)
+    prove every at in 0..stretch { @is_extended(work.search, work.search.visits[at]) }
+    prove every ends in work.summarized {
+      @has_link(ends.0, ends.1, radius(work.search.visits) + 1)
+    }
+
+    prove every visit in work.search.visits[..stretch] { @is_summarized(visit) }
     @extend_stretch(edit work, stretch)
+    prove @has_begun(work.search, @node_count)
     place = work.search.visits[stretch].place
     if place.stop < @node_count {
       pairs = matching_pairs(doors[place.context], closings[place.stop])
@@ -82,8 +90,13 @@ fn Network.add_summaries(edit self, doors: [Doors], closings: [Closings]) {
       proof @pairs_cover_closings(doors, closings, work.search.visits[stretch], pairs)
       proof @summaries_stay(before, work.search.visits[..stretch])
     }
+
+    prove @is_summarized(work.search.visits[stretch])
+    prove every visit in work.search.visits[..stretch] { @is_summarized(visit) }
   }
 
+  proof @level_links_stay(old self)
+  proof @finished_work_is_closed(work)
   @stretches = work.search.visits
 }
 

@@ -249,3 +249,26 @@ proof fn Network.summaries_stay(self, before: Network, stretches: [Visit]) {
   require @has_grown(before), every stretch in stretches { before.is_summarized(stretch) }
   claim every stretch in stretches { @is_summarized(stretch) }
 }
+
+proof fn Network.level_links_stay(self, before: Network) {
+  require @has_grown(before), before.has_level_links(@edges.size)
+  claim @has_level_links(@edges.size)
+}
+
+proof fn Network.finished_work_is_closed(self, work: Work) {
+  require @is_consistent(work, work.search.visits.size), @has_begun(work.search, @node_count)
+  require every offer in work.search.offers {
+    has_place(work.search.visits, offer.place, offer.length)
+  }
+
+  claim every stretch in work.search.visits {
+    every link in @links {
+      link.from != stretch.place.stop
+        or has_place(
+          work.search.visits,
+          Place { context: stretch.place.context, stop: link.to },
+          stretch.length + link.length,
+        )
+    }
+  }
+}

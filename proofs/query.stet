@@ -143,6 +143,39 @@ spec fn Query.has_followed(self, search: Search, visit: Visit, link: Link) -> Bo
   search.has_seen(Place { context, stop: @far_end(link) }, visit.length + link.length)
 }
 
+proof fn Query.extensions_stay(
+  self,
+  network: Network,
+  before: Search,
+  search: Search,
+  visits: [Visit],
+) {
+  require before.offers.is_prefix_of(search.offers),
+    every visit in visits { @is_extended(network, before, visit) }
+  claim every visit in visits { @is_extended(network, search, visit) }
+}
+
+// A search that stops at its goal hasn't extended that visit, but couldn't find anything nearer.
+proof fn Query.search_is_complete(
+  self,
+  network: Network,
+  search: Search,
+  arrivals: Map<Size, Size>,
+  stopped_at_goal: Bool,
+) {
+  require @has_begun(search, @starts.size)
+  require every at, visit in search.visits {
+    @is_extended(network, search, visit) or (stopped_at_goal and at == search.visits.size - 1)
+  }
+
+  require every offer in search.offers {
+    has_place(search.visits, offer.place, offer.length)
+      or (stopped_at_goal and offer.length >= radius(search.visits))
+  }
+
+  claim Found { query: self, visits: search.visits, arrivals, stopped_at_goal }.is_complete(network)
+}
+
 spec fn Query.context_at_end(self, links: [Link]) -> Size {
   if any link in links { @descends(link) } { descending } else { @first_context() }
 }
