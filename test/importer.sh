@@ -1,0 +1,38 @@
+#!/bin/sh
+# Releases a program that imports the package and gives it types of its own. That proves many of the
+# package's claims again, so a proof that only just passes here could refuse every user's release.
+set -eu
+
+package=$PWD
+project=$(mktemp -d)
+trap 'rm -rf "$project"' EXIT
+cd "$project"
+
+stet new . tool empty
+stet add "$package" me/matched
+cat > src/main.stet <<'END'
+import me/matched { Graph }
+
+data Site { file: Text, line: Int }
+type Value = secret | local(Text)
+
+fn main() {
+  site = Site { file: "a", line: 1 }
+  var graph = Graph<Value, Site>.new()
+  graph.add_node(:secret)
+  graph.add_open(:secret, :local("in"), site)
+  graph.add_plain(:local("in"), :local("out"))
+  graph.add_close(:local("out"), :local("key"), site)
+  graph.add_close(:local("out"), :local("log"), Site { ..site, line: 2 })
+
+  summaries = graph.summarize()
+  leaks = summaries.reaches(:secret, :local("log"))
+  is_needed = summaries.backward_slice([:local("key")]).has(:secret)
+  slice = summaries.forward_slice([:secret], :unfinished)
+  witness = slice.witness(:local("key")) else panic("no witness")
+  Console.print("{leaks} {is_needed} {slice.nodes().size} {witness.edges().size}")
+}
+END
+
+stet release
+test "$(out/main)" = "false true 4 3"
