@@ -5,7 +5,7 @@
 // their own types, and refuse their release if that search failed.
 must only panic explicitly
 
-import ./matched
+import ./matched { Graph }
 import ./paths {
   NumberedEdge, NumberedPosition, Rule, after_path, is_path, walks_inside, walks_join,
 }
@@ -254,4 +254,31 @@ pub proof fn sections_can_be_crossed(
   if opening.kind is :open(tag) {
     walks_inside([tag], NumberedPosition { node: opening.to }, inside, rule is :partial)
   }
+}
+
+// A generic function is only proved for the types that it's called with. These calls have all the
+// package's claims proved for each kind of type that README.md names, as nodes and as tags.
+
+pub data Site { file: Text, line: Int }
+pub type Value = unknown | local(Text) | result_of(Site)
+
+pub fn with_numbers(node: Int, tag: Int) { make_every_call(node, tag) }
+pub fn with_texts(node: Text, tag: Text) { make_every_call(node, tag) }
+pub fn with_tuples(node: (Text, Int), tag: (Text, Int)) { make_every_call(node, tag) }
+pub fn with_records(node: Site, tag: Site) { make_every_call(node, tag) }
+pub fn with_variants(node: Value, tag: Value) { make_every_call(node, tag) }
+
+fn make_every_call<Node: Key + Copy + Owned, Tag: Key + Copy + Owned>(node: Node, tag: Tag) {
+  var graph = Graph<Node, Tag>.new()
+  graph.add_node(node)
+  graph.add_plain(node, node)
+  graph.add_open(node, node, tag)
+  graph.add_close(node, node, tag)
+
+  summaries = graph.summarize()
+  _ = summaries.reaches(node, node)
+  _ = summaries.backward_slice([node]).nodes()
+  slice = summaries.forward_slice([node])
+  _ = slice.has(node)
+  if slice.witness(node) is some(witness) { _ = witness.edges() }
 }
