@@ -1,6 +1,6 @@
 // Compares the package with a slow model that's written from SPEC.md, and shares no code with it.
 
-import matched { Edge, Kind, Rule }
+import matched { Edge, Graph, Kind, Rule }
 import random
 import ./samples { summarize }
 
@@ -71,8 +71,13 @@ fn continued(take paths: Distances, edges: [Edge<Int, Int>], balanced: Distances
 }
 
 // Walks a path with a stack of open tags, and returns the node where it ends.
-fn walk(edges: [Edge<Int, Int>], from: Int, path: [Edge<Int, Int>], rule: Rule) -> Int {
-  var at = from, unclosed = List<Int>()
+fn walk<Name: Key + Copy + Owned, Tag: Key + Copy + Owned>(
+  edges: [Edge<Name, Tag>],
+  from: Name,
+  path: [Edge<Name, Tag>],
+  rule: Rule,
+) -> Name {
+  var at = from, unclosed = List<Tag>()
   for edge in path {
     expect edges.has(edge) and edge.from == at
     at = edge.to
@@ -90,21 +95,51 @@ fn walk(edges: [Edge<Int, Int>], from: Int, path: [Edge<Int, Int>], rule: Rule) 
   at
 }
 
-fn expect_agreement(node_count: Size, edges: [Edge<Int, Int>]) {
-  for rule in Rule.all { expect_agreement_under(rule, node_count, edges) }
+pub fn expect_agreement(node_count: Size, edges: [Edge<Int, Int>]) {
+  expect_agreement_as(List.filled_by(node_count, node => node), [0, 1], edges)
 }
 
-fn expect_agreement_under(rule: Rule, node_count: Size, edges: [Edge<Int, Int>]) {
-  summaries = summarize(node_count, edges)
-  distances = rule_distances(node_count, edges, rule)
-  backward_slices = List.filled_by(node_count, to => summaries.backward_slice([to], rule))
-  for from in 0..node_count {
+// The model sees the edges' numbers, and the package sees the nodes and tags at those positions.
+pub fn expect_agreement_as<Name: Key + Copy + Owned, Tag: Key + Copy + Owned>(
+  nodes: [Name],
+  tags: [Tag],
+  edges: [Edge<Int, Int>],
+) {
+  named = edges.map(edge => {
+    kind: Kind<Tag> = match edge.kind {
+      :plain => :plain
+      :open(tag) => :open(tags[tag])
+      :close(tag) => :close(tags[tag])
+    }
+
+    Edge<Name, Tag> { from: nodes[edge.from], to: nodes[edge.to], kind }
+  })
+
+  for rule in Rule.all {
+    expect_distances(nodes, named, rule, rule_distances(nodes.size, edges, rule))
+  }
+}
+
+fn expect_distances<Name: Key + Copy + Owned, Tag: Key + Copy + Owned>(
+  nodes: [Name],
+  edges: [Edge<Name, Tag>],
+  rule: Rule,
+  distances: Distances,
+) {
+  var graph = Graph<Name, Tag>.new()
+  for edge in edges { graph.add(edge) }
+  for node in nodes { graph.add_node(node) }
+  summaries = graph.summarize()
+  backward_slices = nodes.map(to => summaries.backward_slice([to], rule))
+  for start, from in nodes {
     slice = summaries.forward_slice([from], rule)
-    for to in 0..node_count {
-      distance = distances.get((from, to))
+    listed = slice.nodes()
+    for end, to in nodes {
+      distance = distances.get((start, end))
       expect summaries.reaches(from, to, rule) == (distance is not none)
       expect slice.has(to) == (distance is not none)
-      backward = backward_slices[to]
+      expect listed.count(node => node == to) == if distance is none { 0 } else { 1 }
+      backward = backward_slices[end]
       expect backward.has(from) == (distance is not none)
       for found in [summaries.path(from, to, rule), slice.witness(to), backward.witness(from)] {
         expect (found is none) == (distance is none)
@@ -131,7 +166,7 @@ test "generated graphs agree with the model" (edges: List<(Node, Node, KindNumbe
 }
 
 // Generated graphs tend to be dense, and it's in sparse ones that paths get long.
-fn sparse_edges(seed: u64) -> List<Edge<Int, Int>> {
+pub fn sparse_edges(seed: u64) -> List<Edge<Int, Int>> {
   var rng = random.new(seed)
   List.filled_by(12 + rng.below(20), _ => {
     Edge<Int, Int> { from: rng.below(10), to: rng.below(10), kind: kinds[rng.below(kinds.size)] }
