@@ -95,8 +95,14 @@ fn walk<Name: Key + Copy + Owned, Tag: Key + Copy + Owned>(
   at
 }
 
-pub fn expect_agreement(node_count: Size, edges: [Edge<Int, Int>]) {
-  expect_agreement_as(List.filled_by(node_count, node => node), [0, 1], edges)
+const tag_count = 200
+
+fn expect_agreement(node_count: Size, edges: [Edge<Int, Int>]) {
+  expect_agreement_as(
+    List.filled_by(node_count, node => node),
+    List.filled_by(tag_count, tag => tag),
+    edges,
+  )
 }
 
 // The model sees the edges' numbers, and the package sees the nodes and tags at those positions.
@@ -174,6 +180,36 @@ pub fn sparse_edges(seed: u64) -> List<Edge<Int, Int>> {
 }
 
 test "sparse graphs agree with the model" (seed: u64) { expect_agreement(10, sparse_edges(seed)) }
+
+const routine_count = 8
+const routine_size = 6
+
+// Each step of a routine is plain, or else calls one or two routines, which are usually later ones.
+// So paths nest deeply, and the way with the fewest calls often isn't the shortest.
+fn program_edges(seed: u64) -> List<Edge<Int, Int>> {
+  var rng = random.new(seed), edges = List<Edge<Int, Int>>()
+  for from in 0..routine_count * routine_size {
+    if from % routine_size == routine_size - 1 { continue }
+    later_count = routine_count - 1 - from / routine_size
+    call_count = if later_count == 0 { 0 } else { rng.below(3) }
+    if call_count == 0 { edges.push(Edge { from, to: from + 1, kind: :plain }) }
+    for _ in 0..call_count {
+      choices = if rng.below(8) == 0 { routine_count } else { later_count }
+      entry = (routine_count - 1 - rng.below(choices)) * routine_size
+      tag = rng.below(tag_count)
+      edges.push(Edge { from, to: entry, kind: :open(tag) })
+      edges.push(Edge { from: entry + routine_size - 1, to: from + 1, kind: :close(tag) })
+    }
+  }
+
+  rng.shuffle(edit edges)
+  edges
+}
+
+test "programs of 48 nodes agree with the model" {
+  set_time_limit(120s)
+  expect_agreement(routine_count * routine_size, program_edges(u64(each(0..6))))
+}
 
 test "a slice from several nodes goes by the distance to the nearest" (
   seed: u64,

@@ -54,6 +54,37 @@ test "a witness that wouldn't fit in memory can be measured and begun" {
   expect witness.iter().get(200) == Edge<Text, Int> { from: "in 0", to: "out 0", kind: :plain }
 }
 
+// Adds a path of exactly this many edges from "start", by calling the largest routines that fit.
+fn add_path(edit graph: Graph<Text, Int>, end: Text, length: Int) {
+  var at = "start", left = length
+  for level in reverse 0..=60 {
+    call_length = 5 * (1 << level) - 2
+    while left > call_length {
+      left -= call_length
+      graph.add_open(at, "in {level}", left)
+      at = "{left} before {end}"
+      graph.add_close("out {level}", at, left)
+    }
+  }
+
+  for step in reverse 1..left {
+    graph.add_plain(at, "{step} before {end}")
+    at = "{step} before {end}"
+  }
+
+  graph.add_plain(at, end)
+}
+
+test "a length is exact up to 2^63 - 2" {
+  var graph = doubling(60)
+  add_path(edit graph, "last exact", Int.max_value() - 1)
+  graph.add_plain("last exact", "too far")
+  slice = graph.summarize().forward_slice(["start"])
+  expect (try slice.witness("last exact")).length == Int.max_value() - 1
+  expect (try slice.witness("too far")).length is none
+  expect slice.nodes().last_items(2) == ["last exact", "too far"]
+}
+
 test "a few plain edges beat one long summary" {
   var graph = doubling(200)
   for (from, to) in [("in 200", "a"), ("a", "b"), ("b", "c"), ("c", "d"), ("d", "out 200")] {
