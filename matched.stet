@@ -110,6 +110,7 @@ fn Tables.number(self, node: Node, position: Size) -> Size {
 pub fn Summaries.reaches(self, from: Node, to: Node, rule: Rule = :balanced) -> Bool
     fails UnknownNode {
   claim succeeds == @has_nodes([from, to])
+  claim if fails UnknownNode { position } { @is_first_unknown([from, to], position) }
   claim if succeeds { result == is_connected(@edge_list(), from, to, rule) }
 
   @path(from, to, rule) is not none
@@ -119,6 +120,7 @@ pub fn Summaries.reaches(self, from: Node, to: Node, rule: Rule = :balanced) -> 
 pub fn Summaries.path(self, from: Node, to: Node, rule: Rule = :balanced) -> Witness<Node, Tag>?
     fails UnknownNode {
   claim succeeds == @has_nodes([from, to])
+  claim if fails UnknownNode { position } { @is_first_unknown([from, to], position) }
   claim if succeeds {
     (result is not none) == is_connected(@edge_list(), from, to, rule)
   }
@@ -139,6 +141,7 @@ pub fn Summaries.path(self, from: Node, to: Node, rule: Rule = :balanced) -> Wit
 pub fn Summaries.forward_slice(self, from: [Node], rule: Rule = :balanced) -> Slice<Node, Tag>
     fails UnknownNode {
   claim succeeds == @has_nodes(from)
+  claim if fails UnknownNode { position } { @is_first_unknown(from, position) }
   claim if succeeds {
     every node: Node {
       result.has(node) == any start in from { is_connected(@edge_list(), start, node, rule) }
@@ -170,6 +173,7 @@ pub fn Summaries.forward_slice(self, from: [Node], rule: Rule = :balanced) -> Sl
 pub fn Summaries.backward_slice(self, to: [Node], rule: Rule = :balanced) -> Slice<Node, Tag>
     fails UnknownNode {
   claim succeeds == @has_nodes(to)
+  claim if fails UnknownNode { position } { @is_first_unknown(to, position) }
   claim if succeeds {
     every node: Node {
       result.has(node) == any end in to { is_connected(@edge_list(), node, end, rule) }
@@ -197,6 +201,7 @@ pub fn Summaries.backward_slice(self, to: [Node], rule: Rule = :balanced) -> Sli
 
 fn Summaries.slice(self, nodes: [Node], direction: Direction, rule: Rule) -> Slice<Node, Tag> {
   claim succeeds == @has_nodes(nodes)
+  claim if fails UnknownNode { position } { @is_first_unknown(nodes, position) }
   claim if succeeds {
     identical(result.tables, @tables) and @tables.asks(result.found.query, nodes, direction, rule)
   }
@@ -275,4 +280,10 @@ pub spec fn Summaries.node_set(self) -> Set<Node> { @tables.names.nodes }
 
 pub spec fn Summaries.has_nodes(self, nodes: [Node]) -> Bool {
   every node in nodes { @node_set().has(node) }
+}
+
+pub spec fn Summaries.is_first_unknown(self, nodes: [Node], position: Int) -> Bool {
+  0 <= position < nodes.size
+    and @has_nodes(nodes[..position])
+    and not @node_set().has(nodes[position])
 }
