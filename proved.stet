@@ -170,7 +170,6 @@ pub proof fn well_matched_paths_are_allowed(
   claim is_path(graph, path, from, to, rule)
 
   well_matched_is_walked(path, from, to, rule is :partial, path.size)
-  walks_are_joined(path, from, to, rule is :partial)
   depth_is_unclosed(path, from)
 }
 

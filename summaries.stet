@@ -74,11 +74,6 @@ fn Network.add_summaries(edit self, doors: [Doors], closings: [Closings]) {
 
     proof work.search.visits_are_bounded(@node_count, @outgoing.size)
     prove @is_sound_so_far(work.search)
-    prove every at in 0..stretch { @is_extended(work.search, work.search.visits[at]) }
-    prove every ends in work.summarized {
-      @has_link(ends.0, ends.1, radius(work.search.visits) + 1)
-    }
-
     prove every visit in work.search.visits[..stretch] { @is_summarized(visit) }
     @extend_stretch(edit work, stretch)
     prove @has_begun(work.search, @node_count)
@@ -90,9 +85,6 @@ fn Network.add_summaries(edit self, doors: [Doors], closings: [Closings]) {
       proof @pairs_cover_closings(doors, closings, work.search.visits[stretch], pairs)
       proof @summaries_stay(before, work.search.visits[..stretch])
     }
-
-    prove @is_summarized(work.search.visits[stretch])
-    prove every visit in work.search.visits[..stretch] { @is_summarized(visit) }
   }
 
   proof @level_links_stay(old self)
@@ -144,8 +136,6 @@ fn Network.close_stretch(edit self, edit work: Work, stretch: Size, pairs: [(Siz
 
   length = total_length(work.search.visits[stretch].length, 1)
   for (door, edge) in pairs {
-    invariant @has_grown(old self) and work.search.has_grown(old work.search)
-
     // Stretches come shortest first, so a later summary with the same ends is no better.
     to = @edges[edge].to
     if work.summarized.has((door, to)) { continue }

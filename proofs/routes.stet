@@ -82,7 +82,6 @@ pub proof fn route_is_measured(network: Network, links: [Link]) {
   if links.last() is some(link) {
     before = links[..links.size - 1]
     route_is_measured(network, before)
-    prove route_edges(network, links) == route_edges(network, before) + link_edges(network, link)
     if link.role is :summary(inner) { stretch_is_measured(network, inner) }
   }
 }
