@@ -11,6 +11,8 @@
 4. Every query finishes, even when sections enter themselves.
 5. With only plain edges, the answers are those of ordinary reachability.
 6. Forward and backward agree: b is in a's forward slice exactly when a is in b's backward slice.
+7. A witness is a shortest path, and its `length` is the number of its edges, so I can trust it before I call `edges()`.
+8. A slice lists each of its nodes once, nearest first.
 
 ## Other rules
 - `UnknownNode` gives the position of the first unknown node among those that the call was given, counting from 0.

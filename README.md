@@ -69,11 +69,28 @@ A *path* here is a list of the edges that you added, joined end to end, that obe
 
 - `reaches` is true exactly when there's a path, of any length or depth, and `path` returns a witness exactly then.
 - A forward slice has exactly the nodes that a path leads to from one of the given nodes, and a backward slice exactly those that a path leads from. Each of those nodes has a witness, and no other node has.
-- Every witness is such a path, between the nodes that were asked about. The edge that ends a section on it has the tag of the edge that began that section.
+- Every witness is such a path, between the nodes that were asked about, and no such path is shorter. In a slice from several nodes, no path from any of them is shorter (or to any of them, in a backward slice).
+- `witness.length` is exactly the number of edges that `edges()` and `iter()` give. It's none exactly when there are 2^63 - 1 or more.
+- `slice.nodes()` lists each of the slice's nodes once, and a node never comes before one with a shorter witness.
+- A query fails exactly when it names an unknown node, and `UnknownNode` has the position of the first.
+- Every call finishes, and no index in the package is out of range.
+
+The definition of a path is checked too. Laws in proved.stet say the same thing by counting brackets, with no stack:
+
+- The edge that ends a section has the tag of the edge that began it, under every rule.
+- A `:balanced` or `:unfinished` path never takes a closing edge while nothing is open, and a `:balanced` one ends with nothing open.
+- Any list of the graph's edges that's joined end to end, and keeps those two laws, is a path.
 - With only plain edges, the paths are just the ordinary ones, under every rule.
-- A query fails exactly when it names an unknown node.
-- Every call finishes, and no index in the package is out of range. A call can still run out of memory.
 
-The proofs are checked for nodes and tags that are Ints. The code only hashes, compares and copies them, and other types are tested.
+Where the proofs stop:
 
-These are only tested, against a slow model in tests/model.tests: that witnesses are the shortest, that `length` is right, and that `nodes()` lists each node once, nearest first. The costs are only measured. test/large.stet runs graphs with 200,000 callers or levels of nesting.
+- In "shorter", all lengths of 2^63 - 1 edges or more count as equal.
+- The calls are proved for five types, each as both node and tag: Int, Text, and one tuple, one record and one variant. The code only hashes, compares and copies nodes and tags, but there's no proof for all types at once. The laws are proved for the numbers that stand for nodes and tags inside the package, and numbering is proved not to change what's a path.
+- A call can still run out of memory, or take very long.
+- std's Map, Set and Heap are taken to do what they claim.
+
+## What's only tested
+- That the default rule is `:balanced`, and how an edge prints.
+- Other types of nodes and tags. tests/types.tests compares a few with a slow model, tests/model.tests, which also checks the proved answers on graphs of up to 48 nodes.
+- That a program that imports the package can be released, which proves many of the claims again (test/importer.sh).
+- The costs are only measured. test/large.stet runs graphs with 200,000 callers or levels of nesting.
