@@ -14,6 +14,15 @@ test "a balanced path neither ends inside a section nor leaves one that it didn'
   expect summaries.forward_slice(["in"]).nodes() == ["in", "out"]
 }
 
+test "every query is balanced unless it's given another rule" {
+  summaries = two_callers()
+  (from, to) = each(("a calls", "in"), ("out", "a resumes"))
+  expect summaries.reaches(from, to, :partial)
+  expect not summaries.reaches(from, to) and summaries.path(from, to) is none
+  expect not summaries.forward_slice([from]).has(to)
+  expect not summaries.backward_slice([to]).has(from)
+}
+
 // Says whether the ends of a line of edges are connected.
 fn is_balanced(kinds: [Kind<Int>]) -> Bool {
   edges = List.filled_by(kinds.size, at => Edge { from: at, to: at + 1, kind: kinds[at] })
