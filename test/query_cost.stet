@@ -1,0 +1,101 @@
+// Checks that a query isn't slowed down by edges that it can't take, even where they meet a node
+// that it reaches. It tries each kind of edge and each way of getting to that node, under every
+// rule and in both directions.
+
+import matched { Edge, Graph, Kind, Rule, Summaries }
+
+const hub = 0
+const kinds: List<Kind<Int>> = [:plain, :open(0), :close(0)]
+const node_count = 7
+const crowd_size = 100_000
+
+// Merely looking at each edge of a crowd makes a query over a hundred times slower.
+const allowed_slowdown = 20
+
+// An edge of each kind leads to the hub, and one of each kind leads from it.
+fn star() -> Graph<Int, Int> {
+  var graph = Graph<Int, Int>.new()
+  for at, kind in kinds {
+    graph.add(Edge { from: 1 + 2 * at, to: hub, kind })
+    graph.add(Edge { from: hub, to: 2 + 2 * at, kind })
+  }
+
+  graph
+}
+
+// Many edges of one kind, which join the hub to nodes of their own and have tags of their own.
+data Crowd { kind: Kind<Int>, leaves_hub: Bool }
+
+fn crowded_star(crowd: Crowd) -> Graph<Int, Int> {
+  var graph = star()
+  for node in node_count..node_count + crowd_size {
+    kind: Kind<Int> = match crowd.kind {
+      :plain => :plain
+      :open(_) => :open(node)
+      :close(_) => :close(node)
+    }
+
+    (from, to) = if crowd.leaves_hub { (hub, node) } else { (node, hub) }
+    graph.add(Edge { from, to, kind })
+  }
+
+  graph
+}
+
+data Question { node: Int, is_forward: Bool, rule: Rule }
+
+fn Question.slice_size(self, summaries: Summaries<Int, Int>) -> Size {
+  slice = if @is_forward {
+    summaries.forward_slice([@node], @rule)
+  } else {
+    summaries.backward_slice([@node], @rule)
+  }
+
+  slice.nodes().size
+}
+
+// Takes the best of several tries, so that a busy machine doesn't matter.
+fn Question.time(self, summaries: Summaries<Int, Int>) -> Duration {
+  var best = 1h
+  for _ in 0..10 {
+    start = Clock.monotonic()
+    for _ in 0..200 { _ = @slice_size(summaries) }
+    best = min(best, Clock.monotonic() - start)
+  }
+
+  best
+}
+
+// Returns how many queries the crowd slows down, though they can't take its edges.
+fn slowed_count(crowd: Crowd) -> Int {
+  alone = star().summarize()
+  crowded = crowded_star(crowd).summarize()
+  var count = 0
+  for rule in Rule.all {
+    for is_forward in [true, false] {
+      // A forward query can take any opening edge, even if it then finds no way to close it.
+      if is_forward and crowd.leaves_hub and crowd.kind is :open(_) { continue }
+      for node in 0..node_count {
+        question = Question { node, is_forward, rule }
+        if question.slice_size(crowded) != question.slice_size(alone) { continue }
+        before = question.time(alone)
+        after = question.time(crowded)
+        if after > before * allowed_slowdown {
+          Log.line("{crowd} slows {question} from {before} to {after}")
+          count += 1
+        }
+      }
+    }
+  }
+
+  count
+}
+
+fn main() -> u8 {
+  var count = 0
+  for kind in kinds {
+    for leaves_hub in [true, false] { count += slowed_count(Crowd { kind, leaves_hub }) }
+  }
+
+  if count == 0 { 0 } else { 1 }
+}
