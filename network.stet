@@ -22,14 +22,30 @@ pub data Link { from: Size, to: Size, edge: Size, role: Role, length: Length = 1
 
 pub data Door { entry: Size, tag: Size }
 
+// The positions of some links, grouped so that a query can follow or skip each group as a whole. A
+// shared routine has an `enter` and a `leave` link for every caller, which most queries can't take.
+pub data LinkGroups {
+  matched: List<Size> = [],
+  entering: List<Size> = [],
+  leaving: List<Size> = [],
+}
+
+pub fn LinkGroups.group(self, role: Role) -> edit List<Size> {
+  match role {
+    :level | :summary(_) => @matched
+    :enter => @entering
+    :leave => @leaving
+  }
+}
+
 pub type Network {
   pub readonly node_count: Size,
   pub readonly edges: List<NumberedEdge>,
   pub readonly doors: ProofOnly<List<Door>> = proof_only([]),
   pub readonly links: List<Link> = [],
-  // For each stop, the positions of the links that leave it, and of those that lead to it.
-  pub readonly outgoing: List<List<Size>>,
-  pub readonly incoming: List<List<Size>>,
+  // For each stop, the links that leave it, and those that lead to it.
+  pub readonly outgoing: List<LinkGroups>,
+  pub readonly incoming: List<LinkGroups>,
   // The shortest way from each entry to each stop that it reaches with nothing else left open. A
   // stretch's context is its entry.
   pub readonly stretches: List<Visit> = [],
@@ -46,12 +62,10 @@ pub fn Network.new(node_count: Size, take edges: List<NumberedEdge>) -> Network 
   claim result.node_count == node_count and result.edges == edges
   claim result.is_sound() and result.is_complete()
 
-  no_links = List.filled(node_count, List<Size>())
+  no_links = List.filled(node_count, LinkGroups {})
   var network = Network { node_count, edges, outgoing: no_links, incoming: no_links }
   doors = network.add_level_links()
   network.add_summaries(doors, closings_by_node(node_count, network.edges))
-
-  // These come last, so that no stretch follows one.
   network.add_unmatched_links()
   network
 }
@@ -61,8 +75,8 @@ fn Network.add(edit self, link: Link) {
   claim @links == old @links + [link]
   claim @has_same_graph(old self) and @doors == old @doors and @stretches == old @stretches
 
-  @outgoing[link.from].push(@links.size)
-  @incoming[link.to].push(@links.size)
+  @outgoing[link.from].group(link.role).push(@links.size)
+  @incoming[link.to].group(link.role).push(@links.size)
   @links.push(link)
 }
 
@@ -72,8 +86,8 @@ fn Network.add_door(edit self, door: ProofOnly<Door>) -> Size {
   claim @has_same_graph(old self) and @links == old @links
 
   @doors = proof_only(@doors + [door])
-  @outgoing.push([])
-  @incoming.push([])
+  @outgoing.push(LinkGroups {})
+  @incoming.push(LinkGroups {})
   @outgoing.size - 1
 }
 

@@ -2,7 +2,7 @@
 
 part proofs/query
 
-import ./network { Link, Network, Role }
+import ./network { Link, LinkGroups, Network, Role }
 import ./paths { Rule }
 import ./proofs/routes { is_route, route_length }
 import ./search { Length, Place, Search, Step, Visit, capped, has_place, is_nearest_first, radius }
@@ -11,7 +11,7 @@ pub type Direction = forward | backward
 
 pub data Query { starts: List<Size>, direction: Direction, rule: Rule }
 
-fn Query.links_at(self, network: Network, stop: Size) -> [Size] {
+fn Query.links_at(self, network: Network, stop: Size) -> read LinkGroups {
   from network
   proved require stop < network.outgoing.size
 
@@ -110,15 +110,28 @@ fn Query.extend(self, network: Network, edit search: Search, visit: Size) {
   claim @is_sound_so_far(network, search) and search.has_grown(old search)
   claim @is_extended(network, search, search.visits[visit])
 
+  @follow_group(network, edit search, visit, :level)
+  @follow_group(network, edit search, visit, :enter)
+  @follow_group(network, edit search, visit, :leave)
+}
+
+// Offers the links in one role's group. If the query may not follow them, it never looks at them.
+fn Query.follow_group(self, network: Network, edit search: Search, visit: Size, role: Role) {
+  proved require @is_sound_so_far(network, search) and visit == search.visits.size - 1
+  claim @is_sound_so_far(network, search) and search.has_grown(old search)
+  claim every at in @links_at(network, search.visits[visit].place.stop).group(role) {
+    @has_followed(search, search.visits[visit], network.links[at])
+  }
+
   place = search.visits[visit].place
-  positions = @links_at(network, place.stop)
+  context = @context_after(place.context, role) else return
+  positions = @links_at(network, place.stop).group(role)
   for count, at in positions {
     invariant every done in positions[..count] {
       @has_followed(search, search.visits[visit], network.links[done])
     }
 
     link = network.links[at]
-    context = @context_after(place.context, link.role) else continue
     search.follow(Step { visit, link: at }, link.length, Place { context, stop: @far_end(link) })
   }
 }

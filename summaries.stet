@@ -98,9 +98,9 @@ fn Network.extend_stretch(self, edit work: Work, stretch: Size) {
   claim @is_consistent(work, stretch + 1) and work.search.has_grown(old work.search)
 
   place = work.search.visits[stretch].place
-  for at, link in @outgoing[place.stop] {
+  for at, link in @outgoing[place.stop].matched {
     invariant @is_sound_so_far(work.search) and work.search.has_grown(old work.search)
-    invariant every done in @outgoing[place.stop][..at] {
+    invariant every done in @outgoing[place.stop].matched[..at] {
       has_followed(work.search, work.search.visits[stretch], @links[done])
     }
 

@@ -153,16 +153,28 @@ spec fn Network.has_same_graph(self, other: Network) -> Bool {
 
 // The lookup tables hold what their names say.
 
-pub spec fn is_index(index: [List<Size>], links: [Link], is_by_start: Bool) -> Bool {
-  (every stop, positions in index {
-    every at in positions {
-      at < links.size and stop == if is_by_start { links[at].from } else { links[at].to }
-    }
+pub spec fn is_index(index: [LinkGroups], links: [Link], is_by_start: Bool) -> Bool {
+  (every stop, groups in index {
+    (every at in groups.matched {
+      at < links.size
+        and links[at].is_at(stop, is_by_start)
+        and links[at].role is :level | :summary(_)
+    })
+      and (every at in groups.entering {
+        at < links.size and links[at].is_at(stop, is_by_start) and links[at].role is :enter
+      })
+      and every at in groups.leaving {
+        at < links.size and links[at].is_at(stop, is_by_start) and links[at].role is :leave
+      }
   })
     and every at, link in links {
-      index.get(if is_by_start { link.from } else { link.to }) is some(positions)
-        and any other in positions { other == at }
+      index.get(if is_by_start { link.from } else { link.to }) is some(groups)
+        and any other in groups.group(link.role) { other == at }
     }
+}
+
+spec fn Link.is_at(self, stop: Int, is_by_start: Bool) -> Bool {
+  stop == if is_by_start { @from } else { @to }
 }
 
 spec fn Network.lists_doors(self, doors: [Doors]) -> Bool {
