@@ -1,5 +1,6 @@
 #!/bin/sh
-# Proves an importer's own claim about a query that its code never makes.
+# Proves an importer's own claims about every query, in programs whose code makes only one of them.
+# The prover won't confirm a `proved require` that only such claims lead to, and then refuses them.
 set -eu
 
 package=$PWD
@@ -9,13 +10,22 @@ cd "$project"
 
 stet new . tool empty
 stet add "$package" me/matched
-cat > src/main.stet <<'END'
+
+prove_with_body() {
+  cat > src/main.stet <<END
 import me/matched { Graph, Summaries }
 
 fn affects(summaries: Summaries<Int, Int>, from: Int, to: Int) -> Bool {
-  claim if summaries.has_nodes([from, to]) { succeeds and result == summaries.reaches(from, to) }
+  claim if summaries.has_nodes([from, to]) {
+    succeeds
+      and result == summaries.reaches(from, to)
+      and result == (summaries.path(from, to) is not none)
+      and result == summaries.forward_slice([from]).nodes().has(to)
+      and result == summaries.backward_slice([to]).has(from)
+      and result == (summaries.forward_slice([from]).witness(to) is not none)
+  }
 
-  summaries.forward_slice([from]).has(to)
+  $1
 }
 
 fn main() {
@@ -24,5 +34,9 @@ fn main() {
   Console.print("{affects(graph.summarize(), 1, 2)}")
 }
 END
+  stet prove
+}
 
-stet prove
+prove_with_body 'summaries.reaches(from, to)'
+prove_with_body 'summaries.forward_slice([from]).has(to)'
+prove_with_body 'summaries.backward_slice([to]).has(from)'
