@@ -134,7 +134,7 @@ pub fn Summaries.path(self, from: Node, to: Node, rule: Rule = :balanced) -> Wit
   goal = @tables.number(to, 1)
   found = Query { starts: [start], direction: :forward, rule }.run(@tables.network, goal)
   proof @tables.finds_what_is_connected(found, to)
-  Witness.of(@tables, found, goal)
+  Answer { tables: @tables, found }.witness(goal)
 }
 
 // Returns everything that any of the given nodes affects, including themselves.
@@ -203,26 +203,32 @@ fn Summaries.slice(self, nodes: [Node], direction: Direction, rule: Rule) -> Sli
   claim succeeds == @has_nodes(nodes)
   claim if fails UnknownNode { position } { @is_first_unknown(nodes, position) }
   claim if succeeds {
-    identical(result.tables, @tables) and @tables.asks(result.found.query, nodes, direction, rule)
+    identical(result.answer.tables, @tables)
+      and @tables.asks(result.answer.found.query, nodes, direction, rule)
   }
 
   starts = List.filled_by(nodes.size, at => @tables.number(nodes[at], at))
-  Slice { tables: @tables, found: Query { starts, direction, rule }.run(@tables.network) }
+  found = Query { starts, direction, rule }.run(@tables.network)
+  Slice { answer: Answer { tables: @tables, found } }
 }
 
-// The nodes that a query found.
-pub type Slice<Node: Key + Copy + Owned, Tag: Key + Copy + Owned> {
+// What a query found, and the tables that it searched. If `witness` had this type's claim as a
+// `proved require`, an importer that never calls it couldn't rely on the claims of `reaches`.
+type Answer<Node: Key + Copy + Owned, Tag: Key + Copy + Owned> {
   tables: Frozen<Tables<Node, Tag>>,
   found: Found,
 }
   claim @found.is_sound(@tables.network) and @found.is_complete(@tables.network)
-  claim not @found.stopped_at_goal
+
+// The nodes that a query found.
+pub type Slice<Node: Key + Copy + Owned, Tag: Key + Copy + Owned> { answer: Answer<Node, Tag> }
+  claim not @answer.found.stopped_at_goal
 
 pub fn Slice.has(self, node: Node) -> Bool {
-  claim result == @tables.should_find(@found.query, node)
+  claim result == @answer.tables.should_find(@answer.found.query, node)
 
-  proof @tables.finds_what_is_connected(@found, node)
-  @tables.names.nodes.position(node) is some(number) and @found.arrivals.has(number)
+  proof @answer.tables.finds_what_is_connected(@answer.found, node)
+  @answer.tables.names.nodes.position(node) is some(number) and @answer.found.arrivals.has(number)
 }
 
 // Lists each of the slice's nodes once, nearest first.
@@ -237,7 +243,7 @@ pub fn Slice.nodes(self) -> List<Node> {
     }
   }
 
-  @found.arrivals.map((number, _) => copy @tables.names.nodes.key_at(number))
+  @answer.found.arrivals.map((number, _) => copy @answer.tables.names.nodes.key_at(number))
 }
 
 // Returns a shortest path that shows why a node is in the slice, or none if it isn't. It follows
@@ -245,19 +251,24 @@ pub fn Slice.nodes(self) -> List<Node> {
 // backward one.
 pub fn Slice.witness(self, node: Node) -> Witness<Node, Tag>? {
   claim (result is not none) == @has(node)
-  claim if result is some(witness) { @tables.explains(@found.query, witness.edge_list(), node) }
   claim if result is some(witness) {
-    @tables.distance(@found, node) is some(distance)
+    @answer.tables.explains(@answer.found.query, witness.edge_list(), node)
+  }
+
+  claim if result is some(witness) {
+    @answer.tables.distance(@answer.found, node) is some(distance)
       and distance == capped(witness.edge_list().size)
   }
 
   claim if result is some(witness) {
     every path: Path<Node, Tag> {
-      if @tables.explains(@found.query, path.edges, node) { witness.is_no_longer_than(path.edges) }
+      if @answer.tables.explains(@answer.found.query, path.edges, node) {
+        witness.is_no_longer_than(path.edges)
+      }
     }
   }
 
-  Witness.of(@tables, @found, try @tables.names.nodes.position(node))
+  @answer.witness(try @answer.tables.names.nodes.position(node))
 }
 
 // The claims above are written in terms of these definitions, and of those in paths.stet. None of

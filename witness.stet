@@ -18,32 +18,32 @@ pub type Witness<Node: Key + Copy + Owned, Tag: Key + Copy + Owned> {
   claim every link in @links { @tables.network.links.has(link) }
   claim @tables.names.covers_all(route_edges(@tables.network, @links))
 
-fn Witness.of(tables: Frozen<Tables<Node, Tag>>, found: Found, node: Size) -> Witness<Node, Tag>? {
-  proved require found.is_sound(tables.network) and found.is_complete(tables.network)
-  proved require node < tables.names.nodes.size
-  claim (result is not none) == found.arrivals.has(node)
+// Returns a shortest path between the query's starts and the node, if the query found the node.
+fn Answer.witness(self, node: Size) -> Witness<Node, Tag>? {
+  require node < @tables.names.nodes.size
+  claim (result is not none) == @found.arrivals.has(node)
   claim if result is some(witness) {
-    tables.explains(found.query, witness.edge_list(), tables.names.nodes.key_at(node))
+    @tables.explains(@found.query, witness.edge_list(), @tables.names.nodes.key_at(node))
   }
 
   claim if result is some(witness) {
-    found.distance(node) is some(distance) and distance == capped(witness.edge_list().size)
+    @found.distance(node) is some(distance) and distance == capped(witness.edge_list().size)
   }
 
   claim if result is some(witness) {
     every path: Path<Node, Tag> {
-      if tables.explains(found.query, path.edges, tables.names.nodes.key_at(node)) {
+      if @tables.explains(@found.query, path.edges, @tables.names.nodes.key_at(node)) {
         witness.is_no_longer_than(path.edges)
       }
     }
   }
 
-  route = try found.route(tables.network, node)
-  proof tables.route_explains(found.query, route.links, route.start, node)
-  proof tables.finds_the_shortest(found, tables.names.nodes.key_at(node))
-  proof route_is_measured(tables.network, route.links)
+  route = try @found.route(@tables.network, node)
+  proof @tables.route_explains(@found.query, route.links, route.start, node)
+  proof @tables.finds_the_shortest(@found, @tables.names.nodes.key_at(node))
+  proof route_is_measured(@tables.network, route.links)
   length = if route.length == too_long { none } else { route.length }
-  Witness { length, tables, links: route.links }
+  Witness { length, tables: @tables, links: route.links }
 }
 
 // Lists the edges in order. If the graph isn't your own, look at `length` first, or use `iter`.
