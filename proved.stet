@@ -3,7 +3,7 @@
 
 // This covers the whole package. In matched.stet, it would make every importer prove it again for
 // their own types, and refuse their release if that search failed.
-must only panic explicitly
+must not panic
 
 import ./matched { Graph }
 import ./paths {
