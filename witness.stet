@@ -72,7 +72,7 @@ pub Edges<Node, Tag> is Iterator {
     claim if result is some(edge) {
       (old self).remaining() == [edge] + @remaining()
     } else {
-      (old self).remaining().size == 0
+      (old self).remaining().size == 0 and @remaining().size == 0
     }
 
     @tables.names.named(try @unfolding.next(@tables.network))
