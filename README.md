@@ -24,7 +24,7 @@ fn main() {
   Console.print(slice.nodes().join(", "))  // a calls, in, out, a resumes
   if slice.witness("a resumes") is some(witness) {
     // a calls -> in (open 1), then in -> out, then out -> a resumes (close 1)
-    for edge in witness.edges() { Console.print("{edge}") }
+    for edge in witness.iter() { Console.print("{edge}") }
   }
 }
 ```

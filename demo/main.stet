@@ -27,7 +27,7 @@ fn data_flow() -> Graph<Text, Int> {
 }
 
 fn print_path(witness: Witness<Text, Int>) {
-  for edge in witness.edges() {
+  for edge in witness.iter() {
     how = match edge.kind {
       :plain => ""
       :open(line) => " (call on line {line})"
@@ -41,7 +41,8 @@ fn print_path(witness: Witness<Text, Int>) {
 fn main() {
   summaries = data_flow().summarize()
   for sink in ["log", "header"] {
-    if summaries.path("secret", sink) is some(witness) {
+    // The default rule would miss a sink that's inside a routine, or a secret that starts in one.
+    if summaries.path("secret", sink, :partial) is some(witness) {
       Console.print("The secret reaches the {sink}:")
       print_path(witness)
     } else {
