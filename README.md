@@ -41,8 +41,8 @@ Nodes and tags can be of any type that can be a Map's key and owns its data, suc
 | `graph.summarize()` | Summarizes the balanced stretches. Edges that are added later need a new call. |
 | `summaries.reaches(from, to, rule)` | Says whether there's a path. Every node reaches itself. |
 | `summaries.path(from, to, rule)` | Returns a shortest path as a witness, or none. |
-| `summaries.forward_slice(nodes, rule)` | Finds everything that the nodes affect. |
-| `summaries.backward_slice(nodes, rule)` | Finds everything that the nodes depend on. |
+| `summaries.forward_slice(nodes, rule)` | Finds everything that the nodes affect, by the paths that the rule allows. |
+| `summaries.backward_slice(nodes, rule)` | Finds everything that the nodes depend on, by those paths. |
 | `slice.has(node)`, `slice.nodes()` | Tests one node, or lists them all, nearest first. |
 | `slice.witness(node)` | Returns a shortest path that puts the node in the slice, or none. |
 | `witness.length`, `witness.edges()`, `witness.iter()` | Counts the edges, lists them, or gives them one at a time. Each has a `from`, a `to` and a `kind`, which is `:plain`, `:open(tag)` or `:close(tag)`. |
@@ -57,11 +57,14 @@ The rule says which paths count. None of them lets an opening be closed by the w
 | `:unfinished` | may also end inside sections that it has entered | `( ) ( [` |
 | `:partial` | may also begin inside sections, and return from those to any caller | `] ) ( ) [` |
 
-A balanced slice steps over the routines that it passes through, though its witnesses show their edges. To get the nodes inside them too, as in a classic program slice, use `:partial`.
+A balanced slice steps over the routines that it passes through, though its witnesses show their edges. To get the nodes inside them too, as in a classic program slice, use `:partial`. Use it too to show that a value can't get somewhere, if either end may be inside a routine.
 
 ## Costs
-- Summarizing stores a stretch for each entry and each node that the entry reaches by a balanced path. For separate routines that's about the size of the graph, and 200,000 nodes take under a second. If many entries flow into one large region, it's their product: 1,000 entries into 10,000 nodes took 2 seconds and 1 GB. On a dense graph, the time can be cubic in the number of nodes.
-- A query is one shortest-path search, over just the edges and summaries that it reaches.
+- Summarizing stores a stretch for each entry and each node that the entry reaches by a balanced path. For separate routines, with a tag for each call, that's about the size of the graph, and 200,000 nodes take under a second.
+- If many entries flow into one large region, it's their product: 1,000 entries into 10,000 nodes took 2 seconds and 1 GB. Routines become one region if they all read and write one global node by plain edges, or all call one helper with the same tag. Either way, 3,000 small ones took 5 seconds and 1.3 GB.
+- If many edges share a few tags, the time can be cubic in the number of nodes, even in a sparse graph. A random one with 5,000 nodes, 10,000 edges and 10 tags took 26 seconds.
+- A query is one shortest-path search, over just the edges and summaries that it can take.
+- `slice.witness` retraces its path, an edge or a summary at a time. So asking for every node's witness is quadratic on a long chain, and took 6 seconds for 40,000 nodes.
 - Even a shortest witness can be exponentially long, as when each routine calls the next one twice. Its `length` is known at once (it's none from 2^63 - 1 edges up), and `iter()` doesn't store the path. `edges()` does, so look at the length first if the graph isn't your own.
 
 ## What's proved
@@ -73,7 +76,7 @@ A *path* here is a list of the edges that you added, joined end to end, that obe
 - `witness.length` is exactly the number of edges that `edges()` and `iter()` give. It's none exactly when there are 2^63 - 1 or more.
 - `slice.nodes()` lists each of the slice's nodes once, and a node never comes before one with a shorter witness.
 - A query fails exactly when it names an unknown node, and `UnknownNode` has the position of the first.
-- Every call finishes, and no index in the package is out of range.
+- Every call finishes, and none panics.
 
 The definition of a path is checked too. Laws in proved.stet say the same thing by counting brackets, with no stack:
 
@@ -89,8 +92,10 @@ Where the proofs stop:
 - A call can still run out of memory, or take very long.
 - std's Map, Set and Heap are taken to do what they claim.
 
+Your own claims can rely on these. In a claim, write `witness.edge_list()` for `witness.edges()`, which the prover refuses unless your code reads a witness's edges too.
+
 ## What's only tested
 - That the default rule is `:balanced`, and how an edge prints.
 - Other types of nodes and tags. tests/types.tests compares a few with a slow model, tests/model.tests, which also checks the proved answers on graphs of up to 48 nodes.
-- That a program that imports the package can be released, which proves many of the claims again (test/importer.sh).
-- The costs are only measured. test/large.stet runs graphs with 200,000 callers or levels of nesting.
+- That a program that imports the package can be released, which proves many of the claims again (test/importer.sh), and can prove claims of its own about the queries (test/importer_claims.sh).
+- The costs are only measured. test/large.stet runs graphs with 200,000 callers or levels of nesting, and test/query_cost.stet checks that edges which a query can't take don't slow it down.
