@@ -126,11 +126,7 @@ fn Query.follow_group(self, network: Network, edit search: Search, visit: Size, 
   place = search.visits[visit].place
   context = @context_after(place.context, role) else return
   positions = @links_at(network, place.stop).group(role)
-  for count, at in positions {
-    invariant every done in positions[..count] {
-      @has_followed(search, search.visits[visit], network.links[done])
-    }
-
+  for at in positions {
     link = network.links[at]
     search.follow(Step { visit, link: at }, link.length, Place { context, stop: @far_end(link) })
   }

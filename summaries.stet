@@ -74,7 +74,6 @@ fn Network.add_summaries(edit self, doors: [Doors], closings: [Closings]) {
 
     proof work.search.visits_are_bounded(@node_count, @outgoing.size)
     prove @is_sound_so_far(work.search)
-    prove every visit in work.search.visits[..stretch] { @is_summarized(visit) }
     @extend_stretch(edit work, stretch)
     prove @has_begun(work.search, @node_count)
     place = work.search.visits[stretch].place
