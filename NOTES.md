@@ -1,23 +1,30 @@
 # Notes
 
 ## Open questions
-- **May a path return from a section that it never entered?** SPEC.md says that every closing edge on a witness matches the most recent unclosed opening, which rules that out. It also says that a slice is everything a node affects or depends on, and a value made inside a routine does affect the routine's callers. The default (`:balanced`) and the option that SPEC.md names (`:unfinished`) keep to the first sentence. A third rule, `:partial`, has to be asked for by name, and lets a path take a closing edge while nothing is open. It still never closes an opening with the wrong tag.
-- **Should a slice include the insides of routines by default?** SPEC.md calls a slice everything a node affects or depends on, but makes unfinished entries an option. So slices default to `:balanced`, as `reaches` does, and leave out the nodes inside the routines that they pass through. The alternative is to default slices to `:partial`, which has them all, but then a default slice would disagree with a default `reaches`.
-- **"A tag of any type"** is taken to mean any type that can be a Map's key and owns its data. That leaves out floats, Maps, Sets, Deques, Paths, Urls and types with an `equals` of their own. Allowing any type that has `==` would mean comparing each new tag with all the others.
-- **How large a tangled graph has to fit?** SPEC.md gives no sizes. Summarizing does every entry's work up front, so its memory is quadratic when routines flow into one another, as through a global variable (README.md has measurements). Ten thousand such routines would need about 14 GB. The alternative is to summarize only what a query reaches, which helps local queries, but makes the first ones slow and the summaries changeable.
+None.
 
 ## Rules that must always hold
-1. A path never leaves a section by the wrong door: every closing edge on a witness matches the most recent unclosed opening.
+1. A path never leaves a section by the wrong door: every closing edge on a witness matches the most recent opening that's neither closed nor abandoned, if there is one. Only a jump on the path itself abandons an opening, so a jump somewhere else in the graph never excuses a wrong door.
 2. A witness is a real path. It's made of the graph's own edges, joined end to end, and runs between the nodes that I asked about.
-3. Nothing is missed. If a path that obeys my rule exists, its node is in the slice, however deep the nesting.
-4. Every query finishes, even when sections enter themselves.
+3. Nothing is missed. A query finds a node exactly when a path that obeys my rule exists, however deep the nesting.
+4. Every query finishes, even when sections enter themselves or jumps go round in a circle.
 5. With only plain edges, the answers are those of ordinary reachability.
 6. Forward and backward agree: b is in a's forward slice exactly when a is in b's backward slice.
-7. A witness is a shortest path, and its `length` is the number of its edges, so I can trust it before I call `edges()`.
+7. A witness is a shortest path, with jumps or without, and its `length` is the number of its edges, so I can trust it before I call `edges()`.
 8. A slice lists each of its nodes once, nearest first.
 9. A query doesn't pay for edges that it can't take, such as the returns to a shared routine's other callers.
+10. With jumps left out, every answer is right for the graph that has the same nodes and all of the other edges.
+11. Summarizing a graph with jumps costs about as much as it would if they led to dead ends, however many routines share a global.
 
 ## Other rules
+- A jump counts as one edge, and may be taken at any depth, under every rule. It abandons all of the path's unclosed openings. It may lead from a node to itself, or lie beside other edges with the same ends.
+- Once a path has jumped, it may take any closing edge while it has nothing open, under every rule. Before its first jump, only `:partial` allows that.
+- An opening that's made after a jump has to be matched as usual, unless another jump abandons it. A `:balanced` path has to end with nothing open.
+- Every query follows jumps, unless it asks to leave them out.
+- Every query's default rule is `:balanced`, slices included. `:partial` stays, for those who ask for it.
+- SPEC.md's "tag of any type" means any type that can be a Map's key and owns its data, and the same goes for nodes. That leaves out floats, Maps, Sets, Deques, Paths, Urls and types with an `equals` of their own.
+- Summarizing does all its work up front. The cost that README.md gives for regions tangled by other edges than jumps is accepted.
+- `witness.edges()` has no limit, however long the path is.
 - `UnknownNode` gives the position of the first unknown node among those that the call was given, counting from 0.
 - `slice.has` and `slice.witness` don't fail on an unknown node. It's just not in the slice.
 - A slice from no nodes is empty, and repeating a node or an edge changes no answer.
