@@ -75,6 +75,14 @@ pub fn Graph.add_close(edit self, from: Node, to: Node, tag: Tag) {
   @add(Edge { from, to, kind: :close(tag) })
 }
 
+// Adds an edge into or out of shared state, such as a global. A path that takes it abandons its
+// unclosed openings, and may then leave the section that it lands in by any closing edge.
+pub fn Graph.add_jump(edit self, from: Node, to: Node) {
+  claim @has_added(old self, Edge { from, to, kind: :jump })
+
+  @add(Edge { from, to, kind: :jump })
+}
+
 pub fn Graph.add(edit self, edge: Edge<Node, Tag>) {
   claim @has_added(old self, edge)
 

@@ -40,6 +40,7 @@ pub fn Names.add_edge(edit self, edge: Edge<Node, Tag>) -> NumberedEdge {
     :plain => :plain
     :open(tag) => :open(number_of(edit @tags, tag))
     :close(tag) => :close(number_of(edit @tags, tag))
+    :jump => :jump
   }
 
   Edge { from, to, kind }
@@ -65,6 +66,7 @@ pub fn Names.named(self, edge: NumberedEdge) -> Edge<Node, Tag> {
     :plain => :plain
     :open(tag) => :open(@tags.key_at(tag))
     :close(tag) => :close(@tags.key_at(tag))
+    :jump => :jump
   }
 
   Edge { from: @nodes.key_at(edge.from), to: @nodes.key_at(edge.to), kind }

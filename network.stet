@@ -14,8 +14,9 @@ import ./search { Length, Place, Search, Step, Visit, capped, has_place, radius,
 // - summary: a balanced stretch from a door's entry, and then a closing edge with the door's tag.
 //   It holds the stretch's position.
 // - enter: an opening edge that will never be closed.
-// - leave: a closing edge that was never opened.
-pub type Role = level | summary(Size) | enter | leave
+// - leave: a closing edge that was never opened, or whose opening was abandoned.
+// - jump: a jump. It's never part of a summary, since it abandons the opening before it.
+pub type Role = level | summary(Size) | enter | leave | jump
 
 // `edge` is the position of the last edge that the link stands for.
 pub data Link { from: Size, to: Size, edge: Size, role: Role, length: Length = 1 }
@@ -28,6 +29,7 @@ pub data LinkGroups {
   matched: List<Size> = [],
   entering: List<Size> = [],
   leaving: List<Size> = [],
+  jumping: List<Size> = [],
 }
 
 pub fn LinkGroups.group(self, role: Role) -> edit List<Size> {
@@ -35,6 +37,7 @@ pub fn LinkGroups.group(self, role: Role) -> edit List<Size> {
     :level | :summary(_) => @matched
     :enter => @entering
     :leave => @leaving
+    :jump => @jumping
   }
 }
 
@@ -111,7 +114,7 @@ fn Network.add_level_links(edit self) -> List<Doors> {
 
         @add(Link { from, to: doors[to][tag], edge, role: :level })
       }
-      :close(_) => {}
+      :close(_) | :jump => {}
     }
   }
 
@@ -130,6 +133,7 @@ fn Network.add_unmatched_links(edit self) {
       :plain => {}
       :open(_) => @add(Link { from, to, edge, role: :enter })
       :close(_) => @add(Link { from, to, edge, role: :leave })
+      :jump => @add(Link { from, to, edge, role: :jump })
     }
   }
 }

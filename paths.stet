@@ -2,8 +2,9 @@
 
 part proofs/paths
 
-// An opening edge enters a section, and a closing edge with an equal tag leaves it.
-pub type Kind<Tag> = plain | open(Tag) | close(Tag)
+// An opening edge enters a section, and a closing edge with an equal tag leaves it. A jump is flow
+// through shared state, which outlives the sections that a path is in.
+pub type Kind<Tag> = plain | open(Tag) | close(Tag) | jump
 
 pub data Edge<Node, Tag> { from: Node, to: Node, kind: Kind<Tag> }
 
@@ -13,6 +14,7 @@ pub Edge<Node: Shown, Tag: Shown> is Shown {
       :plain => "{@from} -> {@to}"
       :open(tag) => "{@from} -> {@to} (open {tag})"
       :close(tag) => "{@from} -> {@to} (close {tag})"
+      :jump => "{@from} -> {@to} (jump)"
     }
   }
 }
@@ -26,6 +28,9 @@ pub type NumberedEdge = Edge<Size, Size>
 // - unfinished: a path may end inside sections that it has entered.
 // - partial: a path may also begin inside sections, and leave them by any closing edge while it has
 //   nothing open, since nothing says who had entered them.
+//
+// A jump abandons the path's unclosed openings, so they no longer count as open. From then on,
+// under every rule, the path may take any closing edge while it has nothing open.
 pub table Rule | may_end_inside: Bool | may_begin_inside: Bool {
   balanced     | false                | false
   unfinished   | true                 | false
@@ -34,8 +39,9 @@ pub table Rule | may_end_inside: Bool | may_begin_inside: Bool {
 
 // The definitions below are what the package's claims mean by a path. They're never compiled.
 
-// Where a walker is, and the tags of the openings that it hasn't closed, with the most recent last.
-pub spec data Position<Node, Tag> { node: Node, unclosed: List<Tag> = [] }
+// Where a walker is, and the tags of the openings that it has neither closed nor abandoned, with
+// the most recent last.
+pub spec data Position<Node, Tag> { node: Node, unclosed: List<Tag> = [], has_jumped: Bool = false }
 
 // Returns none if the walker can't take the edge.
 pub spec fn after_edge<Node: Equal, Tag: Equal>(
@@ -45,17 +51,22 @@ pub spec fn after_edge<Node: Equal, Tag: Equal>(
 ) -> Position<Node, Tag>? {
   if edge.from != at.node { return none }
   match edge.kind {
-    :plain => Position { node: edge.to, unclosed: at.unclosed }
-    :open(tag) => Position { node: edge.to, unclosed: at.unclosed + [tag] }
+    :plain => Position { ..at, node: edge.to }
+    :open(tag) => Position { ..at, node: edge.to, unclosed: at.unclosed + [tag] }
     :close(tag) => {
       depth = at.unclosed.size
       if depth == 0 {
-        return if may_begin_inside { Position { node: edge.to } } else { none }
+        return if may_begin_inside or at.has_jumped {
+          Position { ..at, node: edge.to }
+        } else {
+          none
+        }
       }
 
       if at.unclosed[depth - 1] != tag { return none }
-      Position { node: edge.to, unclosed: at.unclosed[..depth - 1] }
+      Position { ..at, node: edge.to, unclosed: at.unclosed[..depth - 1] }
     }
+    :jump => Position { node: edge.to, has_jumped: true }
   }
 }
 

@@ -226,6 +226,7 @@ proof fn open_tag_has_entry(
       :plain => below
       :open(_) => below - 1
       :close(_) => below + 1
+      :jump => -1
     }
 
     if earlier >= 0 { open_tag_has_entry(path, from, lenient, exit - 1, earlier) }
@@ -273,6 +274,7 @@ fn make_every_call<Node: Key + Copy + Owned, Tag: Key + Copy + Owned>(node: Node
   graph.add_plain(node, node)
   graph.add_open(node, node, tag)
   graph.add_close(node, node, tag)
+  graph.add_jump(node, node)
 
   summaries = graph.summarize()
   _ = summaries.reaches(node, node)

@@ -22,29 +22,44 @@ fn Query.far_end(self, link: Link) -> Size {
   if @direction is :forward { link.to } else { link.from }
 }
 
-// A path has all its unopened closings before all its unclosed openings. So from either end, a
-// search may first climb out of sections and then descend into others, but never the reverse. These
-// are its two contexts.
+// Between one jump and the next, a path has all its unopened closings before all its unclosed
+// openings. So from either end, a search may first climb out of sections and then descend into
+// others, and only a jump lets it climb again. These are its contexts. In `level`, it hasn't
+// descended, but its rule doesn't let it climb.
 const climbing = 0
-const descending = 1
+const level = 1
+const descending = 2
 
-// A search that can never climb needs only one context, which saves visiting stops twice.
+fn Query.may_begin_climbing(self) -> Bool {
+  if @direction is :forward { @rule.may_begin_inside } else { @rule.may_end_inside }
+}
+
+fn Query.may_end_descending(self) -> Bool {
+  if @direction is :forward { @rule.may_end_inside } else { @rule.may_begin_inside }
+}
+
+// A search that may end descending has no use for `level`, which saves visiting stops twice.
 fn Query.first_context(self) -> Size {
-  if @direction is :forward and not @rule.may_begin_inside { descending } else { climbing }
+  if @may_begin_climbing() { climbing } else if @may_end_descending() { descending } else { level }
+}
+
+// Whether the search has descended where only a jump can make its path obey the rule. Until then,
+// the nodes that it visits aren't answers.
+fn Query.needs_jump(self, context: Size) -> Bool {
+  context == descending and not @may_end_descending()
 }
 
 // Returns the search's context once it has followed a link, or none if it mustn't follow it.
 fn Query.context_after(self, context: Size, role: Role) -> Size? {
   if role is :level | :summary(_) { return context }
-  is_allowed = if role is :enter { @rule.may_end_inside } else { @rule.may_begin_inside }
-  if not is_allowed { return none }
+  if role is :jump { return climbing }
 
   descends = (role is :enter) == (@direction is :forward)
   if descends { descending } else if context == climbing { climbing } else { none }
 }
 
 // What a query found. `arrivals` has each node that it reached, nearest first, with the position of
-// the first visit to that node.
+// the first visit to that node by a path that obeys the rule.
 pub type Found {
   pub readonly query: Query,
   visits: List<Visit>,
@@ -70,16 +85,17 @@ pub fn Query.run(take self, network: Network, goal: Size? = none) -> Found {
 
   while search.next() is some(visit) {
     invariant @is_sound_so_far(network, search) and @has_begun(search, @starts.size)
-    invariant lists_arrivals(network, arrivals, search.visits)
+    invariant @lists_arrivals(network, arrivals, search.visits)
     invariant every done in search.visits { @is_extended(network, search, done) }
     invariant not (goal is some(node) and arrivals.has(node))
-    decreases 2 * network.outgoing.size - search.visits.size
+    decreases 3 * network.outgoing.size - search.visits.size
 
-    proof search.visits_are_bounded(2, network.outgoing.size)
+    proof search.visits_are_bounded(3, network.outgoing.size)
     prove @is_sound_so_far(network, search)
     prove every done in search.visits[..visit] { @is_extended(network, search, done) }
-    note_arrival(network, edit arrivals, search.visits)
-    if goal == search.visits[visit].place.stop { break }
+    @note_arrival(network, edit arrivals, search.visits)
+    place = search.visits[visit].place
+    if goal == place.stop and @is_answer(network, place) { break }
     spec before = search
     @extend(network, edit search, visit)
     proof @extensions_stay(network, before, search, search.visits[..visit])
@@ -90,18 +106,26 @@ pub fn Query.run(take self, network: Network, goal: Size? = none) -> Found {
   Found { query: self, visits: search.visits, arrivals, stopped_at_goal }
 }
 
-// Records the latest visit, if it's the first one to a node.
-fn note_arrival(network: Network, edit arrivals: Map<Size, Size>, visits: [Visit]) {
-  proved require visits.size > 0 and lists_arrivals(network, arrivals, visits[..visits.size - 1])
-  claim lists_arrivals(network, arrivals, visits)
+// Whether a visit to the place puts a node in the slice.
+fn Query.is_answer(self, network: Network, place: Place) -> Bool {
+  place.stop < network.node_count and not @needs_jump(place.context)
+}
+
+// Records the latest visit, if it's the first answer at its node.
+fn Query.note_arrival(self, network: Network, edit arrivals: Map<Size, Size>, visits: [Visit]) {
+  proved require visits.size > 0 and @lists_arrivals(network, arrivals, visits[..visits.size - 1])
+  claim @lists_arrivals(network, arrivals, visits)
   claim every node: Size {
     arrivals.has(node)
       == ((old arrivals).has(node)
-        or (node < network.node_count and node == visits[visits.size - 1].place.stop))
+        or (@is_answer(network, visits[visits.size - 1].place)
+          and node == visits[visits.size - 1].place.stop))
   }
 
-  stop = visits[visits.size - 1].place.stop
-  if stop < network.node_count and not arrivals.has(stop) { arrivals[stop] = visits.size - 1 }
+  place = visits[visits.size - 1].place
+  if @is_answer(network, place) and not arrivals.has(place.stop) {
+    arrivals[place.stop] = visits.size - 1
+  }
 }
 
 // Offers each link that the query may follow from the latest visit.
@@ -113,6 +137,7 @@ fn Query.extend(self, network: Network, edit search: Search, visit: Size) {
   @follow_group(network, edit search, visit, :level)
   @follow_group(network, edit search, visit, :enter)
   @follow_group(network, edit search, visit, :leave)
+  @follow_group(network, edit search, visit, :jump)
 }
 
 // Offers the links in one role's group. If the query may not follow them, it never looks at them.

@@ -32,6 +32,7 @@ fn print_path(witness: Witness<Text, Int>) {
       :plain => ""
       :open(line) => " (call on line {line})"
       :close(line) => " (return to line {line})"
+      :jump => " (through shared state)"
     }
 
     Console.print("  {edge.from} -> {edge.to}{how}")

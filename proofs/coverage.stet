@@ -25,6 +25,7 @@ spec fn with_edge(network: Network, links: [Link], edge: NumberedEdge) -> [Link]
     :plain => :level
     :open(_) => :enter
     :close(_) => :leave
+    :jump => :jump
   }
 
   link = network.links.first_where(

@@ -5,7 +5,7 @@ part of names
 // Each of the edge's numbers has a name.
 pub spec fn Names.covers(self, edge: NumberedEdge) -> Bool {
   edge.from < @nodes.size and edge.to < @nodes.size and match edge.kind {
-    :plain => true
+    :plain | :jump => true
     :open(tag) | :close(tag) => tag < @tags.size
   }
 }
@@ -21,6 +21,7 @@ pub spec fn Names.with_names(self, edge: NumberedEdge) -> Edge<Node, Tag> {
     :plain => :plain
     :open(tag) => :open(@tags.key_at(tag))
     :close(tag) => :close(@tags.key_at(tag))
+    :jump => :jump
   }
 
   Edge { from: @nodes.key_at(edge.from), to: @nodes.key_at(edge.to), kind }

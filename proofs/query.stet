@@ -28,7 +28,7 @@ spec fn Query.descends(self, link: Link) -> Bool {
 pub spec fn Found.is_sound(self, network: Network) -> Bool {
   (every start in @query.starts { start < network.node_count })
     and is_nearest_first(@visits)
-    and lists_arrivals(network, @arrivals, @visits)
+    and @query.lists_arrivals(network, @arrivals, @visits)
     and every at, visit in @visits { @query.is_sound_visit(network, visit, @visits, at) }
 }
 
@@ -62,12 +62,17 @@ spec fn Query.is_sound_so_far(self, network: Network, search: Search) -> Bool {
     }
 }
 
-spec fn lists_arrivals(network: Network, arrivals: Map<Size, Size>, visits: [Visit]) -> Bool {
+spec fn Query.lists_arrivals(
+  self,
+  network: Network,
+  arrivals: Map<Size, Size>,
+  visits: [Visit],
+) -> Bool {
   (every node, at in arrivals {
-    node < network.node_count and at < visits.size and visits[at].place.stop == node
+    at < visits.size and @is_answer(network, visits[at].place) and visits[at].place.stop == node
   })
     and (every at, visit in visits {
-      visit.place.stop >= network.node_count
+      not @is_answer(network, visit.place)
         or (arrivals.get(visit.place.stop) is some(first) and first <= at)
     })
     and every later in 0..arrivals.size {

@@ -33,6 +33,7 @@ fn crowded_star(crowd: Crowd) -> Graph<Int, Int> {
       :plain => :plain
       :open(_) => :open(node)
       :close(_) => :close(node)
+      :jump => :jump
     }
 
     (from, to) = if crowd.leaves_hub { (hub, node) } else { (node, hub) }

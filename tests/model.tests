@@ -77,7 +77,7 @@ fn walk<Name: Key + Copy + Owned, Tag: Key + Copy + Owned>(
   path: [Edge<Name, Tag>],
   rule: Rule,
 ) -> Name {
-  var at = from, unclosed = List<Tag>()
+  var at = from, unclosed = List<Tag>(), has_jumped = false
   for edge in path {
     expect edges.has(edge) and edge.from == at
     at = edge.to
@@ -86,7 +86,11 @@ fn walk<Name: Key + Copy + Owned, Tag: Key + Copy + Owned>(
       :open(tag) => unclosed.push(tag)
       :close(tag) => match unclosed.pop() {
         some(opened) => expect opened == tag
-        none => expect rule == :partial
+        none => expect rule == :partial or has_jumped
+      }
+      :jump => {
+        unclosed.clear()
+        has_jumped = true
       }
     }
   }
@@ -116,6 +120,7 @@ pub fn expect_agreement_as<Name: Key + Copy + Owned, Tag: Key + Copy + Owned>(
       :plain => :plain
       :open(tag) => :open(tags[tag])
       :close(tag) => :close(tags[tag])
+      :jump => :jump
     }
 
     Edge<Name, Tag> { from: nodes[edge.from], to: nodes[edge.to], kind }
