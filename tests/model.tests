@@ -1,4 +1,5 @@
-// Compares the package with a slow model that's written from SPEC.md, and shares no code with it.
+// Compares the package with a slow model that's written from SPEC.md and NOTES.md, and shares no
+// code with it.
 
 import matched { Edge, Graph, Kind, Rule }
 import random
@@ -41,31 +42,52 @@ fn balanced_distances(node_count: Size, edges: [Edge<Int, Int>]) -> Distances {
   }
 }
 
-// Joins balanced paths with the closings, and then the openings, that a rule lets go unmatched.
+// Joins balanced paths with the closings, and then the openings, that a rule lets go unmatched. A
+// path that jumps is several of those in a row.
 fn rule_distances(node_count: Size, edges: [Edge<Int, Int>], rule: Rule) -> Distances {
   balanced = balanced_distances(node_count, edges)
   openings = edges.filter(edge => edge.kind is :open(_))
   closings = edges.filter(edge => edge.kind is :close(_))
-  match rule {
-    :balanced => balanced
-    :unfinished => continued(balanced, openings, balanced)
-    :partial => continued(continued(balanced, closings, balanced), openings, balanced)
+  jumps = edges.filter(edge => edge.kind is :jump)
+  unfinished = continued(balanced, openings, balanced)
+  returning = continued(balanced, closings, balanced)
+  partial = continued(returning, openings, balanced)
+
+  // A jump abandons what's open before it, and lets closings go unmatched after it.
+  (without_jumps, before_first_jump, after_last_jump) = match rule {
+    :balanced => (balanced, unfinished, returning)
+    :unfinished => (unfinished, unfinished, partial)
+    :partial => (partial, partial, partial)
+  }
+
+  var distances = without_jumps
+  before_last_jump = continued(before_first_jump, jumps, partial)
+  extend(edit distances, before_last_jump, jumps, after_last_jump)
+  distances
+}
+
+// Adds each path that's made of one of `firsts`, one of the edges, and one of `seconds`.
+fn extend(
+  edit distances: Distances,
+  firsts: Distances,
+  edges: [Edge<Int, Int>],
+  seconds: Distances,
+) {
+  for (from, middle), first in firsts {
+    for edge in edges.filter(edge => edge.from == middle) {
+      for (resumed, to), second in seconds {
+        if resumed == edge.to { shorten(edit distances, from, to, first + 1 + second) }
+      }
+    }
   }
 }
 
-// Lets each path go on, any number of times, by one of the edges and then a balanced path.
-fn continued(take paths: Distances, edges: [Edge<Int, Int>], balanced: Distances) -> Distances {
+// Lets each path go on, any number of times, by one of the edges and then one of `seconds`.
+fn continued(take paths: Distances, edges: [Edge<Int, Int>], seconds: Distances) -> Distances {
   var distances = paths
   loop {
     known = copy distances
-    for (from, middle), first in known {
-      for edge in edges.filter(edge => edge.from == middle) {
-        for (resumed, to), second in balanced {
-          if resumed == edge.to { shorten(edit distances, from, to, first + 1 + second) }
-        }
-      }
-    }
-
+    extend(edit distances, known, edges, seconds)
     if distances == known { return distances }
   }
 }
@@ -176,6 +198,14 @@ test "generated graphs agree with the model" (edges: List<(Node, Node, KindNumbe
   }))
 }
 
+test "generated graphs with jumps agree with the model" (
+  edges: List<(Node, Node, KindNumber)>,
+  jumps: List<(Node, Node)>,
+) {
+  others = edges.map(((from, to, kind)) => Edge<Int, Int> { from, to, kind: kinds[kind] })
+  expect_agreement(5, others + jumps.map(((from, to)) => Edge<Int, Int> { from, to, kind: :jump }))
+}
+
 // Generated graphs tend to be dense, and it's in sparse ones that paths get long.
 pub fn sparse_edges(seed: u64) -> List<Edge<Int, Int>> {
   var rng = random.new(seed)
@@ -185,6 +215,25 @@ pub fn sparse_edges(seed: u64) -> List<Edge<Int, Int>> {
 }
 
 test "sparse graphs agree with the model" (seed: u64) { expect_agreement(10, sparse_edges(seed)) }
+
+// Mixes up to four jumps in among the edges. With many more, the brackets would hardly matter.
+pub fn with_jumps(
+  take edges: List<Edge<Int, Int>>,
+  node_count: Size,
+  seed: u64,
+) -> List<Edge<Int, Int>> {
+  var rng = random.new(~seed), mixed = edges
+  for _ in 0..=rng.below(4) {
+    jump = Edge<Int, Int> { from: rng.below(node_count), to: rng.below(node_count), kind: :jump }
+    mixed.insert(rng.below(mixed.size + 1), jump)
+  }
+
+  mixed
+}
+
+test "sparse graphs with jumps agree with the model" (seed: u64) {
+  expect_agreement(10, with_jumps(sparse_edges(seed), 10, seed))
+}
 
 const routine_count = 8
 const routine_size = 6
@@ -216,13 +265,25 @@ test "programs of 48 nodes agree with the model" {
   expect_agreement(routine_count * routine_size, program_edges(u64(each(0..6))))
 }
 
+test "programs of 48 nodes with jumps agree with the model" {
+  set_time_limit(120s)
+  seed = u64(each(0..6))
+  node_count = routine_count * routine_size
+  expect_agreement(node_count, with_jumps(program_edges(seed), node_count, seed))
+}
+
 test "a slice from several nodes goes by the distance to the nearest" (
   seed: u64,
   starts: List<Node>,
   rule: Rule,
   is_forward: Bool,
 ) {
-  edges = sparse_edges(seed)
+  edges = if each(false, true) {
+    with_jumps(sparse_edges(seed), 10, seed)
+  } else {
+    sparse_edges(seed)
+  }
+
   summaries = summarize(10, edges)
   slice = if is_forward {
     summaries.forward_slice(starts, rule)

@@ -2,11 +2,13 @@
 // another, and the two tags are among them.
 
 import matched { Graph, UnknownNode }
-import ./model { expect_agreement_as, sparse_edges }
+import ./model { expect_agreement_as, sparse_edges, with_jumps }
 
 fn expect_agreement_for<Name: Key + Copy + Owned>(names: [Name], seed: u64) {
   first = Int(seed % 9)
-  expect_agreement_as(names, names[first..first + 2], sparse_edges(seed))
+  tags = names[first..first + 2]
+  expect_agreement_as(names, tags, sparse_edges(seed))
+  expect_agreement_as(names, tags, with_jumps(sparse_edges(seed), names.size, seed))
 }
 
 test "Texts agree with the model" (seed: u64) {
