@@ -11,7 +11,7 @@ must terminate
 
 import ./names { Names }
 import ./network { Link, Network }
-import ./paths { NumberedEdge, Path, is_connected, is_path }
+import ./paths { NumberedEdge, Path, is_connected, is_path, usable_edges }
 import ./proofs/routes { path_has_route, route_edges, route_for, route_is_measured, route_is_path }
 import ./query { Direction, Found, Query }
 import ./search { Length, capped, too_long }
@@ -20,6 +20,7 @@ import ./unfolding { Unfolding }
 pub type Kind<Tag> = paths.Kind<Tag>
 pub type Edge<Node, Tag> = paths.Edge<Node, Tag>
 pub type Rule = paths.Rule
+pub type Jumps = paths.Jumps
 
 // A query named a node that the graph doesn't have. Answering "unreachable" would hide a misspelled
 // name. `position` is the node's place among those that the call was given, counting from 0. It
@@ -115,44 +116,58 @@ fn Tables.number(self, node: Node, position: Size) -> Size {
 }
 
 // Says whether a path leads from one node to the other. Every node reaches itself.
-pub fn Summaries.reaches(self, from: Node, to: Node, rule: Rule = :balanced) -> Bool
-    fails UnknownNode {
+pub fn Summaries.reaches(
+  self,
+  from: Node,
+  to: Node,
+  rule: Rule = :balanced,
+  jumps: Jumps = :followed,
+) -> Bool fails UnknownNode {
   claim succeeds == @has_nodes([from, to])
   claim if fails UnknownNode { position } { @is_first_unknown([from, to], position) }
-  claim if succeeds { result == is_connected(@edge_list(), from, to, rule) }
+  claim if succeeds { result == is_connected(@edges_for(jumps), from, to, rule) }
 
-  @path(from, to, rule) is not none
+  @path(from, to, rule, jumps) is not none
 }
 
 // Returns a shortest path from one node to the other, if there is one.
-pub fn Summaries.path(self, from: Node, to: Node, rule: Rule = :balanced) -> Witness<Node, Tag>?
-    fails UnknownNode {
+pub fn Summaries.path(
+  self,
+  from: Node,
+  to: Node,
+  rule: Rule = :balanced,
+  jumps: Jumps = :followed,
+) -> Witness<Node, Tag>? fails UnknownNode {
   claim succeeds == @has_nodes([from, to])
   claim if fails UnknownNode { position } { @is_first_unknown([from, to], position) }
   claim if succeeds {
-    (result is not none) == is_connected(@edge_list(), from, to, rule)
+    (result is not none) == is_connected(@edges_for(jumps), from, to, rule)
   }
 
   claim if succeeds and result is some(witness) {
-    is_path(@edge_list(), witness.edge_list(), from, to, rule)
-      and witness.is_unbeaten(@edge_list(), from, to, rule)
+    is_path(@edges_for(jumps), witness.edge_list(), from, to, rule)
+      and witness.is_unbeaten(@edges_for(jumps), from, to, rule)
   }
 
   start = @tables.number(from, 0)
   goal = @tables.number(to, 1)
-  found = Query { starts: [start], direction: :forward, rule }.run(@tables.network, goal)
+  found = Query { starts: [start], direction: :forward, rule, jumps }.run(@tables.network, goal)
   proof @tables.finds_what_is_connected(found, to)
   Answer { tables: @tables, found }.witness(goal)
 }
 
 // Returns everything that any of the given nodes affects, including themselves.
-pub fn Summaries.forward_slice(self, from: [Node], rule: Rule = :balanced) -> Slice<Node, Tag>
-    fails UnknownNode {
+pub fn Summaries.forward_slice(
+  self,
+  from: [Node],
+  rule: Rule = :balanced,
+  jumps: Jumps = :followed,
+) -> Slice<Node, Tag> fails UnknownNode {
   claim succeeds == @has_nodes(from)
   claim if fails UnknownNode { position } { @is_first_unknown(from, position) }
   claim if succeeds {
     every node: Node {
-      result.has(node) == any start in from { is_connected(@edge_list(), start, node, rule) }
+      result.has(node) == any start in from { is_connected(@edges_for(jumps), start, node, rule) }
     }
   }
 
@@ -160,7 +175,7 @@ pub fn Summaries.forward_slice(self, from: [Node], rule: Rule = :balanced) -> Sl
     every node: Node {
       if result.witness(node) is some(witness) {
         any start in from {
-          is_path(@edge_list(), witness.edge_list(), start, node, rule)
+          is_path(@edges_for(jumps), witness.edge_list(), start, node, rule)
         }
       }
     }
@@ -169,29 +184,35 @@ pub fn Summaries.forward_slice(self, from: [Node], rule: Rule = :balanced) -> Sl
   claim if succeeds {
     every node: Node {
       if result.witness(node) is some(witness) {
-        every start in from { witness.is_unbeaten(@edge_list(), start, node, rule) }
+        every start in from { witness.is_unbeaten(@edges_for(jumps), start, node, rule) }
       }
     }
   }
 
-  @slice(from, :forward, rule)
+  @slice(from, :forward, rule, jumps)
 }
 
 // Returns everything that any of the given nodes depends on, including themselves.
-pub fn Summaries.backward_slice(self, to: [Node], rule: Rule = :balanced) -> Slice<Node, Tag>
-    fails UnknownNode {
+pub fn Summaries.backward_slice(
+  self,
+  to: [Node],
+  rule: Rule = :balanced,
+  jumps: Jumps = :followed,
+) -> Slice<Node, Tag> fails UnknownNode {
   claim succeeds == @has_nodes(to)
   claim if fails UnknownNode { position } { @is_first_unknown(to, position) }
   claim if succeeds {
     every node: Node {
-      result.has(node) == any end in to { is_connected(@edge_list(), node, end, rule) }
+      result.has(node) == any end in to { is_connected(@edges_for(jumps), node, end, rule) }
     }
   }
 
   claim if succeeds {
     every node: Node {
       if result.witness(node) is some(witness) {
-        any end in to { is_path(@edge_list(), witness.edge_list(), node, end, rule) }
+        any end in to {
+          is_path(@edges_for(jumps), witness.edge_list(), node, end, rule)
+        }
       }
     }
   }
@@ -199,24 +220,30 @@ pub fn Summaries.backward_slice(self, to: [Node], rule: Rule = :balanced) -> Sli
   claim if succeeds {
     every node: Node {
       if result.witness(node) is some(witness) {
-        every end in to { witness.is_unbeaten(@edge_list(), node, end, rule) }
+        every end in to { witness.is_unbeaten(@edges_for(jumps), node, end, rule) }
       }
     }
   }
 
-  @slice(to, :backward, rule)
+  @slice(to, :backward, rule, jumps)
 }
 
-fn Summaries.slice(self, nodes: [Node], direction: Direction, rule: Rule) -> Slice<Node, Tag> {
+fn Summaries.slice(
+  self,
+  nodes: [Node],
+  direction: Direction,
+  rule: Rule,
+  jumps: Jumps,
+) -> Slice<Node, Tag> {
   claim succeeds == @has_nodes(nodes)
   claim if fails UnknownNode { position } { @is_first_unknown(nodes, position) }
   claim if succeeds {
     identical(result.answer.tables, @tables)
-      and @tables.asks(result.answer.found.query, nodes, direction, rule)
+      and @tables.asks(result.answer.found.query, nodes, direction, rule, jumps)
   }
 
   starts = List.filled_by(nodes.size, at => @tables.number(nodes[at], at))
-  found = Query { starts, direction, rule }.run(@tables.network)
+  found = Query { starts, direction, rule, jumps }.run(@tables.network)
   Slice { answer: Answer { tables: @tables, found } }
 }
 
@@ -294,6 +321,11 @@ pub spec fn Graph.has_added(self, before: Graph<Node, Tag>, edge: Edge<Node, Tag
 }
 
 pub spec fn Summaries.edge_list(self) -> [Edge<Node, Tag>] { @tables.edge_list() }
+
+// All of the edges, or all but the jumps.
+pub spec fn Summaries.edges_for(self, jumps: Jumps) -> [Edge<Node, Tag>] {
+  usable_edges(@edge_list(), jumps)
+}
 
 pub spec fn Summaries.node_set(self) -> Set<Node> { @tables.names.nodes }
 

@@ -37,6 +37,9 @@ pub table Rule | may_end_inside: Bool | may_begin_inside: Bool {
   partial      | true                 | true
 }
 
+// Whether a query's paths may take jumps.
+pub type Jumps = followed | left_out
+
 // The definitions below are what the package's claims mean by a path. They're never compiled.
 
 // Where a walker is, and the tags of the openings that it has neither closed nor abandoned, with
@@ -91,6 +94,14 @@ pub spec fn is_path<Node: Equal, Tag: Equal>(
     and after_path(Position<Node, Tag> { node: from }, path, rule is :partial) is some(end)
     and end.node == to
     and (rule is not :balanced or end.unclosed.size == 0)
+}
+
+// The graph that a query's answers are right for.
+pub spec fn usable_edges<Node: Equal, Tag: Equal>(
+  graph: [Edge<Node, Tag>],
+  jumps: Jumps,
+) -> [Edge<Node, Tag>] {
+  if jumps is :followed { graph } else { graph.filter(edge => edge.kind is not :jump) }
 }
 
 // Unlike a List, this can be any length.

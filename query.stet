@@ -3,13 +3,13 @@
 part proofs/query
 
 import ./network { Link, LinkGroups, Network, Role }
-import ./paths { Rule }
+import ./paths { Jumps, Rule }
 import ./proofs/routes { is_route, route_length }
 import ./search { Length, Place, Search, Step, Visit, capped, has_place, is_nearest_first, radius }
 
 pub type Direction = forward | backward
 
-pub data Query { starts: List<Size>, direction: Direction, rule: Rule }
+pub data Query { starts: List<Size>, direction: Direction, rule: Rule, jumps: Jumps }
 
 fn Query.links_at(self, network: Network, stop: Size) -> read LinkGroups {
   from network
@@ -52,10 +52,16 @@ fn Query.needs_jump(self, context: Size) -> Bool {
 // Returns the search's context once it has followed a link, or none if it mustn't follow it.
 fn Query.context_after(self, context: Size, role: Role) -> Size? {
   if role is :level | :summary(_) { return context }
-  if role is :jump { return climbing }
+  if role is :jump {
+    return if @jumps is :followed { climbing } else { none }
+  }
 
   descends = (role is :enter) == (@direction is :forward)
-  if descends { descending } else if context == climbing { climbing } else { none }
+  if not descends {
+    return if context == climbing { climbing } else { none }
+  }
+
+  if @may_end_descending() or @jumps is :followed { descending } else { none }
 }
 
 // What a query found. `arrivals` has each node that it reached, nearest first, with the position of

@@ -5,9 +5,17 @@ part of matched
 spec fn Tables.edge_list(self) -> [Edge<Node, Tag>] { @names.all_named(@network.edges) }
 
 // The query is the numbered form of this question.
-spec fn Tables.asks(self, query: Query, starts: [Node], direction: Direction, rule: Rule) -> Bool {
+spec fn Tables.asks(
+  self,
+  query: Query,
+  starts: [Node],
+  direction: Direction,
+  rule: Rule,
+  jumps: Jumps,
+) -> Bool {
   query.direction == direction
     and query.rule == rule
+    and query.jumps == jumps
     and query.starts.size == starts.size
     and every at, start in query.starts {
       start < @names.nodes.size and @names.nodes.key_at(start) == starts[at]
@@ -23,9 +31,9 @@ spec fn Tables.explains(self, query: Query, path: [Edge<Node, Tag>], node: Node)
 
 spec fn Tables.joins(self, query: Query, path: [Edge<Node, Tag>], start: Node, node: Node) -> Bool {
   if query.direction is :forward {
-    is_path(@edge_list(), path, start, node, query.rule)
+    is_path(usable_edges(@edge_list(), query.jumps), path, start, node, query.rule)
   } else {
-    is_path(@edge_list(), path, node, start, query.rule)
+    is_path(usable_edges(@edge_list(), query.jumps), path, node, start, query.rule)
   }
 }
 

@@ -99,3 +99,29 @@ test "a jump may lie beside other edges with the same ends" {
   witness = try graph.summarize().path("a", "c")
   expect witness.edges().map(edge => edge.kind) == [:jump, :close(2)]
 }
+
+test "the same summaries answer with jumps left out, and still know their ends" {
+  var graph = Graph<Text, Int>.new()
+  for (from, to) in [("a", "b"), ("b", "c"), ("c", "d")] { graph.add_plain(from, to) }
+  graph.add_jump("a", "d")
+  graph.add_jump("d", "e")
+  summaries = graph.summarize()
+  rule = each(Rule.all)
+  expect length(summaries, "a", "d", rule) == 1 and length(summaries, "a", "e", rule) == 2
+
+  expect (try summaries.path("a", "d", rule, :left_out)).length == 3
+  expect not summaries.reaches("a", "e", rule, :left_out)
+  expect summaries.forward_slice(["a"], rule, :left_out).nodes() == ["a", "b", "c", "d"]
+  expect summaries.backward_slice(["e"], rule, :left_out).nodes() == ["e"]
+}
+
+test "every query follows jumps unless it's asked to leave them out" {
+  summaries = setter_and_getter()
+  expect summaries.reaches("a", "b") and not summaries.reaches("a", "b", jumps: :left_out)
+  expect summaries.path("a", "b") is not none
+  expect summaries.path("a", "b", jumps: :left_out) is none
+  expect summaries.forward_slice(["a"]).has("b")
+  expect summaries.forward_slice(["a"], jumps: :left_out).nodes() == ["a"]
+  expect summaries.backward_slice(["b"]).has("a")
+  expect summaries.backward_slice(["b"], jumps: :left_out).nodes() == ["b"]
+}

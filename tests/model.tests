@@ -1,7 +1,7 @@
 // Compares the package with a slow model that's written from SPEC.md and NOTES.md, and shares no
 // code with it.
 
-import matched { Edge, Graph, Kind, Rule }
+import matched { Edge, Graph, Jumps, Kind, Rule }
 import random
 import ./samples { summarize }
 
@@ -54,13 +54,13 @@ fn rule_distances(node_count: Size, edges: [Edge<Int, Int>], rule: Rule) -> Dist
   partial = continued(returning, openings, balanced)
 
   // A jump abandons what's open before it, and lets closings go unmatched after it.
-  (without_jumps, before_first_jump, after_last_jump) = match rule {
+  (direct, before_first_jump, after_last_jump) = match rule {
     :balanced => (balanced, unfinished, returning)
     :unfinished => (unfinished, unfinished, partial)
     :partial => (partial, partial, partial)
   }
 
-  var distances = without_jumps
+  var distances = direct
   before_last_jump = continued(before_first_jump, jumps, partial)
   extend(edit distances, before_last_jump, jumps, after_last_jump)
   distances
@@ -121,6 +121,10 @@ fn walk<Name: Key + Copy + Owned, Tag: Key + Copy + Owned>(
   at
 }
 
+fn without_jumps(edges: [Edge<Int, Int>]) -> List<Edge<Int, Int>> {
+  edges.filter(edge => edge.kind is not :jump)
+}
+
 const tag_count = 200
 
 fn expect_agreement(node_count: Size, edges: [Edge<Int, Int>]) {
@@ -149,7 +153,14 @@ pub fn expect_agreement_as<Name: Key + Copy + Owned, Tag: Key + Copy + Owned>(
   })
 
   for rule in Rule.all {
-    expect_distances(nodes, named, rule, rule_distances(nodes.size, edges, rule))
+    expect_distances(nodes, named, rule, :followed, rule_distances(nodes.size, edges, rule))
+    expect_distances(
+      nodes,
+      named,
+      rule,
+      :left_out,
+      rule_distances(nodes.size, without_jumps(edges), rule),
+    )
   }
 }
 
@@ -157,29 +168,35 @@ fn expect_distances<Name: Key + Copy + Owned, Tag: Key + Copy + Owned>(
   nodes: [Name],
   edges: [Edge<Name, Tag>],
   rule: Rule,
+  jumps: Jumps,
   distances: Distances,
 ) {
   var graph = Graph<Name, Tag>.new()
   for edge in edges { graph.add(edge) }
   for node in nodes { graph.add_node(node) }
   summaries = graph.summarize()
-  backward_slices = nodes.map(to => summaries.backward_slice([to], rule))
+  backward_slices = nodes.map(to => summaries.backward_slice([to], rule, jumps))
   for start, from in nodes {
-    slice = summaries.forward_slice([from], rule)
+    slice = summaries.forward_slice([from], rule, jumps)
     listed = slice.nodes()
     for end, to in nodes {
       distance = distances.get((start, end))
-      expect summaries.reaches(from, to, rule) == (distance is not none)
+      expect summaries.reaches(from, to, rule, jumps) == (distance is not none)
       expect slice.has(to) == (distance is not none)
       expect listed.count(node => node == to) == if distance is none { 0 } else { 1 }
       backward = backward_slices[end]
       expect backward.has(from) == (distance is not none)
-      for found in [summaries.path(from, to, rule), slice.witness(to), backward.witness(from)] {
+      for found in [
+        summaries.path(from, to, rule, jumps),
+        slice.witness(to),
+        backward.witness(from),
+      ] {
         expect (found is none) == (distance is none)
         witness = found else continue
         path = witness.edges()
         expect witness.length == distance and path.size == distance
         expect walk(edges, from, path, rule) == to
+        expect jumps is :followed or path.all(edge => edge.kind is not :jump)
       }
     }
   }
@@ -276,6 +293,7 @@ test "a slice from several nodes goes by the distance to the nearest" (
   seed: u64,
   starts: List<Node>,
   rule: Rule,
+  jumps: Jumps,
   is_forward: Bool,
 ) {
   edges = if each(false, true) {
@@ -286,12 +304,13 @@ test "a slice from several nodes goes by the distance to the nearest" (
 
   summaries = summarize(10, edges)
   slice = if is_forward {
-    summaries.forward_slice(starts, rule)
+    summaries.forward_slice(starts, rule, jumps)
   } else {
-    summaries.backward_slice(starts, rule)
+    summaries.backward_slice(starts, rule, jumps)
   }
 
-  distances = rule_distances(10, edges, rule)
+  distances =
+    rule_distances(10, if jumps is :followed { edges } else { without_jumps(edges) }, rule)
   var nearest = Map<Int, Int>()
   for node in 0..10 {
     ends = starts.map(start => if is_forward { (Int(start), node) } else { (node, Int(start)) })
