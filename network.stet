@@ -5,7 +5,7 @@
 // where a path that goes in by it can come out again. Callers that use the same door share its
 // summaries, so m callers and n returns take m + n links and not m * n.
 
-part summaries, proofs/network
+part summaries, approaches, proofs/network
 
 import ./paths { Edge, NumberedEdge }
 import ./search { Length, Place, Search, Step, Visit, capped, has_place, radius, total_length }
@@ -52,6 +52,9 @@ pub type Network {
   // The shortest way from each entry to each stop that it reaches with nothing else left open. A
   // stretch's context is its entry.
   pub readonly stretches: List<Visit> = [],
+  // The ways to a jump, for a search that follows the edges and for one that goes against them.
+  pub readonly forward_approaches: Approaches = Map(),
+  pub readonly backward_approaches: Approaches = Map(),
 }
   claim every edge in @edges { edge.from < @node_count and edge.to < @node_count }
   claim @outgoing.size == @node_count + @doors.size and @incoming.size == @outgoing.size
@@ -70,6 +73,8 @@ pub fn Network.new(node_count: Size, take edges: List<NumberedEdge>) -> Network 
   doors = network.add_level_links()
   network.add_summaries(doors, closings_by_node(node_count, network.edges))
   network.add_unmatched_links()
+  network.forward_approaches = network.find_approaches(true)
+  network.backward_approaches = network.find_approaches(false)
   network
 }
 

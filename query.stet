@@ -2,7 +2,7 @@
 
 part proofs/query
 
-import ./network { Link, LinkGroups, Network, Role }
+import ./network { Approaches, Link, LinkGroups, Network, Role }
 import ./paths { Jumps, Rule }
 import ./proofs/routes { is_route, route_length }
 import ./search { Length, Place, Search, Step, Visit, capped, has_place, is_nearest_first, radius }
@@ -16,6 +16,12 @@ fn Query.links_at(self, network: Network, stop: Size) -> read LinkGroups {
   proved require stop < network.outgoing.size
 
   if @direction is :forward { network.outgoing[stop] } else { network.incoming[stop] }
+}
+
+fn Query.approaches(self, network: Network) -> read Approaches {
+  from network
+
+  if @direction is :forward { network.forward_approaches } else { network.backward_approaches }
 }
 
 fn Query.far_end(self, link: Link) -> Size {
@@ -156,8 +162,15 @@ fn Query.follow_group(self, network: Network, edit search: Search, visit: Size, 
 
   place = search.visits[visit].place
   context = @context_after(place.context, role) else return
-  positions = @links_at(network, place.stop).group(role)
-  for at in positions {
+
+  // Where the search will need a jump, it only takes the links that lead to one.
+  groups = if @needs_jump(context) {
+    @approaches(network).get(place.stop) else return
+  } else {
+    @links_at(network, place.stop)
+  }
+
+  for at in groups.group(role) {
     link = network.links[at]
     search.follow(Step { visit, link: at }, link.length, Place { context, stop: @far_end(link) })
   }

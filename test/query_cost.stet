@@ -1,21 +1,24 @@
 // Checks that a query isn't slowed down by edges that it can't take, even where they meet a node
 // that it reaches. It tries each kind of edge and each way of getting to that node, under every
-// rule and in both directions.
+// rule, in both directions, and with jumps or without.
 
-import matched { Edge, Graph, Kind, Rule, Summaries }
+import matched { Edge, Graph, Jumps, Kind, Rule, Summaries }
 
 const hub = 0
-const kinds: List<Kind<Int>> = [:plain, :open(0), :close(0)]
-const node_count = 7
+const kinds: List<Kind<Int>> = [:plain, :open(0), :close(0), :jump]
+const node_count = 9
 const crowd_size = 100_000
 
 // Merely looking at each edge of a crowd makes a query over a hundred times slower.
 const allowed_slowdown = 20
 
-// An edge of each kind leads to the hub, and one of each kind leads from it.
-fn star() -> Graph<Int, Int> {
+// An edge of each kind leads to the hub, and one of each kind leads from it. The jumps are
+// optional, since they let a query take edges that it otherwise couldn't.
+fn star(has_jumps: Bool) -> Graph<Int, Int> {
   var graph = Graph<Int, Int>.new()
+  for node in 0..node_count { graph.add_node(node) }
   for at, kind in kinds {
+    if kind is :jump and not has_jumps { continue }
     graph.add(Edge { from: 1 + 2 * at, to: hub, kind })
     graph.add(Edge { from: hub, to: 2 + 2 * at, kind })
   }
@@ -26,8 +29,8 @@ fn star() -> Graph<Int, Int> {
 // Many edges of one kind, which join the hub to nodes of their own and have tags of their own.
 data Crowd { kind: Kind<Int>, leaves_hub: Bool }
 
-fn crowded_star(crowd: Crowd) -> Graph<Int, Int> {
-  var graph = star()
+fn crowded_star(crowd: Crowd, has_jumps: Bool) -> Graph<Int, Int> {
+  var graph = star(has_jumps)
   for node in node_count..node_count + crowd_size {
     kind: Kind<Int> = match crowd.kind {
       :plain => :plain
@@ -43,13 +46,13 @@ fn crowded_star(crowd: Crowd) -> Graph<Int, Int> {
   graph
 }
 
-data Question { node: Int, is_forward: Bool, rule: Rule }
+data Question { node: Int, is_forward: Bool, rule: Rule, jumps: Jumps }
 
 fn Question.slice_size(self, summaries: Summaries<Int, Int>) -> Size {
   slice = if @is_forward {
-    summaries.forward_slice([@node], @rule)
+    summaries.forward_slice([@node], @rule, @jumps)
   } else {
-    summaries.backward_slice([@node], @rule)
+    summaries.backward_slice([@node], @rule, @jumps)
   }
 
   slice.nodes().size
@@ -67,25 +70,33 @@ fn Question.time(self, summaries: Summaries<Int, Int>) -> Duration {
   best
 }
 
-// Returns how many queries the crowd slows down, though they can't take its edges.
-fn slowed_count(crowd: Crowd) -> Int {
-  alone = star().summarize()
-  crowded = crowded_star(crowd).summarize()
-  var count = 0
+fn questions() -> List<Question> {
+  var questions = List<Question>()
   for rule in Rule.all {
-    for is_forward in [true, false] {
-      // A forward query can take any opening edge, even if it then finds no way to close it.
-      if is_forward and crowd.leaves_hub and crowd.kind is :open(_) { continue }
-      for node in 0..node_count {
-        question = Question { node, is_forward, rule }
-        if question.slice_size(crowded) != question.slice_size(alone) { continue }
-        before = question.time(alone)
-        after = question.time(crowded)
-        if after > before * allowed_slowdown {
-          Log.line("{crowd} slows {question} from {before} to {after}")
-          count += 1
-        }
+    for jumps in Jumps.all {
+      for is_forward in [true, false] {
+        for node in 0..node_count { questions.push(Question { node, is_forward, rule, jumps }) }
       }
+    }
+  }
+
+  questions
+}
+
+// Returns how many queries the crowd slows down, though they can't take its edges.
+fn slowed_count(crowd: Crowd, has_jumps: Bool) -> Int {
+  alone = star(has_jumps).summarize()
+  crowded = crowded_star(crowd, has_jumps).summarize()
+  var count = 0
+  for question in questions() {
+    // A forward query can take any opening edge, even if it then finds no way to close it.
+    if question.is_forward and crowd.leaves_hub and crowd.kind is :open(_) { continue }
+    if question.slice_size(crowded) != question.slice_size(alone) { continue }
+    before = question.time(alone)
+    after = question.time(crowded)
+    if after > before * allowed_slowdown {
+      Log.line("{crowd} slows {question} from {before} to {after} (has_jumps: {has_jumps})")
+      count += 1
     }
   }
 
@@ -95,7 +106,11 @@ fn slowed_count(crowd: Crowd) -> Int {
 fn main() -> u8 {
   var count = 0
   for kind in kinds {
-    for leaves_hub in [true, false] { count += slowed_count(Crowd { kind, leaves_hub }) }
+    for leaves_hub in [true, false] {
+      for has_jumps in [true, false] {
+        count += slowed_count(Crowd { kind, leaves_hub }, has_jumps)
+      }
+    }
   }
 
   if count == 0 { 0 } else { 1 }

@@ -16,3 +16,25 @@ test "slicing from each caller of a shared routine doesn't take quadratic time" 
     expect summaries.backward_slice([-caller], :partial).nodes() == [-caller, 0, caller]
   }
 }
+
+// Routine i calls routine i - 1, and the outermost one also calls a setter and a getter.
+test "a balanced query doesn't search the sections that lead to no jump" {
+  depth = 50_000
+  var graph = Graph<(Text, Int), Int>.new()
+  for at in 1..=depth {
+    graph.add_open(("in", at), ("in", at - 1), at)
+    graph.add_close(("out", at - 1), ("out", at), at)
+  }
+
+  graph.add_plain(("in", 0), ("out", 0))
+  graph.add_open(("in", depth), ("set", 0), 0)
+  graph.add_jump(("set", 0), ("global", 0))
+  graph.add_jump(("global", 0), ("get", 0))
+  graph.add_close(("get", 0), ("out", depth), -1)
+
+  summaries = graph.summarize()
+  for _ in 0..depth {
+    expect summaries.forward_slice([("in", depth)]).nodes().size == 4
+    expect summaries.backward_slice([("out", depth)]).nodes().size == 4
+  }
+}

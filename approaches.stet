@@ -1,0 +1,39 @@
+// Finds the ways to a jump. Some queries may only descend into a section if they then jump out of
+// it, and these let them skip every link that wouldn't get them there.
+
+part of network
+
+// Has each stop from which a search can get to a jump without climbing out of a section, with just
+// those of its links that begin such a way. It's empty if the graph has no jumps.
+pub type Approaches = Map<Size, LinkGroups>
+
+// The ends of a link, for a search that follows the edges or goes against them.
+fn Link.near_end(self, is_forward: Bool) -> Size {
+  if is_forward { @from } else { @to }
+}
+
+// Works back from all the jumps at once, and looks at each link at most once.
+fn Network.find_approaches(self, is_forward: Bool) -> Approaches {
+  var approaches = Approaches(), done = 0
+  for at, link in @links {
+    if link.role is :jump { @add_approaches(edit approaches, [at], is_forward) }
+  }
+
+  while done < approaches.size {
+    stop = approaches.key_at(done)
+    arriving = if is_forward { @incoming[stop] } else { @outgoing[stop] }
+    descending = if is_forward { arriving.entering } else { arriving.leaving }
+    @add_approaches(edit approaches, arriving.matched, is_forward)
+    @add_approaches(edit approaches, descending, is_forward)
+    done += 1
+  }
+
+  approaches
+}
+
+fn Network.add_approaches(self, edit approaches: Approaches, positions: [Size], is_forward: Bool) {
+  for at in positions {
+    link = @links[at]
+    approaches.get_or_insert(link.near_end(is_forward), LinkGroups {}).group(link.role).push(at)
+  }
+}
