@@ -125,3 +125,22 @@ test "every query follows jumps unless it's asked to leave them out" {
   expect summaries.backward_slice(["b"]).has("a")
   expect summaries.backward_slice(["b"], jumps: :left_out).nodes() == ["b"]
 }
+
+test "ten thousand routines can share a global" {
+  var graph = Graph<Text, Int>.new(), expected = Set<Text>.of(["call_0", "G"])
+  for at in 0..10_000 {
+    graph.add_open("call_{at}", "in_{at}", at)
+    graph.add_plain("in_{at}", "mid_{at}")
+    graph.add_plain("mid_{at}", "out_{at}")
+    graph.add_close("out_{at}", "ret_{at}", at)
+    graph.add_jump("mid_{at}", "G")
+    graph.add_jump("G", "mid_{at}")
+    expected.extend(["mid_{at}", "out_{at}", "ret_{at}"])
+  }
+
+  summaries = graph.summarize()
+  slice = summaries.forward_slice(["call_0"])
+  expect slice.nodes().size == 30_002 and Set.of(slice.nodes()) == expected
+  expect (try slice.witness("ret_0")).length == 4 and (try slice.witness("ret_9999")).length == 6
+  expect summaries.forward_slice(["call_0"], jumps: :left_out).nodes() == ["call_0", "ret_0"]
+}

@@ -1,0 +1,73 @@
+// Checks that summarizing a graph with jumps costs about as much as if they led to dead ends, and
+// that queries through a much-shared global are right and quick.
+
+import matched { Graph }
+
+type Node = global | call(Int) | entry(Int) | middle(Int) | exit(Int) | resume(Int) | dead_end(Int)
+
+// Following the jumps while summarizing would be thousands of times slower.
+const allowed_slowdown = 4
+
+fn check(is_right: Bool, what: Str) {
+  if not is_right { panic("wrong {what}") }
+}
+
+// Every routine reads and writes one global, or else has dead ends in place of those jumps.
+fn routines(count: Int, has_jumps: Bool) -> Graph<Node, Int> {
+  var graph = Graph<Node, Int>.new()
+  for at in 0..count {
+    graph.add_open(:call(at), :entry(at), at)
+    graph.add_plain(:entry(at), :middle(at))
+    graph.add_plain(:middle(at), :exit(at))
+    graph.add_close(:exit(at), :resume(at), at)
+    if has_jumps {
+      graph.add_jump(:middle(at), :global)
+      graph.add_jump(:global, :middle(at))
+    } else {
+      graph.add_plain(:middle(at), :dead_end(0))
+      graph.add_plain(:global, :dead_end(1))
+    }
+  }
+
+  graph
+}
+
+fn check_queries(count: Int) {
+  graph = routines(count, true)
+  start = Clock.monotonic()
+  summaries = graph.summarize()
+  last = Node.resume(count - 1)
+  forward = summaries.forward_slice([:call(0)])
+  check(forward.nodes().size == 3 * count + 2, "forward slice")
+  check(forward.witness(:resume(0))?.length == 4 and forward.witness(last)?.length == 6, "length")
+  check(summaries.backward_slice([last]).nodes().size == 3 * count + 2, "backward slice")
+  direct = summaries.forward_slice([:call(0)], jumps: :left_out)
+  check(direct.nodes() == [:call(0), :resume(0)], "slice without jumps")
+
+  time = Clock.monotonic() - start
+  Log.line("summarizing and slicing {count} routines: {time}")
+  check(time < 10s, "speed")
+}
+
+// Takes the best of several tries, so that a busy machine doesn't matter.
+fn time_to_summarize(has_jumps: Bool) -> Duration {
+  var best = 1h
+  for _ in 0..5 {
+    graph = routines(50_000, has_jumps)
+    start = Clock.monotonic()
+    _ = graph.summarize()
+    best = min(best, Clock.monotonic() - start)
+  }
+
+  best
+}
+
+fn main() {
+  check_queries(10_000)
+  check_queries(100_000)
+
+  with_jumps = time_to_summarize(true)
+  with_dead_ends = time_to_summarize(false)
+  Log.line("summarizing with jumps: {with_jumps}, and with dead ends: {with_dead_ends}")
+  check(with_jumps < with_dead_ends * allowed_slowdown, "cost of summarizing")
+}
