@@ -14,12 +14,25 @@ fn Link.near_end(self, is_forward: Bool) -> Size {
 
 // Works back from all the jumps at once, and looks at each link at most once.
 fn Network.find_approaches(self, is_forward: Bool) -> Approaches {
+  claim @are_approaches(result, is_forward)
+
   var approaches = Approaches(), done = 0
   for at, link in @links {
+    invariant @are_sound_approaches(approaches, is_forward)
+    invariant every earlier in 0..at {
+      @links[earlier].role is not :jump
+        or lists_approach(approaches, earlier, @links[earlier], is_forward)
+    }
+
     if link.role is :jump { @add_approaches(edit approaches, [at], is_forward) }
   }
 
   while done < approaches.size {
+    invariant 0 <= done <= approaches.size and @are_sound_approaches(approaches, is_forward)
+    invariant @has_approaches_to(approaches, done, is_forward)
+    decreases @outgoing.size - done
+
+    proof pigeonhole_in_range(approaches.keys(), stop => stop, 0, @outgoing.size)
     stop = approaches.key_at(done)
     arriving = if is_forward { @incoming[stop] } else { @outgoing[stop] }
     descending = if is_forward { arriving.entering } else { arriving.leaving }
@@ -32,7 +45,19 @@ fn Network.find_approaches(self, is_forward: Bool) -> Approaches {
 }
 
 fn Network.add_approaches(self, edit approaches: Approaches, positions: [Size], is_forward: Bool) {
-  for at in positions {
+  proved require @are_sound_approaches(approaches, is_forward)
+  proved require every at in positions { at < @links.size }
+  claim @are_sound_approaches(approaches, is_forward)
+  claim @keeps_approaches(old approaches, approaches, is_forward)
+  claim every at in positions { lists_approach(approaches, at, @links[at], is_forward) }
+
+  for index, at in positions {
+    invariant @are_sound_approaches(approaches, is_forward)
+    invariant @keeps_approaches(old approaches, approaches, is_forward)
+    invariant every done in positions[..index] {
+      lists_approach(approaches, done, @links[done], is_forward)
+    }
+
     link = @links[at]
     approaches.get_or_insert(link.near_end(is_forward), LinkGroups {}).group(link.role).push(at)
   }

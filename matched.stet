@@ -11,7 +11,7 @@ must terminate
 
 import ./names { Names }
 import ./network { Link, Network }
-import ./paths { NumberedEdge, Path, is_connected, is_path, usable_edges }
+import ./paths { NumberedEdge, Path, has_jump, is_connected, is_path, usable_edges }
 import ./proofs/routes { path_has_route, route_edges, route_for, route_is_measured, route_is_path }
 import ./query { Direction, Found, Query }
 import ./search { Length, capped, too_long }
@@ -109,7 +109,7 @@ type Tables<Node: Key + Copy + Owned, Tag: Key + Copy + Owned> {
   network: Network,
 }
   claim @network.node_count == @names.nodes.size and @names.covers_all(@network.edges)
-  claim @network.is_sound() and @network.is_complete()
+  claim @network.is_sound() and @network.is_complete() and @network.has_approaches()
 
 fn Tables.number(self, node: Node, position: Size) -> Size {
   @names.nodes.position(node) else fail UnknownNode { position }

@@ -5,7 +5,7 @@
 // where a path that goes in by it can come out again. Callers that use the same door share its
 // summaries, so m callers and n returns take m + n links and not m * n.
 
-part summaries, approaches, proofs/network
+part summaries, approaches, proofs/network, proofs/approaches
 
 import ./paths { Edge, NumberedEdge }
 import ./search { Length, Place, Search, Step, Visit, capped, has_place, radius, total_length }
@@ -66,7 +66,7 @@ type Doors = Map<Size, Size>
 pub fn Network.new(node_count: Size, take edges: List<NumberedEdge>) -> Network {
   proved require every edge in edges { edge.from < node_count and edge.to < node_count }
   claim result.node_count == node_count and result.edges == edges
-  claim result.is_sound() and result.is_complete()
+  claim result.is_sound() and result.is_complete() and result.has_approaches()
 
   no_links = List.filled(node_count, LinkGroups {})
   var network = Network { node_count, edges, outgoing: no_links, incoming: no_links }

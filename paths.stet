@@ -96,6 +96,10 @@ pub spec fn is_path<Node: Equal, Tag: Equal>(
     and (rule is not :balanced or end.unclosed.size == 0)
 }
 
+pub spec fn has_jump<Node: Equal, Tag: Equal>(path: [Edge<Node, Tag>]) -> Bool {
+  any edge in path { edge.kind is :jump }
+}
+
 // The graph that a query's answers are right for.
 pub spec fn usable_edges<Node: Equal, Tag: Equal>(
   graph: [Edge<Node, Tag>],

@@ -7,7 +7,8 @@ must not panic
 
 import ./matched { Graph }
 import ./paths {
-  NumberedEdge, NumberedPosition, Rule, after_path, is_path, walks_inside, walks_join,
+  NumberedEdge, NumberedPosition, Rule, after_path, has_jump, is_path, jumps_are_remembered,
+  walks_inside, walks_join,
 }
 
 // The edges are the graph's, and are joined end to end. Their kinds don't matter.
@@ -61,18 +62,30 @@ pub spec fn depth(path: [NumberedEdge]) -> Int {
 }
 
 // Counting brackets, and ignoring their tags, the section that opens at `entry` is still open at
-// `exit`.
+// `exit`. A jump in between would have abandoned it.
 pub spec fn stays_inside(path: [NumberedEdge], entry: Int, exit: Int) -> Bool {
   0 <= entry < exit <= path.size
+    and (every at in entry + 1..exit { path[at].kind is not :jump })
     and every at in entry + 1..=exit { depth(path[..at]) >= depth(path[..entry + 1]) }
 }
 
-// Counting brackets, each closing edge comes while some opening is still unclosed.
+// Counting brackets, each closing edge before the first jump comes while some opening is still
+// unclosed.
 pub spec fn closes_only_what_is_open(path: [NumberedEdge]) -> Bool {
-  every at, edge in path { edge.kind is not :close(_) or depth(path[..at]) > 0 }
+  every at, edge in path {
+    edge.kind is not :close(_) or depth(path[..at]) > 0 or has_jump(path[..at])
+  }
 }
 
-// Only a partial path leaves a section that it didn't enter, and a balanced one leaves them all.
+// Counting brackets, each opening is closed or abandoned by the end.
+pub spec fn ends_outside(path: [NumberedEdge]) -> Bool {
+  every entry, edge in path {
+    edge.kind is not :open(_) or not stays_inside(path, entry, path.size)
+  }
+}
+
+// Until it jumps, only a partial path leaves a section that it didn't enter. A balanced one ends
+// with nothing open.
 pub proof fn brackets_add_up(
   graph: [NumberedEdge],
   path: [NumberedEdge],
@@ -82,16 +95,28 @@ pub proof fn brackets_add_up(
 ) {
   require is_path(graph, path, from, to, rule)
   claim if rule is :balanced | :unfinished { closes_only_what_is_open(path) }
-  claim if rule is :balanced { depth(path) == 0 }
+  claim if rule is :balanced { ends_outside(path) and (has_jump(path) or depth(path) == 0) }
 
   depth_is_unclosed(path, from)
+  if rule is :balanced {
+    prove every entry in 0..path.size {
+      path[entry].kind is not :open(_) or not stays_inside(path, entry, path.size)
+    } by {
+      if path[entry].kind is :open(tag) and stays_inside(path, entry, path.size) {
+        tag_stays_open(path, from, false, entry, path.size, tag)
+      }
+    }
+  }
 }
 
 proof fn depth_is_unclosed(path: [NumberedEdge], from: Size) {
   claim if after_path(NumberedPosition { node: from }, path, false) is some(end) {
-    end.unclosed.size == depth(path) and closes_only_what_is_open(path)
+    end.has_jumped == has_jump(path)
+      and (end.has_jumped or end.unclosed.size == depth(path))
+      and closes_only_what_is_open(path)
   }
 
+  jumps_are_remembered(NumberedPosition { node: from }, path, false)
   if path.size > 0 { depth_is_unclosed(path[..path.size - 1], from) }
 }
 
@@ -110,7 +135,8 @@ pub spec fn tags_agree(opening: NumberedEdge, closing: NumberedEdge) -> Bool {
   }
 }
 
-// Under every rule, the edge that ends a section has the tag of the edge that began it.
+// Under every rule, the edge that ends a section has the tag of the edge that began it, whatever
+// jumps the graph has, or the path takes before or after that section.
 pub proof fn no_wrong_door(
   graph: [NumberedEdge],
   path: [NumberedEdge],
@@ -166,10 +192,11 @@ pub proof fn well_matched_paths_are_allowed(
 ) {
   require is_ordinary_path(graph, path, from, to), pairs_agree(path)
   require rule is :partial or closes_only_what_is_open(path)
-  require rule is not :balanced or depth(path) == 0
+  require rule is not :balanced or ends_outside(path) or (not has_jump(path) and depth(path) == 0)
   claim is_path(graph, path, from, to, rule)
 
   well_matched_is_walked(path, from, to, rule is :partial, path.size)
+  open_tag_has_entry(path, from, rule is :partial, path.size, 0)
   depth_is_unclosed(path, from)
 }
 
@@ -234,7 +261,7 @@ proof fn open_tag_has_entry(
 }
 
 // Without counting anything: a balanced path between an opening and a closing edge makes a path,
-// under every rule, exactly if their tags are equal.
+// under every rule, exactly if their tags are equal or it jumps.
 pub proof fn sections_can_be_crossed(
   graph: [NumberedEdge],
   opening: NumberedEdge,
@@ -248,11 +275,12 @@ pub proof fn sections_can_be_crossed(
     closing.kind is :close(_)
   require is_path(graph, inside, opening.to, closing.from, :balanced)
   claim is_path(graph, [opening] + inside + [closing], opening.from, closing.to, rule)
-    == tags_agree(opening, closing)
+    == (tags_agree(opening, closing) or has_jump(inside))
 
   walks_join(NumberedPosition { node: opening.from }, [opening], inside, rule is :partial)
   if opening.kind is :open(tag) {
-    walks_inside([tag], NumberedPosition { node: opening.to }, inside, rule is :partial)
+    walks_inside(NumberedPosition { node: opening.to, unclosed: [tag] }, inside, rule is :partial)
+    jumps_are_remembered(NumberedPosition { node: opening.to }, inside, false)
   }
 }
 

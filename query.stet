@@ -4,7 +4,7 @@ part proofs/query
 
 import ./network { Approaches, Link, LinkGroups, Network, Role }
 import ./paths { Jumps, Rule }
-import ./proofs/routes { is_route, route_length }
+import ./proofs/routes { Turns, is_chain, route_length, turn_of, turns, turns_join }
 import ./search { Length, Place, Search, Step, Visit, capped, has_place, is_nearest_first, radius }
 
 pub type Direction = forward | backward
@@ -81,6 +81,7 @@ pub type Found {
 
 // If there's a goal, the search stops as soon as it gets there.
 pub fn Query.run(take self, network: Network, goal: Size? = none) -> Found {
+  proved require network.has_approaches()
   proved require every start in @starts { start < network.node_count }
   proved require if goal is some(node) { node < network.node_count } else { true }
   claim result.query == old self and result.is_sound(network) and result.is_complete(network)
@@ -142,6 +143,7 @@ fn Query.note_arrival(self, network: Network, edit arrivals: Map<Size, Size>, vi
 
 // Offers each link that the query may follow from the latest visit.
 fn Query.extend(self, network: Network, edit search: Search, visit: Size) {
+  proved require network.has_approaches()
   proved require @is_sound_so_far(network, search) and visit == search.visits.size - 1
   claim @is_sound_so_far(network, search) and search.has_grown(old search)
   claim @is_extended(network, search, search.visits[visit])
@@ -154,10 +156,11 @@ fn Query.extend(self, network: Network, edit search: Search, visit: Size) {
 
 // Offers the links in one role's group. If the query may not follow them, it never looks at them.
 fn Query.follow_group(self, network: Network, edit search: Search, visit: Size, role: Role) {
+  proved require network.has_approaches()
   proved require @is_sound_so_far(network, search) and visit == search.visits.size - 1
   claim @is_sound_so_far(network, search) and search.has_grown(old search)
   claim every at in @links_at(network, search.visits[visit].place.stop).group(role) {
-    @has_followed(search, search.visits[visit], network.links[at])
+    @has_followed(network, search, search.visits[visit], network.links[at])
   }
 
   place = search.visits[visit].place
@@ -170,7 +173,19 @@ fn Query.follow_group(self, network: Network, edit search: Search, visit: Size, 
     @links_at(network, place.stop)
   }
 
-  for at in groups.group(role) {
+  positions = groups.group(role)
+  prove every at in @links_at(network, place.stop).group(role) {
+    positions.has(at) or @is_dead_end(network, Place { context, stop: @far_end(network.links[at]) })
+  }
+
+  // Without this step, an importer's claims can't name a query that its code doesn't make.
+  prove every at in positions { at < network.links.size }
+  for index, at in positions {
+    invariant @is_sound_so_far(network, search) and search.has_grown(old search)
+    invariant every done in positions[..index] {
+      @has_followed(network, search, search.visits[visit], network.links[done])
+    }
+
     link = network.links[at]
     search.follow(Step { visit, link: at }, link.length, Place { context, stop: @far_end(link) })
   }

@@ -49,6 +49,12 @@ spec fn Tables.distance(self, found: Found, node: Node) -> Length? {
   found.distance(try @names.nodes.position(node))
 }
 
+proof fn Tables.usable_paths(self, path: [Edge<Node, Tag>], from: Node, to: Node, query: Query) {
+  claim is_path(usable_edges(@edge_list(), query.jumps), path, from, to, query.rule)
+    == (is_path(@edge_list(), path, from, to, query.rule)
+      and (query.jumps is :followed or not has_jump(path)))
+}
+
 proof fn Tables.route_explains(self, query: Query, links: [Link], start: Size, node: Size) {
   require start < @names.nodes.size, node < @names.nodes.size, query.starts.has(start)
   require query.connects(@network, links, start, node)
@@ -60,6 +66,12 @@ proof fn Tables.route_explains(self, query: Query, links: [Link], start: Size, n
   to = if query.direction is :forward { node } else { start }
   route_is_path(@network, links, from, to, query.rule)
   @names.paths_alike(@network.edges, route_edges(@network, links), from, to, query.rule)
+  @usable_paths(
+    @names.all_named(route_edges(@network, links)),
+    @names.nodes.key_at(from),
+    @names.nodes.key_at(to),
+    query,
+  )
 }
 
 proof fn Tables.path_is_found(
@@ -79,10 +91,17 @@ proof fn Tables.path_is_found(
 
   is_forward = found.query.direction is :forward
   rule = found.query.rule
+  named_start = @names.nodes.key_at(start)
+  @usable_paths(
+    path,
+    if is_forward { named_start } else { node },
+    if is_forward { node } else { named_start },
+    found.query,
+  )
   @names.paths_stay_inside(
     @network.edges,
     path,
-    if is_forward { @names.nodes.key_at(start) } else { node },
+    if is_forward { named_start } else { node },
     rule is :partial,
   )
   if @names.nodes.position(node) is some(number) {

@@ -4,11 +4,6 @@
 
 part of routes
 
-// A path's beginning may have entries that it goes on to finish.
-spec fn midway(rule: Rule) -> Rule {
-  if rule is :balanced { :unfinished } else { rule }
-}
-
 pub spec fn route_for(network: Network, path: [NumberedEdge]) -> [Link] {
   edge = path.last() else return []
   with_edge(network, route_for(network, path[..path.size - 1]), edge)
@@ -17,7 +12,9 @@ pub spec fn route_for(network: Network, path: [NumberedEdge]) -> [Link] {
 spec fn with_edge(network: Network, links: [Link], edge: NumberedEdge) -> [Link] {
   opaque
 
-  if edge.kind is :close(_) and links.find_last_where(link => link.role is :enter) is some(at) {
+  if edge.kind is :close(_)
+      and links.find_last_where(link => is_turn(link)) is some(at)
+      and links[at].role is :enter {
     return links[..at] + summarized(network, links[at], links[at + 1..], edge.to)
   }
 
@@ -47,8 +44,12 @@ spec fn summarized(network: Network, opening: Link, inside: [Link], to: Size) ->
   [to_door, summary]
 }
 
+spec fn is_level_route(network: Network, links: [Link], from: Int, to: Int) -> Bool {
+  is_chain(network, links, from, to) and every link in links { not is_turn(link) }
+}
+
 proof fn level_route_has_stretch(network: Network, links: [Link], entry: Size, to: Size) {
-  require network.has_all_summaries(), is_route(network, links, entry, to, :balanced)
+  require network.has_all_summaries(), is_level_route(network, links, entry, to)
   require has_place(network.stretches, Place { context: entry, stop: entry }, 0)
   claim has_place(network.stretches, Place { context: entry, stop: to }, route_length(links))
 
@@ -67,14 +68,13 @@ proof fn section_has_summary(
   require network.is_sound(), network.is_complete()
   require network.links.has(opening), opening.role is :enter
   require network.edges.get(opening.edge) is some(edge) and edge.kind == :open(tag)
-  require is_route(network, inside, opening.to, closing.from, :balanced)
+  require is_level_route(network, inside, opening.to, closing.from)
   require network.edges.has(closing), closing.kind == :close(tag)
-  claim is_route(
+  claim is_level_route(
     network,
     summarized(network, opening, inside, closing.to),
     opening.from,
     closing.to,
-    :balanced,
   )
   claim route_length(summarized(network, opening, inside, closing.to)) <= route_length(inside) + 2
 
@@ -85,19 +85,14 @@ proof fn section_has_summary(
   }
 }
 
-proof fn entered_joins(network: Network, first: [Link], second: [Link]) {
-  claim entered(network, first + second) == entered(network, first) + entered(network, second)
+proof fn level_links_change_nothing(network: Network, first: [Link], second: [Link]) {
+  require every link in second { not is_turn(link) }
+  claim entered(network, first + second) == entered(network, first)
+  claim turns(first + second) == turns(first)
 
-  if second.size > 0 { entered_joins(network, first, second[..second.size - 1]) }
-}
-
-proof fn something_entered(network: Network, links: [Link]) {
-  require network.is_sound(), every link in links { network.links.has(link) }
-  claim if entered(network, links).size == 0 {
-    every link in links { link.role is not :enter }
+  if second.size > 0 {
+    level_links_change_nothing(network, first, second[..second.size - 1])
   }
-
-  if links.size > 0 { something_entered(network, links[..links.size - 1]) }
 }
 
 // The route ends where the walker is, and has entered what the walker has left open.
@@ -108,7 +103,9 @@ spec fn keeps_up(
   at: NumberedPosition,
   rule: Rule,
 ) -> Bool {
-  is_route(network, links, from, at.node, midway(rule)) and entered(network, links) == at.unclosed
+  is_route(network, links, from, at.node, midway(rule))
+    and entered(network, links) == at.unclosed
+    and turns(links).has_jump == at.has_jumped
 }
 
 proof fn closing_keeps_up(
@@ -123,7 +120,7 @@ proof fn closing_keeps_up(
   require network.is_sound(), network.is_complete(), network.edges.has(edge)
   require keeps_up(network, links, from, at, rule)
   require edge.kind is :close(_), 0 <= last < links.size, links[last].role is :enter
-  require every later in last + 1..links.size { links[later].role is not :enter }
+  require every later in last + 1..links.size { not is_turn(links[later]) }
 
   spec closed = links[..last] + summarized(network, links[last], links[last + 1..], edge.to)
   claim if after_edge(at, edge, rule is :partial) is some(next) {
@@ -133,15 +130,17 @@ proof fn closing_keeps_up(
   if after_edge(at, edge, rule is :partial) is some(next) and edge.kind is :close(tag) {
     inside = links[last + 1..]
     summary = summarized(network, links[last], inside, edge.to)
-    nothing_entered(network, inside)
-    entered_joins(network, links[..last + 1], inside)
+    level_links_change_nothing(network, links[..last + 1], inside)
+    prove links == links[..last + 1] + inside
+    prove turns(links) == turns(links[..last]).then(turn_of(links[last]))
     prove at.unclosed == entered(network, links[..last + 1])
     prove at.unclosed == entered(network, links[..last]) + [tag]
 
-    // What came after the last `enter` link is a balanced route, so the network has summarized it.
-    prove is_route(network, inside, links[last].to, edge.from, :balanced)
+    // What came after the last turn is a level route, so the network has summarized it.
+    prove is_level_route(network, inside, links[last].to, edge.from)
     section_has_summary(network, links[last], inside, edge, tag)
-    nothing_entered(network, summary)
+    level_links_change_nothing(network, links[..last], summary)
+    prove is_chain(network, closed, from, edge.to)
   }
 }
 
@@ -161,10 +160,16 @@ proof fn edge_keeps_up(
   }
 
   unfold with_edge(network, links, edge)
-  if links.find_last_where(link => link.role is :enter) is some(last) {
-    if edge.kind is :close(_) { closing_keeps_up(network, links, from, at, edge, rule, last) }
+  last_turn_is_open(network, links)
+  if links.find_last_where(link => is_turn(link)) is some(last) {
+    level_links_change_nothing(network, links[..last + 1], links[last + 1..])
+    prove links == links[..last + 1] + links[last + 1..]
+    prove turns(links).last == links[last].role
+    if edge.kind is :close(_) and links[last].role is :enter {
+      closing_keeps_up(network, links, from, at, edge, rule, last)
+    }
   } else {
-    nothing_entered(network, links)
+    level_links_change_nothing(network, [], links)
   }
 }
 
@@ -194,7 +199,9 @@ pub proof fn path_has_route(
   require network.is_sound(), network.is_complete(), is_path(network.edges, path, from, to, rule)
   claim is_route(network, route_for(network, path), from, to, rule)
   claim route_length(route_for(network, path)) <= path.size
+  claim turns(route_for(network, path)).has_jump == has_jump(path)
 
   route_keeps_up(network, path, from, rule)
-  something_entered(network, route_for(network, path))
+  last_turn_is_open(network, route_for(network, path))
+  jumps_are_remembered(NumberedPosition { node: from }, path, rule is :partial)
 }

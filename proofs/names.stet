@@ -50,6 +50,7 @@ spec fn Names.are_alike(self, numbered: NumberedPosition?, named: Position<Node,
   named is some(other)
     and at.node < @nodes.size
     and @nodes.key_at(at.node) == other.node
+    and at.has_jumped == other.has_jumped
     and at.unclosed.size == other.unclosed.size
     and every depth, tag in at.unclosed {
       tag < @tags.size and @tags.key_at(tag) == other.unclosed[depth]
@@ -103,6 +104,7 @@ pub proof fn Names.paths_alike(
   require from < @nodes.size, to < @nodes.size
   claim is_path(graph, path, from, to, rule)
     == is_path(@all_named(graph), @all_named(path), @nodes.key_at(from), @nodes.key_at(to), rule)
+  claim has_jump(path) == has_jump(@all_named(path))
 
   @walks_alike(from, path, rule is :partial)
 }

@@ -12,7 +12,7 @@ pub spec fn Network.is_sound_link(self, link: Link, stretches: [Visit]) -> Bool 
   if link.role is not :summary(_) and link.length != 1 { return false }
   has_same_ends = link.from == edge.from and link.to == edge.to
   match (link.role, edge.kind) {
-    (:level, :plain) | (:enter, :open(_)) | (:leave, :close(_)) => has_same_ends
+    (:level, :plain) | (:enter, :open(_)) | (:leave, :close(_)) | (:jump, :jump) => has_same_ends
     (:level, :open(tag)) => link.from == edge.from and @is_door(link.to, edge.to, tag)
     (:summary(at), :close(tag)) => stretches.get(at) is some(stretch)
       and @is_door(link.from, stretch.place.context, tag)
@@ -62,7 +62,7 @@ pub spec fn Network.is_complete(self) -> Bool {
 pub spec fn Network.has_level_links(self, count: Int) -> Bool {
   every at, edge in @edges {
     at >= count
-      or edge.kind is :close(_)
+      or edge.kind is :close(_) | :jump
       or any link in @links { link.edge == at and link.role is :level }
   }
 }
@@ -71,7 +71,7 @@ pub spec fn Network.has_unmatched_links(self, count: Int) -> Bool {
   every at, edge in @edges {
     at >= count
       or edge.kind is :plain
-      or any link in @links { link.edge == at and link.role is :enter | :leave }
+      or any link in @links { link.edge == at and link.role is :enter | :leave | :jump }
   }
 }
 
@@ -84,7 +84,7 @@ pub spec fn Network.has_all_summaries(self) -> Bool {
     and (every stretch in @stretches {
       every link in @links {
         link.from != stretch.place.stop
-          or link.role is :enter | :leave
+          or link.role is :enter | :leave | :jump
           or has_place(
             @stretches,
             Place { context: stretch.place.context, stop: link.to },
@@ -154,27 +154,29 @@ spec fn Network.has_same_graph(self, other: Network) -> Bool {
 // The lookup tables hold what their names say.
 
 pub spec fn is_index(index: [LinkGroups], links: [Link], is_by_start: Bool) -> Bool {
-  (every stop, groups in index {
-    (every at in groups.matched {
-      at < links.size
-        and links[at].is_at(stop, is_by_start)
-        and links[at].role is :level | :summary(_)
-    })
-      and (every at in groups.entering {
-        at < links.size and links[at].is_at(stop, is_by_start) and links[at].role is :enter
-      })
-      and every at in groups.leaving {
-        at < links.size and links[at].is_at(stop, is_by_start) and links[at].role is :leave
-      }
-  })
+  (every stop, groups in index { groups.are_at(stop, links, is_by_start) })
     and every at, link in links {
       index.get(if is_by_start { link.from } else { link.to }) is some(groups)
         and any other in groups.group(link.role) { other == at }
     }
 }
 
-spec fn Link.is_at(self, stop: Int, is_by_start: Bool) -> Bool {
-  stop == if is_by_start { @from } else { @to }
+// Each position is that of a link at the stop, and is in its role's group.
+pub spec fn LinkGroups.are_at(self, stop: Int, links: [Link], is_by_start: Bool) -> Bool {
+  (every at in @matched {
+    at < links.size
+      and links[at].near_end(is_by_start) == stop
+      and links[at].role is :level | :summary(_)
+  })
+    and (every at in @entering {
+      at < links.size and links[at].near_end(is_by_start) == stop and links[at].role is :enter
+    })
+    and (every at in @leaving {
+      at < links.size and links[at].near_end(is_by_start) == stop and links[at].role is :leave
+    })
+    and every at in @jumping {
+      at < links.size and links[at].near_end(is_by_start) == stop and links[at].role is :jump
+    }
 }
 
 spec fn Network.lists_doors(self, doors: [Doors]) -> Bool {

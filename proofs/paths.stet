@@ -19,17 +19,26 @@ pub proof fn walks_join(
   if second.size > 0 { walks_join(at, first, second[..second.size - 1], lenient) }
 }
 
-// A path that closes only its own openings can be walked whatever else is open around it.
-pub proof fn walks_inside(
-  outer: [Size],
-  at: NumberedPosition,
-  path: [NumberedEdge],
-  lenient: Bool,
-) {
-  claim if after_path(at, path, false) is some(end) {
-    after_path(Position { node: at.node, unclosed: outer + at.unclosed }, path, lenient)
-      == some(Position { node: end.node, unclosed: outer + end.unclosed })
+pub proof fn jumps_are_remembered(at: NumberedPosition, path: [NumberedEdge], lenient: Bool) {
+  claim if after_path(at, path, lenient) is some(end) {
+    end.has_jumped == (at.has_jumped or has_jump(path))
   }
 
-  if path.size > 0 { walks_inside(outer, at, path[..path.size - 1], lenient) }
+  if path.size > 0 { jumps_are_remembered(at, path[..path.size - 1], lenient) }
+}
+
+// A path that needs nothing to be open can be walked whatever is open around it. That stays open,
+// unless the path jumps.
+pub proof fn walks_inside(outer: NumberedPosition, path: [NumberedEdge], lenient: Bool) {
+  claim if after_path(NumberedPosition { node: outer.node }, path, false) is some(end) {
+    after_path(outer, path, lenient) == some(
+      if end.has_jumped {
+        end
+      } else {
+        Position { ..outer, node: end.node, unclosed: outer.unclosed + end.unclosed }
+      }
+    )
+  }
+
+  if path.size > 0 { walks_inside(outer, path[..path.size - 1], lenient) }
 }

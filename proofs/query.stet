@@ -5,23 +5,45 @@ part of query
 
 // The links are a route from the start to the stop, or the other way if the query goes backward.
 pub spec fn Query.connects(self, network: Network, links: [Link], start: Int, stop: Int) -> Bool {
-  if @direction is :forward {
-    is_route(network, links, start, stop, @rule)
+  @can_take(network, links, start, stop) and turns(links).obeys(@rule)
+}
+
+// The same, except that the rule may not allow the first or the last turn.
+spec fn Query.can_take(self, network: Network, links: [Link], start: Int, stop: Int) -> Bool {
+  (if @direction is :forward {
+    is_chain(network, links, start, stop)
   } else {
-    is_route(network, links, stop, start, @rule)
-  }
+    is_chain(network, links, stop, start)
+  })
+    and turns(links).is_in_order
+    and (@jumps is :followed or not turns(links).has_jump)
 }
 
 spec fn Query.near_end(self, link: Link) -> Size {
   if @direction is :forward { link.from } else { link.to }
 }
 
-spec fn Query.climbs(self, link: Link) -> Bool {
-  if @direction is :forward { link.role is :leave } else { link.role is :enter }
+// The first and the last turn that the search takes.
+
+spec fn Query.near_turn(self, links: [Link]) -> Role? {
+  if @direction is :forward { turns(links).first } else { turns(links).last }
 }
 
-spec fn Query.descends(self, link: Link) -> Bool {
-  if @direction is :forward { link.role is :enter } else { link.role is :leave }
+spec fn Query.far_turn(self, links: [Link]) -> Role? {
+  if @direction is :forward { turns(links).last } else { turns(links).first }
+}
+
+spec fn Query.climbs(self, turn: Role?) -> Bool {
+  if @direction is :forward { turn is some(:leave) } else { turn is some(:enter) }
+}
+
+spec fn Query.descends(self, turn: Role?) -> Bool {
+  if @direction is :forward { turn is some(:enter) } else { turn is some(:leave) }
+}
+
+// The search would need a jump to get from the place to an answer, and has no way to one.
+spec fn Query.is_dead_end(self, network: Network, place: Place) -> Bool {
+  @needs_jump(place.context) and (@jumps is :left_out or not @approaches(network).has(place.stop))
 }
 
 // Each visit is to a start, or follows an allowed link from an earlier visit.
@@ -41,7 +63,8 @@ spec fn Query.is_sound_visit(
 ) -> Bool {
   Visit { place, length, last } = visit
   if place.context > descending or place.stop >= network.outgoing.size { return false }
-  step = last else return @starts.has(place.stop) and length == 0
+  step =
+    last else return @starts.has(place.stop) and place.context == @first_context() and length == 0
   earlier = visits.get(step.visit) else return false
   link = network.links.get(step.link) else return false
   step.visit < count
@@ -88,12 +111,11 @@ pub spec fn Found.distance(self, node: Size) -> Length? {
 // A search could have gone from the place to the node by these links, which are listed from the
 // node's end.
 spec fn Query.leads_on(self, network: Network, links: [Link], place: Place, node: Size) -> Bool {
-  @connects(
-    network,
-    if @direction is :forward { links.reversed() } else { links },
-    place.stop,
-    node,
-  ) and (place.context == climbing or every link in links { not @climbs(link) })
+  route = if @direction is :forward { links.reversed() } else { links }
+  @can_take(network, route, place.stop, node)
+    and (place.context == climbing or not @climbs(@near_turn(route)))
+    and (@may_end_descending() or not @descends(@far_turn(route)))
+    and (@far_turn(route) is not none or not @needs_jump(place.context))
 }
 
 proof fn Query.step_back(
@@ -107,6 +129,12 @@ proof fn Query.step_back(
 ) {
   require @leads_on(network, links, to, node), network.links.has(link), @is_step(from, link, to)
   claim @leads_on(network, links + [link], from, node)
+
+  if @direction is :forward {
+    prove (links + [link]).reversed() == [link] + links.reversed()
+    turns_join([link], links.reversed())
+    prove turns([link]) == turn_of(link)
+  }
 }
 
 // The search visited every start, and followed every link that it could, as far as it had to go.
@@ -116,7 +144,7 @@ pub spec fn Found.is_complete(self, network: Network) -> Bool {
   })
     and every visit in @visits {
       every link in network.links {
-        @query.near_end(link) != visit.place.stop or @has_followed(visit, link)
+        @query.near_end(link) != visit.place.stop or @has_followed(network, visit, link)
       }
     }
 }
@@ -126,9 +154,10 @@ spec fn Found.has_reached(self, place: Place, limit: Int) -> Bool {
   has_place(@visits, place, limit) or (@stopped_at_goal and limit >= radius(@visits))
 }
 
-spec fn Found.has_followed(self, visit: Visit, link: Link) -> Bool {
+spec fn Found.has_followed(self, network: Network, visit: Visit, link: Link) -> Bool {
   context = @query.context_after(visit.place.context, link.role) else return true
-  @has_reached(Place { context, stop: @query.far_end(link) }, visit.length + link.length)
+  place = Place { context, stop: @query.far_end(link) }
+  @query.is_dead_end(network, place) or @has_reached(place, visit.length + link.length)
 }
 
 spec fn Query.has_begun(self, search: Search, count: Int) -> Bool {
@@ -139,13 +168,20 @@ spec fn Query.has_begun(self, search: Search, count: Int) -> Bool {
 
 spec fn Query.is_extended(self, network: Network, search: Search, visit: Visit) -> Bool {
   every link in network.links {
-    @near_end(link) != visit.place.stop or @has_followed(search, visit, link)
+    @near_end(link) != visit.place.stop or @has_followed(network, search, visit, link)
   }
 }
 
-spec fn Query.has_followed(self, search: Search, visit: Visit, link: Link) -> Bool {
+spec fn Query.has_followed(
+  self,
+  network: Network,
+  search: Search,
+  visit: Visit,
+  link: Link,
+) -> Bool {
   context = @context_after(visit.place.context, link.role) else return true
-  search.has_seen(Place { context, stop: @far_end(link) }, visit.length + link.length)
+  place = Place { context, stop: @far_end(link) }
+  @is_dead_end(network, place) or search.has_seen(place, visit.length + link.length)
 }
 
 proof fn Query.extensions_stay(
@@ -182,27 +218,47 @@ proof fn Query.search_is_complete(
 }
 
 spec fn Query.context_at_end(self, links: [Link]) -> Size {
-  if any link in links { @descends(link) } { descending } else { @first_context() }
+  turn = @far_turn(links)
+  if turn is none { @first_context() } else if @descends(turn) { descending } else { climbing }
+}
+
+// This is why the search may skip dead ends.
+proof fn Query.dead_ends_lead_nowhere(self, network: Network, from: Place, link: Link, to: Place) {
+  require network.has_approaches(), network.links.has(link), @is_step(from, link, to)
+  claim not @is_dead_end(network, from) or @is_dead_end(network, to)
 }
 
 proof fn Found.visits_end(self, network: Network, links: [Link], start: Size, stop: Size) {
-  require @is_complete(network),
-    @query.starts.has(start),
-    @query.connects(network, links, start, stop)
+  spec end = Place { context: @query.context_at_end(links), stop }
+
+  require @is_complete(network), network.has_approaches(), @query.starts.has(start)
+  require @query.can_take(network, links, start, stop), not @query.is_dead_end(network, end)
+  require @query.may_begin_climbing() or not @query.climbs(@query.near_turn(links))
   decreases links.size
-  claim @has_reached(Place { context: @query.context_at_end(links), stop }, route_length(links))
+
+  claim @has_reached(end, route_length(links))
 
   if links.size > 0 {
     link = if @query.direction is :forward { links[links.size - 1] } else { links[0] }
     rest = if @query.direction is :forward { links[..links.size - 1] } else { links[1..] }
-    @visits_end(network, rest, start, @query.near_end(link))
-    prove @query.context_after(@query.context_at_end(rest), link.role)
-      == @query.context_at_end(links)
+    if @query.direction is :backward {
+      prove links == [link] + rest
+      turns_join([link], rest)
+      prove turns([link]) == turn_of(link)
+    }
+
+    before = Place { context: @query.context_at_end(rest), stop: @query.near_end(link) }
+    prove @query.is_step(before, link, end)
+    @query.dead_ends_lead_nowhere(network, before, link, end)
+    @visits_end(network, rest, start, before.stop)
   }
 }
 
 pub proof fn Found.has_route_end(self, network: Network, links: [Link], start: Size, node: Size) {
-  require @is_sound(network), @is_complete(network), node < network.node_count
+  require @is_sound(network),
+    @is_complete(network),
+    network.has_approaches(),
+    node < network.node_count
   require @query.starts.has(start), @query.connects(network, links, start, node)
   claim if @distance(node) is some(distance) {
     distance <= route_length(links)

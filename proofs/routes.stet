@@ -1,36 +1,27 @@
 // Relates the network's routes, which are chains of links, to the graph's paths.
 
-part coverage
+part coverage, turns
 
 import ../network { Link, Network, Role }
 import ../search { Place, capped, has_place }
 import ../paths {
-  NumberedEdge, NumberedPosition, Position, Rule, after_edge, after_path, is_path, walks_inside,
-  walks_join,
+  NumberedEdge, NumberedPosition, Position, Rule, after_edge, after_path, has_jump, is_path,
+  jumps_are_remembered, walks_inside, walks_join,
 }
 
-// The links lead from one stop to the other, and none leaves a section after one has entered.
-pub spec fn is_route(network: Network, links: [Link], from: Int, to: Int, rule: Rule) -> Bool {
-  (every link in links { network.links.has(link) and is_allowed(link, rule) })
+// The links lead from one stop to the other.
+pub spec fn is_chain(network: Network, links: [Link], from: Int, to: Int) -> Bool {
+  (every link in links { network.links.has(link) })
     and (if links.size == 0 {
       from == to
     } else {
       links[0].from == from and links[links.size - 1].to == to
     })
-    and (every at in 1..links.size { links[at - 1].to == links[at].from })
-    and every later in 0..links.size {
-      every earlier in 0..later {
-        not (links[earlier].role is :enter and links[later].role is :leave)
-      }
-    }
+    and every at in 1..links.size { links[at - 1].to == links[at].from }
 }
 
-pub spec fn is_allowed(link: Link, rule: Rule) -> Bool {
-  match link.role {
-    :enter => rule is not :balanced
-    :leave => rule is :partial
-    else => true
-  }
+pub spec fn is_route(network: Network, links: [Link], from: Int, to: Int, rule: Rule) -> Bool {
+  is_chain(network, links, from, to) and turns(links).obeys(rule)
 }
 
 // The edges that a stretch, a link and a route stand for.
@@ -86,9 +77,10 @@ pub proof fn route_is_measured(network: Network, links: [Link]) {
   }
 }
 
-// The tags of the sections that a route enters and doesn't leave.
+// The tags of the sections that a route has entered since it last left one or jumped.
 spec fn entered(network: Network, links: [Link]) -> [Size] {
   link = links.last() else return []
+  if link.role is :leave | :jump { return [] }
   before = entered(network, links[..links.size - 1])
   if link.role is :enter
       and network.edges.get(link.edge) is some(edge)
@@ -100,31 +92,46 @@ spec fn entered(network: Network, links: [Link]) -> [Size] {
 }
 
 // Being at a door is being at its entry, with its tag open.
-spec fn position(network: Network, stop: Size, outer: [Size]) -> NumberedPosition {
+spec fn position(
+  network: Network,
+  stop: Size,
+  outer: [Size],
+  has_jumped: Bool,
+) -> NumberedPosition {
   door = network.doors.get(stop - network.node_count)
-    else return Position { node: stop, unclosed: outer }
-  Position { node: door.entry, unclosed: outer + [door.tag] }
+    else return Position { node: stop, unclosed: outer, has_jumped }
+  Position { node: door.entry, unclosed: outer + [door.tag], has_jumped }
 }
 
 spec fn is_balanced(network: Network, at: Int) -> Bool {
   network.stretches.get(at) is some(stretch)
     and (every edge in stretch_edges(network, at) { network.edges.has(edge) })
-    and after_path(position(network, stretch.place.context, []), stretch_edges(network, at), false)
-      == some(position(network, stretch.place.stop, []))
+    and after_path(
+      position(network, stretch.place.context, [], false),
+      stretch_edges(network, at),
+      false,
+    ) == some(position(network, stretch.place.stop, [], false))
 }
 
-proof fn level_link_is_walked(network: Network, link: Link, outer: [Size], lenient: Bool) {
+proof fn level_link_is_walked(
+  network: Network,
+  link: Link,
+  outer: [Size],
+  has_jumped: Bool,
+  lenient: Bool,
+) {
   require network.is_sound(), network.links.has(link)
   require link.role is :level or (link.role is :summary(inner) and is_balanced(network, inner))
   claim every edge in link_edges(network, link) { network.edges.has(edge) }
-  claim after_path(position(network, link.from, outer), link_edges(network, link), lenient)
-    == some(position(network, link.to, outer))
+  claim after_path(
+    position(network, link.from, outer, has_jumped),
+    link_edges(network, link),
+    lenient,
+  ) == some(position(network, link.to, outer, has_jumped))
 
   if link.role is :summary(inner) {
-    entry = position(network, network.stretches[inner].place.context, [])
     walks_inside(
-      position(network, link.from, outer).unclosed,
-      entry,
+      position(network, link.from, outer, has_jumped),
       stretch_edges(network, inner),
       lenient,
     )
@@ -141,9 +148,9 @@ proof fn stretch_is_balanced(network: Network, at: Int) {
     link = network.links[step.link]
     stretch_is_balanced(network, step.visit)
     if link.role is :summary(inner) { stretch_is_balanced(network, inner) }
-    level_link_is_walked(network, link, [], false)
+    level_link_is_walked(network, link, [], false, false)
     walks_join(
-      position(network, stretch.place.context, []),
+      position(network, stretch.place.context, [], false),
       stretch_edges(network, step.visit),
       link_edges(network, link),
       false,
@@ -151,33 +158,49 @@ proof fn stretch_is_balanced(network: Network, at: Int) {
   }
 }
 
-proof fn nothing_entered(network: Network, links: [Link]) {
-  require every link in links { link.role is not :enter }
-  claim entered(network, links).size == 0
+proof fn last_turn_is_open(network: Network, links: [Link]) {
+  require network.is_sound(), every link in links { network.links.has(link) }
+  claim (entered(network, links).size > 0) == (turns(links).last is some(:enter))
+
+  if links.size > 0 { last_turn_is_open(network, links[..links.size - 1]) }
+}
+
+// A path's beginning may have entries that it goes on to finish or abandon.
+spec fn midway(rule: Rule) -> Rule {
+  if rule is :balanced { :unfinished } else { rule }
 }
 
 proof fn route_is_walked(network: Network, links: [Link], from: Size, to: Size, rule: Rule) {
-  require network.is_sound(), is_route(network, links, from, to, rule)
+  require network.is_sound(), is_route(network, links, from, to, midway(rule))
   claim every edge in route_edges(network, links) { network.edges.has(edge) }
-  claim after_path(position(network, from, []), route_edges(network, links), rule is :partial)
-    == some(position(network, to, entered(network, links)))
+  claim after_path(
+    position(network, from, [], false),
+    route_edges(network, links),
+    rule is :partial,
+  ) == some(position(network, to, entered(network, links), turns(links).has_jump))
 
   if links.last() is some(link) {
     before = links[..links.size - 1]
     route_is_walked(network, before, from, link.from, rule)
     prove route_edges(network, links) == route_edges(network, before) + link_edges(network, link)
     walks_join(
-      position(network, from, []),
+      position(network, from, [], false),
       route_edges(network, before),
       link_edges(network, link),
       rule is :partial,
     )
     if link.role is :summary(inner) { stretch_is_balanced(network, inner) }
     if link.role is :level | :summary(_) {
-      level_link_is_walked(network, link, entered(network, before), rule is :partial)
+      level_link_is_walked(
+        network,
+        link,
+        entered(network, before),
+        turns(before).has_jump,
+        rule is :partial,
+      )
     }
 
-    if link.role is :leave { nothing_entered(network, before) }
+    if link.role is :leave { last_turn_is_open(network, before) }
   }
 }
 
@@ -186,7 +209,13 @@ pub proof fn route_is_path(network: Network, links: [Link], from: Size, to: Size
   require network.is_sound(), is_route(network, links, from, to, rule)
   require from < network.node_count, to < network.node_count
   claim is_path(network.edges, route_edges(network, links), from, to, rule)
+  claim has_jump(route_edges(network, links)) == turns(links).has_jump
 
   route_is_walked(network, links, from, to, rule)
-  if rule is :balanced { nothing_entered(network, links) }
+  last_turn_is_open(network, links)
+  jumps_are_remembered(
+    position(network, from, [], false),
+    route_edges(network, links),
+    rule is :partial,
+  )
 }
