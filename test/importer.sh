@@ -24,6 +24,8 @@ fn main() {
   graph.add_plain(:local("in"), :local("out"))
   graph.add_close(:local("out"), :local("key"), site)
   graph.add_close(:local("out"), :local("log"), Site { ..site, line: 2 })
+  graph.add_open(:local("key"), :local("set"), site)
+  graph.add_jump(:local("set"), :local("cache"))
 
   summaries = graph.summarize()
   leaks = summaries.reaches(:secret, :local("log"))
@@ -31,8 +33,12 @@ fn main() {
   slice = summaries.forward_slice([:secret], :unfinished)
   witness = slice.witness(:local("key")) else panic("no witness")
   Console.print("{leaks} {is_needed} {slice.nodes().size} {witness.edges().size}")
+  is_cached = summaries.reaches(:secret, :local("cache"))
+  is_direct = summaries.reaches(:secret, :local("cache"), jumps: :left_out)
+  Console.print("{is_cached} {is_direct}")
 }
 END
 
 stet release
-test "$(out/main)" = "false true 4 3"
+test "$(out/main)" = "false true 6 3
+true false"

@@ -28,15 +28,30 @@ fn affects(summaries: Summaries<Int, Int>, from: Int, to: Int) -> Bool {
   $1
 }
 
+// Leaving jumps out is covered too.
+fn affects_directly(summaries: Summaries<Int, Int>, from: Int, to: Int) -> Bool {
+  claim if summaries.has_nodes([from, to]) {
+    succeeds
+      and result == summaries.reaches(from, to, jumps: :left_out)
+      and result == summaries.forward_slice([from], jumps: :left_out).has(to)
+      and result == summaries.backward_slice([to], jumps: :left_out).has(from)
+  }
+
+  $2
+}
+
 fn main() {
   var graph = Graph<Int, Int>.new()
   graph.add_plain(1, 2)
-  Console.print("{affects(graph.summarize(), 1, 2)}")
+  Console.print("{affects(graph.summarize(), 1, 2)} {affects_directly(graph.summarize(), 1, 2)}")
 }
 END
   stet prove
 }
 
-prove_with_body 'summaries.reaches(from, to)'
-prove_with_body 'summaries.forward_slice([from]).has(to)'
-prove_with_body 'summaries.backward_slice([to]).has(from)'
+prove_with_body 'summaries.reaches(from, to)' \
+  'summaries.reaches(from, to, jumps: :left_out)'
+prove_with_body 'summaries.forward_slice([from]).has(to)' \
+  'summaries.forward_slice([from], jumps: :left_out).has(to)'
+prove_with_body 'summaries.backward_slice([to]).has(from)' \
+  'summaries.backward_slice([to], jumps: :left_out).has(from)'
