@@ -116,7 +116,6 @@ proof fn depth_is_unclosed(path: [NumberedEdge], from: Size) {
       and closes_only_what_is_open(path)
   }
 
-  jumps_are_remembered(NumberedPosition { node: from }, path, false)
   if path.size > 0 { depth_is_unclosed(path[..path.size - 1], from) }
 }
 

@@ -66,12 +66,6 @@ proof fn Tables.route_explains(self, query: Query, links: [Link], start: Size, n
   to = if query.direction is :forward { node } else { start }
   route_is_path(@network, links, from, to, query.rule)
   @names.paths_alike(@network.edges, route_edges(@network, links), from, to, query.rule)
-  @usable_paths(
-    @names.all_named(route_edges(@network, links)),
-    @names.nodes.key_at(from),
-    @names.nodes.key_at(to),
-    query,
-  )
 }
 
 proof fn Tables.path_is_found(

@@ -133,7 +133,6 @@ proof fn Query.step_back(
   if @direction is :forward {
     prove (links + [link]).reversed() == [link] + links.reversed()
     turns_join([link], links.reversed())
-    prove turns([link]) == turn_of(link)
   }
 }
 
