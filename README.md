@@ -1,7 +1,7 @@
 # matched
 Reachability for graphs whose entry and exit edges have to pair up like brackets.
 
-When several callers share one routine or subflow, an ordinary search invents paths that enter from one caller and return to another. Here each edge is *plain*, *opening* or *closing*, and a closing edge can only be taken if its tag is that of the most recent unclosed opening. Sections may enter themselves recursively, and there's no depth cutoff.
+When several callers share one routine or subflow, an ordinary search invents paths that enter from one caller and return to another. Here each edge is *plain*, *opening* or *closing*, and a closing edge can only be taken if its tag is that of the most recent unclosed opening. Sections may enter themselves recursively, and there's no depth cutoff. A fourth kind of edge, the *jump*, is for flow through shared state, such as a global.
 
 Add the package to your project with `stet add PATH/TO/matched me/matched`.
 
@@ -36,20 +36,20 @@ Nodes and tags can be of any type that can be a Map's key and owns its data, suc
 
 | Call | What it does |
 |-|-|
-| `graph.add_plain(from, to)`, `add_open(from, to, tag)`, `add_close(from, to, tag)`, `add(edge)` | Adds an edge and its ends. |
+| `graph.add_plain(from, to)`, `add_open(from, to, tag)`, `add_close(from, to, tag)`, `add_jump(from, to)`, `add(edge)` | Adds an edge and its ends. |
 | `graph.add_node(node)` | Adds a node that may have no edges. |
 | `graph.summarize()` | Summarizes the balanced stretches. Edges that are added later need a new call. |
-| `summaries.reaches(from, to, rule)` | Says whether there's a path. Every node reaches itself. |
-| `summaries.path(from, to, rule)` | Returns a shortest path as a witness, or none. |
-| `summaries.forward_slice(nodes, rule)` | Finds everything that the nodes affect, by the paths that the rule allows. |
-| `summaries.backward_slice(nodes, rule)` | Finds everything that the nodes depend on, by those paths. |
+| `summaries.reaches(from, to, rule, jumps)` | Says whether there's a path. Every node reaches itself. |
+| `summaries.path(from, to, rule, jumps)` | Returns a shortest path as a witness, or none. |
+| `summaries.forward_slice(nodes, rule, jumps)` | Finds everything that the nodes affect, by the paths that the rule allows. |
+| `summaries.backward_slice(nodes, rule, jumps)` | Finds everything that the nodes depend on, by those paths. |
 | `slice.has(node)`, `slice.nodes()` | Tests one node, or lists them all, nearest first. |
 | `slice.witness(node)` | Returns a shortest path that puts the node in the slice, or none. |
-| `witness.length`, `witness.edges()`, `witness.iter()` | Counts the edges, lists them, or gives them one at a time. Each has a `from`, a `to` and a `kind`, which is `:plain`, `:open(tag)` or `:close(tag)`. |
+| `witness.length`, `witness.edges()`, `witness.iter()` | Counts the edges, lists them, or gives them one at a time. Each has a `from`, a `to` and a `kind`, which is `:plain`, `:open(tag)`, `:close(tag)` or `:jump`. |
 
 A query on the summaries fails with `UnknownNode` if it names a node that isn't in the graph.
 
-The rule says which paths count. None of them lets an opening be closed by the wrong tag.
+`jumps` is `:followed`, the default, or `:left_out`. The rule says which paths count. None of them lets an opening be closed by the wrong tag. This table is for paths that don't jump.
 
 | Rule | A path | Like |
 |-|-|-|
@@ -59,16 +59,50 @@ The rule says which paths count. None of them lets an opening be closed by the w
 
 A balanced slice steps over the routines that it passes through, though its witnesses show their edges. To get the nodes inside them too, as in a classic program slice, use `:partial`. Use it too to show that a value can't get somewhere, if either end may be inside a routine.
 
+## Shared state
+A value that's stored in a global, a heap cell or a queue outlives the call that stored it. Give that state a node, with a jump to it from each write, and a jump from it to each read.
+
+```stet
+import me/matched { Graph }
+
+fn main() {
+  var graph = Graph<Text, Int>.new()
+  graph.add_open("secret", "value", 1)  // 1: set(secret)
+  graph.add_jump("value", "global")  // fn set(value) { global = value }
+  graph.add_jump("global", "result")  // fn get() { return global }
+  graph.add_close("result", "log", 2)  // 2: log = get()
+
+  summaries = graph.summarize()
+  Console.print("{summaries.reaches("secret", "log")}")  // true
+  Console.print("{summaries.reaches("secret", "log", jumps: :left_out)}")  // false
+
+  if summaries.path("secret", "log") is some(witness) {
+    // secret -> value (open 1), value -> global (jump), global -> result (jump),
+    // result -> log (close 2)
+    for edge in witness.iter() { Console.print("{edge}") }
+  }
+}
+```
+
+**Use a plain edge** where the value stays within one call, as with a local variable. The path remembers who called, and returns only there. **Use a jump** where another call may read the value. With plain edges to and from the global, the secret above would still have call 1 open, so it couldn't leave by call 2, and every rule would miss the leak. A jump that isn't needed makes the opposite mistake, and reports flow to callers that never get the value.
+
+- A jump counts as one edge, and may be taken at any depth, under every rule. It abandons all of the path's unclosed openings.
+- Once a path has jumped, nothing says who entered the section that it's in. So under every rule, it may take any closing edge while it has nothing open.
+- An opening that's made after a jump has to be matched as usual, unless another jump abandons it. A `:balanced` path still has to end with nothing open, so above, the balanced slice of "secret" has "global" and "result", but not "value".
+
+Flow through shared state is less certain than direct flow. To tell them apart, ask again with `jumps: :left_out`, on the same summaries. The query then answers as if the jumps hadn't been added, except that their ends are still known nodes.
+
 ## Costs
 - Summarizing stores a stretch for each entry and each node that the entry reaches by a balanced path. For separate routines, with a tag for each call, that's about the size of the graph, and 200,000 nodes take under a second.
 - If many entries flow into one large region, it's their product: 1,000 entries into 10,000 nodes took 2 seconds and 1 GB. Routines become one region if they all read and write one global node by plain edges, or all call one helper with the same tag. Either way, 3,000 small ones took 5 seconds and 1.3 GB.
+- Jumps are never part of a stretch, so they don't join routines into a region. With jumps, 100,000 small routines around one global were summarized and sliced both ways in about a second. Summarizing also lists the ways to each jump, in time and memory that are linear in the edges and summaries. That added a fifth to the time for those routines, and up to tripled it for a graph with no sections to summarize.
 - If many edges share a few tags, the time can be cubic in the number of nodes, even in a sparse graph. A random one with 5,000 nodes, 10,000 edges and 10 tags took 26 seconds.
-- A query is one shortest-path search, over just the edges and summaries that it can take.
+- A query is one shortest-path search, over just the edges and summaries that it can take. If its rule won't let it stop inside a section, it steps over that section, and only goes in along the ways to a jump.
 - `slice.witness` retraces its path, an edge or a summary at a time. So asking for every node's witness is quadratic on a long chain, and took 6 seconds for 40,000 nodes.
 - Even a shortest witness can be exponentially long, as when each routine calls the next one twice. Its `length` is known at once (it's none from 2^63 - 1 edges up), and `iter()` doesn't store the path. `edges()` does, so look at the length first if the graph isn't your own.
 
 ## What's proved
-A *path* here is a list of the edges that you added, joined end to end, that obeys the rule. `is_path` in paths.stet is the exact definition.
+A *path* here is a list of the edges that you added, joined end to end, that obeys the rule. `is_path` in paths.stet is the exact definition. If a query leaves jumps out, its paths are those of the graph with the same nodes and all of the other edges.
 
 - `reaches` is true exactly when there's a path, of any length or depth, and `path` returns a witness exactly then.
 - A forward slice has exactly the nodes that a path leads to from one of the given nodes, and a backward slice exactly those that a path leads from. Each of those nodes has a witness, and no other node has.
@@ -80,8 +114,8 @@ A *path* here is a list of the edges that you added, joined end to end, that obe
 
 The definition of a path is checked too. Laws in proved.stet say the same thing by counting brackets, with no stack:
 
-- The edge that ends a section has the tag of the edge that began it, under every rule.
-- A `:balanced` or `:unfinished` path never takes a closing edge while nothing is open, and a `:balanced` one ends with nothing open.
+- The edge that ends a section has the tag of the edge that began it, under every rule, unless the path itself jumps between the two.
+- Before its first jump, a `:balanced` or `:unfinished` path never takes a closing edge while nothing is open. A `:balanced` one closes or abandons each of its openings.
 - Any list of the graph's edges that's joined end to end, and keeps those two laws, is a path.
 - With only plain edges, the paths are just the ordinary ones, under every rule.
 
@@ -95,7 +129,7 @@ Where the proofs stop:
 Your own claims can rely on these. In a claim, write `witness.edge_list()` for `witness.edges()`, which the prover refuses unless your code reads a witness's edges too.
 
 ## What's only tested
-- That the default rule is `:balanced`, and how an edge prints.
+- That by default the rule is `:balanced` and jumps are followed, and how an edge prints.
 - Other types of nodes and tags. tests/types.tests compares a few with a slow model, tests/model.tests, which also checks the proved answers on graphs of up to 48 nodes.
 - That a program that imports the package can be released, which proves many of the claims again (test/importer.sh), and can prove claims of its own about the queries (test/importer_claims.sh).
-- The costs are only measured. test/large.stet runs graphs with 200,000 callers or levels of nesting, and test/query_cost.stet checks that edges which a query can't take don't slow it down.
+- The costs are only measured. test/large.stet runs graphs with 200,000 callers or levels of nesting, test/query_cost.stet checks that edges which a query can't take don't slow it down, and test/jump_cost.stet compares jumps with dead ends.
