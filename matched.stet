@@ -11,7 +11,7 @@ must terminate
 
 import ./names { Names }
 import ./network { Link, Network }
-import ./paths { NumberedEdge, Path, has_jump, is_connected, is_path, usable_edges }
+import ./paths { NumberedEdge, Path, has_jump, is_connected, is_path, is_path_within, usable_edges }
 import ./proofs/routes { path_has_route, route_edges, route_for, route_is_measured, route_is_path }
 import ./query { Direction, Found, Query }
 import ./search { Length, capped, too_long }
@@ -21,6 +21,7 @@ pub type Kind<Tag> = paths.Kind<Tag>
 pub type Edge<Node, Tag> = paths.Edge<Node, Tag>
 pub type Rule = paths.Rule
 pub type Jumps = paths.Jumps
+pub type JumpLimit = paths.JumpLimit
 
 // A query named a node that the graph doesn't have. Answering "unreachable" would hide a misspelled
 // name. `position` is the node's place among those that the call was given, counting from 0. It
@@ -125,7 +126,9 @@ pub fn Summaries.reaches(
 ) -> Bool fails UnknownNode {
   claim succeeds == @has_nodes([from, to])
   claim if fails UnknownNode { position } { @is_first_unknown([from, to], position) }
-  claim if succeeds { result == is_connected(@edges_for(jumps), from, to, rule) }
+  claim if succeeds {
+    result == is_connected(@edges_for(jumps), from, to, rule, jumps)
+  }
 
   @path(from, to, rule, jumps) is not none
 }
@@ -141,12 +144,12 @@ pub fn Summaries.path(
   claim succeeds == @has_nodes([from, to])
   claim if fails UnknownNode { position } { @is_first_unknown([from, to], position) }
   claim if succeeds {
-    (result is not none) == is_connected(@edges_for(jumps), from, to, rule)
+    (result is not none) == is_connected(@edges_for(jumps), from, to, rule, jumps)
   }
 
   claim if succeeds and result is some(witness) {
-    is_path(@edges_for(jumps), witness.edge_list(), from, to, rule)
-      and witness.is_unbeaten(@edges_for(jumps), from, to, rule)
+    is_path_within(@edges_for(jumps), witness.edge_list(), from, to, rule, jumps)
+      and witness.is_unbeaten_within(@edges_for(jumps), from, to, rule, jumps)
   }
 
   start = @tables.number(from, 0)
@@ -167,7 +170,8 @@ pub fn Summaries.forward_slice(
   claim if fails UnknownNode { position } { @is_first_unknown(from, position) }
   claim if succeeds {
     every node: Node {
-      result.has(node) == any start in from { is_connected(@edges_for(jumps), start, node, rule) }
+      result.has(node)
+        == any start in from { is_connected(@edges_for(jumps), start, node, rule, jumps) }
     }
   }
 
@@ -175,7 +179,7 @@ pub fn Summaries.forward_slice(
     every node: Node {
       if result.witness(node) is some(witness) {
         any start in from {
-          is_path(@edges_for(jumps), witness.edge_list(), start, node, rule)
+          is_path_within(@edges_for(jumps), witness.edge_list(), start, node, rule, jumps)
         }
       }
     }
@@ -184,7 +188,9 @@ pub fn Summaries.forward_slice(
   claim if succeeds {
     every node: Node {
       if result.witness(node) is some(witness) {
-        every start in from { witness.is_unbeaten(@edges_for(jumps), start, node, rule) }
+        every start in from {
+          witness.is_unbeaten_within(@edges_for(jumps), start, node, rule, jumps)
+        }
       }
     }
   }
@@ -203,7 +209,7 @@ pub fn Summaries.backward_slice(
   claim if fails UnknownNode { position } { @is_first_unknown(to, position) }
   claim if succeeds {
     every node: Node {
-      result.has(node) == any end in to { is_connected(@edges_for(jumps), node, end, rule) }
+      result.has(node) == any end in to { is_connected(@edges_for(jumps), node, end, rule, jumps) }
     }
   }
 
@@ -211,7 +217,7 @@ pub fn Summaries.backward_slice(
     every node: Node {
       if result.witness(node) is some(witness) {
         any end in to {
-          is_path(@edges_for(jumps), witness.edge_list(), node, end, rule)
+          is_path_within(@edges_for(jumps), witness.edge_list(), node, end, rule, jumps)
         }
       }
     }
@@ -220,7 +226,9 @@ pub fn Summaries.backward_slice(
   claim if succeeds {
     every node: Node {
       if result.witness(node) is some(witness) {
-        every end in to { witness.is_unbeaten(@edges_for(jumps), node, end, rule) }
+        every end in to {
+          witness.is_unbeaten_within(@edges_for(jumps), node, end, rule, jumps)
+        }
       }
     }
   }

@@ -37,8 +37,10 @@ pub table Rule | may_end_inside: Bool | may_begin_inside: Bool {
   partial      | true                 | true
 }
 
-// Whether a query's paths may take jumps.
-pub type Jumps = followed | left_out
+// How many jumps each of a query's paths may take: any number, none, or up to a limit.
+pub type Jumps = followed | left_out | at_most(JumpLimit)
+
+pub type JumpLimit = Int where it >= 0
 
 // The definitions below are what the package's claims mean by a path. They're never compiled.
 
@@ -105,7 +107,23 @@ pub spec fn usable_edges<Node: Equal, Tag: Equal>(
   graph: [Edge<Node, Tag>],
   jumps: Jumps,
 ) -> [Edge<Node, Tag>] {
-  if jumps is :followed { graph } else { graph.filter(edge => edge.kind is not :jump) }
+  if jumps is :left_out { graph.filter(edge => edge.kind is not :jump) } else { graph }
+}
+
+pub spec fn jump_count<Node: Equal, Tag: Equal>(path: [Edge<Node, Tag>]) -> Int {
+  path.count(edge => edge.kind is :jump)
+}
+
+// It's a path, and has no more jumps than the limit, if there is one.
+pub spec fn is_path_within<Node: Equal, Tag: Equal>(
+  graph: [Edge<Node, Tag>],
+  path: [Edge<Node, Tag>],
+  from: Node,
+  to: Node,
+  rule: Rule,
+  jumps: Jumps,
+) -> Bool {
+  is_path(graph, path, from, to, rule) and if jumps is :at_most(limit) { jump_count(path) <= limit }
 }
 
 // Unlike a List, this can be any length.
@@ -116,6 +134,7 @@ pub spec fn is_connected<Node: Equal, Tag: Equal>(
   from: Node,
   to: Node,
   rule: Rule,
+  jumps: Jumps,
 ) -> Bool {
-  any path: Path<Node, Tag> { is_path(graph, path.edges, from, to, rule) }
+  any path: Path<Node, Tag> { is_path_within(graph, path.edges, from, to, rule, jumps) }
 }

@@ -30,11 +30,34 @@ fn Query.far_end(self, link: Link) -> Size {
 
 // Between one jump and the next, a path has all its unopened closings before all its unclosed
 // openings. So from either end, a search may first climb out of sections and then descend into
-// others, and only a jump lets it climb again. These are its contexts. In `level`, it hasn't
+// others, and only a jump lets it climb again. These are its phases. In `level`, it hasn't
 // descended, but its rule doesn't let it climb.
 const climbing = 0
 const level = 1
 const descending = 2
+const phase_count = 3
+
+// A search's context is its phase and the number of jumps that it has counted. They share a number,
+// since another field in Place would make summarizing and every other query pay for it.
+fn context_of(phase: Size, jumps: Size) -> Size { jumps * phase_count + phase }
+
+fn phase_of(context: Size) -> Size { context % phase_count }
+
+fn jumps_of(context: Size) -> Size { context / phase_count }
+
+// A search that doesn't count visits each stop at most once in each phase. So its paths can't have
+// more jumps than that, and a higher limit needs no counting.
+fn Query.counts_jumps(self, network: Network) -> Bool {
+  @jumps is :at_most(limit) and limit < phase_count * network.outgoing.size
+}
+
+fn Query.may_jump(self, context: Size) -> Bool {
+  match @jumps {
+    :followed => true
+    :left_out => false
+    :at_most(limit) => jumps_of(context) < limit
+  }
+}
 
 fn Query.may_begin_climbing(self) -> Bool {
   if @direction is :forward { @rule.may_begin_inside } else { @rule.may_end_inside }
@@ -52,22 +75,28 @@ fn Query.first_context(self) -> Size {
 // Whether the search has descended where only a jump can make its path obey the rule. Until then,
 // the nodes that it visits aren't answers.
 fn Query.needs_jump(self, context: Size) -> Bool {
-  context == descending and not @may_end_descending()
+  phase_of(context) == descending and not @may_end_descending()
 }
 
 // Returns the search's context once it has followed a link, or none if it mustn't follow it.
-fn Query.context_after(self, context: Size, role: Role) -> Size? {
+fn Query.context_after(self, network: Network, context: Size, role: Role) -> Size? {
   if role is :level | :summary(_) { return context }
   if role is :jump {
-    return if @jumps is :followed { climbing } else { none }
+    if not @may_jump(context) { return none }
+    return if @counts_jumps(network) {
+      context_of(climbing, jumps_of(context) + 1)
+    } else {
+      climbing
+    }
   }
 
   descends = (role is :enter) == (@direction is :forward)
   if not descends {
-    return if context == climbing { climbing } else { none }
+    return if phase_of(context) == climbing { context } else { none }
   }
 
-  if @may_end_descending() or @jumps is :followed { descending } else { none }
+  if not @may_end_descending() and not @may_jump(context) { return none }
+  context_of(descending, jumps_of(context))
 }
 
 // What a query found. `arrivals` has each node that it reached, nearest first, with the position of
@@ -164,7 +193,7 @@ fn Query.follow_group(self, network: Network, edit search: Search, visit: Size, 
   }
 
   place = search.visits[visit].place
-  context = @context_after(place.context, role) else return
+  context = @context_after(network, place.context, role) else return
 
   // Where the search will need a jump, it only takes the links that lead to one.
   groups = if @needs_jump(context) {

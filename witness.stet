@@ -97,8 +97,20 @@ pub spec fn Witness.is_unbeaten(
   to: Node,
   rule: Rule,
 ) -> Bool {
+  @is_unbeaten_within(graph, from, to, rule, :followed)
+}
+
+// The same, among the paths that keep to the jump limit.
+pub spec fn Witness.is_unbeaten_within(
+  self,
+  graph: [Edge<Node, Tag>],
+  from: Node,
+  to: Node,
+  rule: Rule,
+  jumps: Jumps,
+) -> Bool {
   every path: Path<Node, Tag> {
-    if is_path(graph, path.edges, from, to, rule) { @is_no_longer_than(path.edges) }
+    if is_path_within(graph, path.edges, from, to, rule, jumps) { @is_no_longer_than(path.edges) }
   }
 }
 

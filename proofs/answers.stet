@@ -30,10 +30,11 @@ spec fn Tables.explains(self, query: Query, path: [Edge<Node, Tag>], node: Node)
 }
 
 spec fn Tables.joins(self, query: Query, path: [Edge<Node, Tag>], start: Node, node: Node) -> Bool {
+  graph = usable_edges(@edge_list(), query.jumps)
   if query.direction is :forward {
-    is_path(usable_edges(@edge_list(), query.jumps), path, start, node, query.rule)
+    is_path_within(graph, path, start, node, query.rule, query.jumps)
   } else {
-    is_path(usable_edges(@edge_list(), query.jumps), path, node, start, query.rule)
+    is_path_within(graph, path, node, start, query.rule, query.jumps)
   }
 }
 

@@ -68,14 +68,14 @@ spec fn Query.is_sound_visit(
   earlier = visits.get(step.visit) else return false
   link = network.links.get(step.link) else return false
   step.visit < count
-    and @is_step(earlier.place, link, place)
+    and @is_step(network, earlier.place, link, place)
     and length == capped(earlier.length + link.length)
 }
 
-spec fn Query.is_step(self, from: Place, link: Link, to: Place) -> Bool {
+spec fn Query.is_step(self, network: Network, from: Place, link: Link, to: Place) -> Bool {
   from.stop == @near_end(link)
     and to.stop == @far_end(link)
-    and @context_after(from.context, link.role) == to.context
+    and @context_after(network, from.context, link.role) == to.context
 }
 
 spec fn Query.is_sound_so_far(self, network: Network, search: Search) -> Bool {
@@ -127,7 +127,9 @@ proof fn Query.step_back(
   to: Place,
   node: Size,
 ) {
-  require @leads_on(network, links, to, node), network.links.has(link), @is_step(from, link, to)
+  require @leads_on(network, links, to, node),
+    network.links.has(link),
+    @is_step(network, from, link, to)
   claim @leads_on(network, links + [link], from, node)
 
   if @direction is :forward {
@@ -154,7 +156,7 @@ spec fn Found.has_reached(self, place: Place, limit: Int) -> Bool {
 }
 
 spec fn Found.has_followed(self, network: Network, visit: Visit, link: Link) -> Bool {
-  context = @query.context_after(visit.place.context, link.role) else return true
+  context = @query.context_after(network, visit.place.context, link.role) else return true
   place = Place { context, stop: @query.far_end(link) }
   @query.is_dead_end(network, place) or @has_reached(place, visit.length + link.length)
 }
@@ -178,7 +180,7 @@ spec fn Query.has_followed(
   visit: Visit,
   link: Link,
 ) -> Bool {
-  context = @context_after(visit.place.context, link.role) else return true
+  context = @context_after(network, visit.place.context, link.role) else return true
   place = Place { context, stop: @far_end(link) }
   @is_dead_end(network, place) or search.has_seen(place, visit.length + link.length)
 }
@@ -223,7 +225,7 @@ spec fn Query.context_at_end(self, links: [Link]) -> Size {
 
 // This is why the search may skip dead ends.
 proof fn Query.dead_ends_lead_nowhere(self, network: Network, from: Place, link: Link, to: Place) {
-  require network.has_approaches(), network.links.has(link), @is_step(from, link, to)
+  require network.has_approaches(), network.links.has(link), @is_step(network, from, link, to)
   claim not @is_dead_end(network, from) or @is_dead_end(network, to)
 }
 
@@ -247,7 +249,7 @@ proof fn Found.visits_end(self, network: Network, links: [Link], start: Size, st
     }
 
     before = Place { context: @query.context_at_end(rest), stop: @query.near_end(link) }
-    prove @query.is_step(before, link, end)
+    prove @query.is_step(network, before, link, end)
     @query.dead_ends_lead_nowhere(network, before, link, end)
     @visits_end(network, rest, start, before.stop)
   }

@@ -6,6 +6,7 @@ import matched { Edge, Graph, Jumps, Kind, Rule, Summaries }
 
 const hub = 0
 const kinds: List<Kind<Int>> = [:plain, :open(0), :close(0), :jump]
+const jump_choices: List<Jumps> = [:followed, :left_out]
 const node_count = 9
 const crowd_size = 100_000
 
@@ -73,7 +74,7 @@ fn Question.time(self, summaries: Summaries<Int, Int>) -> Duration {
 fn questions() -> List<Question> {
   var questions = List<Question>()
   for rule in Rule.all {
-    for jumps in Jumps.all {
+    for jumps in jump_choices {
       for is_forward in [true, false] {
         for node in 0..node_count { questions.push(Question { node, is_forward, rule, jumps }) }
       }

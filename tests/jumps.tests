@@ -1,22 +1,8 @@
-import matched { Edge, Graph, Rule, Slice, Summaries }
-
-// Lists a slice's nodes in order, each with the length of its witness.
-fn lengths(slice: Slice<Text, Int>) -> Text {
-  slice.nodes().map(node => "{node} [{slice.witness(node)?.length else -1}]").join(", ")
-}
+import matched { Edge, Graph, Rule, Summaries }
+import ./samples { lengths, setter_and_getter }
 
 fn length(summaries: Summaries<Text, Int>, from: Text, to: Text, rule: Rule) -> Int? {
   (try summaries.path(from, to, rule)).length
-}
-
-// `a` calls a setter, and `b` is the result of calling a getter.
-fn setter_and_getter() -> Summaries<Text, Int> {
-  var graph = Graph<Text, Int>.new()
-  graph.add_open("a", "set", 1)
-  graph.add_jump("set", "G")
-  graph.add(Edge { from: "G", to: "get", kind: :jump })
-  graph.add_close("get", "b", 2)
-  graph.summarize()
 }
 
 test "a value that goes into a setter comes out of a getter" {

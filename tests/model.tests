@@ -293,9 +293,10 @@ test "a slice from several nodes goes by the distance to the nearest" (
   seed: u64,
   starts: List<Node>,
   rule: Rule,
-  jumps: Jumps,
+  follows_jumps: Bool,
   is_forward: Bool,
 ) {
+  jumps: Jumps = if follows_jumps { :followed } else { :left_out }
   edges = if each(false, true) {
     with_jumps(sparse_edges(seed), 10, seed)
   } else {

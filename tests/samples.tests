@@ -1,6 +1,6 @@
-// Graphs that several test files use.
+// Graphs and helpers that several test files use.
 
-import matched { Edge, Graph, Summaries }
+import matched { Edge, Graph, Slice, Summaries }
 
 // Two callers share one routine, which runs from "in" to "out".
 pub fn two_callers() -> Summaries<Text, Text> {
@@ -12,6 +12,21 @@ pub fn two_callers() -> Summaries<Text, Text> {
   }
 
   graph.summarize()
+}
+
+// `a` calls a setter, and `b` is the result of calling a getter.
+pub fn setter_and_getter() -> Summaries<Text, Int> {
+  var graph = Graph<Text, Int>.new()
+  graph.add_open("a", "set", 1)
+  graph.add_jump("set", "G")
+  graph.add(Edge { from: "G", to: "get", kind: :jump })
+  graph.add_close("get", "b", 2)
+  graph.summarize()
+}
+
+// Lists a slice's nodes in order, each with the length of its witness.
+pub fn lengths(slice: Slice<Text, Int>) -> Text {
+  slice.nodes().map(node => "{node} [{slice.witness(node)?.length else -1}]").join(", ")
 }
 
 // The nodes are the numbers below node_count.
