@@ -1,7 +1,7 @@
 // Compares the package with a slow model that's written from SPEC.md and NOTES.md, and shares no
 // code with it.
 
-import matched { Edge, Graph, Jumps, Kind, Rule }
+import matched { Edge, Graph, JumpLimit, Jumps, Kind, Rule }
 import random
 import ./samples { summarize }
 
@@ -44,7 +44,12 @@ fn balanced_distances(node_count: Size, edges: [Edge<Int, Int>]) -> Distances {
 
 // Joins balanced paths with the closings, and then the openings, that a rule lets go unmatched. A
 // path that jumps is several of those in a row.
-fn rule_distances(node_count: Size, edges: [Edge<Int, Int>], rule: Rule) -> Distances {
+fn rule_distances(
+  node_count: Size,
+  edges: [Edge<Int, Int>],
+  rule: Rule,
+  limit: Int? = none,
+) -> Distances {
   balanced = balanced_distances(node_count, edges)
   openings = edges.filter(edge => edge.kind is :open(_))
   closings = edges.filter(edge => edge.kind is :close(_))
@@ -61,7 +66,8 @@ fn rule_distances(node_count: Size, edges: [Edge<Int, Int>], rule: Rule) -> Dist
   }
 
   var distances = direct
-  before_last_jump = continued(before_first_jump, jumps, partial)
+  if limit == 0 { return distances }
+  before_last_jump = continued(before_first_jump, jumps, partial, limit.map(most => most - 1))
   extend(edit distances, before_last_jump, jumps, after_last_jump)
   distances
 }
@@ -82,14 +88,22 @@ fn extend(
   }
 }
 
-// Lets each path go on, any number of times, by one of the edges and then one of `seconds`.
-fn continued(take paths: Distances, edges: [Edge<Int, Int>], seconds: Distances) -> Distances {
-  var distances = paths
-  loop {
+// Lets each path go on by one of the edges and then one of `seconds`, as often as the limit allows.
+fn continued(
+  take paths: Distances,
+  edges: [Edge<Int, Int>],
+  seconds: Distances,
+  limit: Int? = none,
+) -> Distances {
+  var distances = paths, times = 0
+  while limit != times {
     known = copy distances
     extend(edit distances, known, edges, seconds)
-    if distances == known { return distances }
+    if distances == known { break }
+    times += 1
   }
+
+  distances
 }
 
 // Walks a path with a stack of open tags, and returns the node where it ends.
@@ -121,17 +135,29 @@ fn walk<Name: Key + Copy + Owned, Tag: Key + Copy + Owned>(
   at
 }
 
-fn without_jumps(edges: [Edge<Int, Int>]) -> List<Edge<Int, Int>> {
-  edges.filter(edge => edge.kind is not :jump)
+fn query_distances(
+  node_count: Size,
+  edges: [Edge<Int, Int>],
+  rule: Rule,
+  jumps: Jumps,
+) -> Distances {
+  match jumps {
+    :followed => rule_distances(node_count, edges, rule)
+    :left_out => rule_distances(node_count, edges.filter(edge => edge.kind is not :jump), rule)
+    :at_most(limit) => rule_distances(node_count, edges, rule, limit)
+  }
 }
 
 const tag_count = 200
 
-fn expect_agreement(node_count: Size, edges: [Edge<Int, Int>]) {
+const all_or_none: List<Jumps> = [:followed, :left_out]
+
+fn expect_agreement(node_count: Size, edges: [Edge<Int, Int>], choices: [Jumps] = all_or_none) {
   expect_agreement_as(
     List.filled_by(node_count, node => node),
     List.filled_by(tag_count, tag => tag),
     edges,
+    choices,
   )
 }
 
@@ -140,6 +166,7 @@ pub fn expect_agreement_as<Name: Key + Copy + Owned, Tag: Key + Copy + Owned>(
   nodes: [Name],
   tags: [Tag],
   edges: [Edge<Int, Int>],
+  choices: [Jumps] = all_or_none,
 ) {
   named = edges.map(edge => {
     kind: Kind<Tag> = match edge.kind {
@@ -153,14 +180,9 @@ pub fn expect_agreement_as<Name: Key + Copy + Owned, Tag: Key + Copy + Owned>(
   })
 
   for rule in Rule.all {
-    expect_distances(nodes, named, rule, :followed, rule_distances(nodes.size, edges, rule))
-    expect_distances(
-      nodes,
-      named,
-      rule,
-      :left_out,
-      rule_distances(nodes.size, without_jumps(edges), rule),
-    )
+    for jumps in choices {
+      expect_distances(nodes, named, rule, jumps, query_distances(nodes.size, edges, rule, jumps))
+    }
   }
 }
 
@@ -196,7 +218,9 @@ fn expect_distances<Name: Key + Copy + Owned, Tag: Key + Copy + Owned>(
         path = witness.edges()
         expect witness.length == distance and path.size == distance
         expect walk(edges, from, path, rule) == to
-        expect jumps is :followed or path.all(edge => edge.kind is not :jump)
+        jump_count = path.count(edge => edge.kind is :jump)
+        if jumps is :left_out { expect jump_count == 0 }
+        if jumps is :at_most(limit) { expect jump_count <= limit }
       }
     }
   }
@@ -252,6 +276,39 @@ test "sparse graphs with jumps agree with the model" (seed: u64) {
   expect_agreement(10, with_jumps(sparse_edges(seed), 10, seed))
 }
 
+type SmallLimit = Int where 0 <= it <= 4
+
+// A chain whose shortcuts are jumps, so that each limit has shortest paths of its own.
+fn edges_with_shortcuts(seed: u64) -> List<Edge<Int, Int>> {
+  var rng = random.new(~seed), edges = copy sparse_edges(seed)[..8]
+  for from in 0..9 {
+    edges.push(Edge { from, to: from + 1, kind: if rng.below(4) == 0 { :jump } else { :plain } })
+    if rng.below(2) == 0 { edges.push(Edge { from, to: min(from + 2, 9), kind: :jump }) }
+  }
+
+  edges
+}
+
+test "queries with a jump limit agree with the model" (seed: u64, limit: SmallLimit) {
+  edges = if each(false, true) {
+    with_jumps(sparse_edges(seed), 10, seed)
+  } else {
+    edges_with_shortcuts(seed)
+  }
+
+  expect_agreement(10, edges, [:at_most(limit)])
+}
+
+test "a limit of any size agrees with the model" (
+  edges: List<(Node, Node, KindNumber)>,
+  jumps: List<(Node, Node)>,
+  limit: JumpLimit,
+) {
+  others = edges.map(((from, to, kind)) => Edge<Int, Int> { from, to, kind: kinds[kind] })
+  all = others + jumps.map(((from, to)) => Edge<Int, Int> { from, to, kind: :jump })
+  expect_agreement(5, all, [:at_most(limit)])
+}
+
 const routine_count = 8
 const routine_size = 6
 
@@ -289,14 +346,22 @@ test "programs of 48 nodes with jumps agree with the model" {
   expect_agreement(node_count, with_jumps(program_edges(seed), node_count, seed))
 }
 
+test "programs of 48 nodes agree with the model under a jump limit" {
+  set_time_limit(120s)
+  seed = u64(each(0..3))
+  node_count = routine_count * routine_size
+  edges = with_jumps(program_edges(seed), node_count, seed)
+  expect_agreement(node_count, edges, [:at_most(1), :at_most(2)])
+}
+
 test "a slice from several nodes goes by the distance to the nearest" (
   seed: u64,
   starts: List<Node>,
   rule: Rule,
-  follows_jumps: Bool,
+  limit: SmallLimit,
   is_forward: Bool,
 ) {
-  jumps: Jumps = if follows_jumps { :followed } else { :left_out }
+  jumps = each(Jumps.followed, Jumps.left_out, Jumps.at_most(limit))
   edges = if each(false, true) {
     with_jumps(sparse_edges(seed), 10, seed)
   } else {
@@ -310,8 +375,7 @@ test "a slice from several nodes goes by the distance to the nearest" (
     summaries.backward_slice(starts, rule, jumps)
   }
 
-  distances =
-    rule_distances(10, if jumps is :followed { edges } else { without_jumps(edges) }, rule)
+  distances = query_distances(10, edges, rule, jumps)
   var nearest = Map<Int, Int>()
   for node in 0..10 {
     ends = starts.map(start => if is_forward { (Int(start), node) } else { (node, Int(start)) })
