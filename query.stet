@@ -116,7 +116,7 @@ pub fn Query.run(take self, network: Network, goal: Size? = none) -> Found {
   claim result.query == old self and result.is_sound(network) and result.is_complete(network)
   claim result.stopped_at_goal == (goal is some(node) and result.arrivals.has(node))
 
-  var search = Search(), arrivals = Map<Size, Size>()
+  var search = Search(), arrivals = Map<Size, Size>(), fewest_jumps = FewestJumps()
   for at, start in @starts {
     invariant search.visits.size == 0
       and @is_sound_so_far(network, search)
@@ -138,6 +138,7 @@ pub fn Query.run(take self, network: Network, goal: Size? = none) -> Found {
     @note_arrival(network, edit arrivals, search.visits)
     place = search.visits[visit].place
     if goal == place.stop and @is_answer(network, place) { break }
+    if @counts_jumps(network) and not note_jumps(edit fewest_jumps, place) { continue }
     spec before = search
     @extend(network, edit search, visit)
     proof @extensions_stay(network, before, search, search.visits[..visit])
@@ -168,6 +169,19 @@ fn Query.note_arrival(self, network: Network, edit arrivals: Map<Size, Size>, vi
   if @is_answer(network, place) and not arrivals.has(place.stop) {
     arrivals[place.stop] = visits.size - 1
   }
+}
+
+// For each phase and stop, the fewest jumps of any visit so far.
+type FewestJumps = Map<(Size, Size), Size>
+
+// Records the latest visit's jumps, and says whether it's worth going on from there. It isn't if an
+// earlier visit had no more jumps, since that one is as near and can go wherever this one can.
+// Otherwise a search would go round a circle of jumps until it had used up its limit.
+fn note_jumps(edit fewest_jumps: FewestJumps, place: Place) -> Bool {
+  key = (phase_of(place.context), place.stop)
+  if fewest_jumps.get(key) is some(fewest) and fewest <= jumps_of(place.context) { return false }
+  fewest_jumps[key] = jumps_of(place.context)
+  true
 }
 
 // Offers each link that the query may follow from the latest visit.

@@ -1,5 +1,5 @@
 // Checks that summarizing a graph with jumps costs about as much as if they led to dead ends, and
-// that queries through a much-shared global are right and quick.
+// that queries through a much-shared global are right and quick, whatever their jump limit.
 
 import matched { Graph }
 
@@ -49,6 +49,23 @@ fn check_queries(count: Int) {
   check(time < 10s, "speed")
 }
 
+// The jumps go round in circles, so a search that used up a high limit would take quadratic time.
+fn check_limits(count: Int) {
+  summaries = routines(count, true).summarize()
+  last = Node.resume(count - 1)
+  for limit in [1, 2, count, Int.max_value()] {
+    start = Clock.monotonic()
+    forward = summaries.forward_slice([:call(0)], jumps: :at_most(limit))
+    backward = summaries.backward_slice([last], jumps: :at_most(limit))
+    expected = if limit == 1 { 3 } else { 3 * count + 2 }
+    check(forward.nodes().size == expected and backward.nodes().size == expected, "limited slice")
+
+    time = Clock.monotonic() - start
+    Log.line("slicing {count} routines with a limit of {limit}: {time}")
+    check(time < 10s, "speed with a limit")
+  }
+}
+
 // Takes the best of several tries, so that a busy machine doesn't matter.
 fn time_to_summarize(has_jumps: Bool) -> Duration {
   var best = 1h
@@ -65,6 +82,7 @@ fn time_to_summarize(has_jumps: Bool) -> Duration {
 fn main() {
   check_queries(10_000)
   check_queries(100_000)
+  check_limits(100_000)
 
   with_jumps = time_to_summarize(true)
   with_dead_ends = time_to_summarize(false)

@@ -1,12 +1,12 @@
 // Checks that a query isn't slowed down by edges that it can't take, even where they meet a node
 // that it reaches. It tries each kind of edge and each way of getting to that node, under every
-// rule, in both directions, and with jumps or without.
+// rule, in both directions, and with jumps, without them or with a limit.
 
 import matched { Edge, Graph, Jumps, Kind, Rule, Summaries }
 
 const hub = 0
 const kinds: List<Kind<Int>> = [:plain, :open(0), :close(0), :jump]
-const jump_choices: List<Jumps> = [:followed, :left_out]
+const jump_choices: List<Jumps> = [:followed, :left_out, :at_most(0), :at_most(1)]
 const node_count = 9
 const crowd_size = 100_000
 

@@ -38,3 +38,45 @@ test "a balanced query doesn't search the sections that lead to no jump" {
     expect summaries.backward_slice([("out", depth)]).nodes().size == 4
   }
 }
+
+// Routine i calls routine i - 1, and only the innermost one writes to a global.
+test "a balanced query that has used up its jumps doesn't search the way to another" {
+  depth = 50_000
+  var graph = Graph<Int, Int>.new()
+  for at in 1..=depth { graph.add_open(at, at - 1, at) }
+  graph.add_jump(-1, depth)
+  graph.add_jump(0, -2)
+
+  summaries = graph.summarize()
+  expect summaries.forward_slice([-1], jumps: :at_most(2)).nodes() == [-1, depth, -2]
+  for _ in 0..depth {
+    expect summaries.forward_slice([-1], jumps: :at_most(1)).nodes() == [-1, depth]
+  }
+}
+
+test "a query doesn't go round a circle of jumps to use up its limit" {
+  size = 20_000
+  var graph = Graph<Int, Int>.new()
+  for at in 0..size {
+    graph.add_plain(at, at + 1)
+    graph.add_jump(at, at)
+  }
+
+  summaries = graph.summarize()
+  expect summaries.forward_slice([0], jumps: :at_most(size)).nodes().size == size + 1
+  expect summaries.backward_slice([size], jumps: :at_most(size)).nodes().size == size + 1
+}
+
+// Each step is a jump or two plain edges, so every number of jumps has a shortest path of its own.
+test "a limit that's far more than the graph's size costs nothing" {
+  steps = 20_000
+  var graph = Graph<Int, Int>.new()
+  for at in 0..2 * steps { graph.add_plain(at, at + 1) }
+  for at in 0..2 * steps by 2 { graph.add_jump(at, at + 2) }
+
+  summaries = graph.summarize()
+  expect (try summaries.path(0, 2 * steps, jumps: :at_most(3))).length == 2 * steps - 3
+  for limit in [1_000_000, Int.max_value()] {
+    expect (try summaries.path(0, 2 * steps, jumps: :at_most(limit))).length == steps
+  }
+}
