@@ -11,7 +11,9 @@ must terminate
 
 import ./names { Names }
 import ./network { Link, Network }
-import ./paths { NumberedEdge, Path, has_jump, is_connected, is_path, is_path_within, usable_edges }
+import ./paths {
+  NumberedEdge, Path, is_connected, is_path, is_path_within, jump_count, usable_edges,
+}
 import ./proofs/routes { path_has_route, route_edges, route_for, route_is_measured, route_is_path }
 import ./query { Direction, Found, Query }
 import ./search { Length, capped, too_long }

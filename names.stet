@@ -3,8 +3,8 @@
 part proofs/names
 
 import ./paths {
-  Edge, Kind, NumberedEdge, NumberedPosition, Position, Rule, after_edge, after_path, has_jump,
-  is_path,
+  Edge, Kind, NumberedEdge, NumberedPosition, Position, Rule, after_edge, after_path, is_path,
+  jump_count,
 }
 
 // A node's or a tag's number is its position in its set.

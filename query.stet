@@ -31,15 +31,16 @@ fn Query.far_end(self, link: Link) -> Size {
 // Between one jump and the next, a path has all its unopened closings before all its unclosed
 // openings. So from either end, a search may first climb out of sections and then descend into
 // others, and only a jump lets it climb again. These are its phases. In `level`, it hasn't
-// descended, but its rule doesn't let it climb.
-const climbing = 0
+// descended, but its rule doesn't let it climb. `descending` is the lowest, so that descending
+// can't make a context overflow.
+const descending = 0
 const level = 1
-const descending = 2
+const climbing = 2
 const phase_count = 3
 
 // A search's context is its phase and the number of jumps that it has counted. They share a number,
 // since another field in Place would make summarizing and every other query pay for it.
-fn context_of(phase: Size, jumps: Size) -> Size { jumps * phase_count + phase }
+fn context_of(phase: Size, jumps: Size) -> Int { jumps * phase_count + phase }
 
 fn phase_of(context: Size) -> Size { context % phase_count }
 
@@ -128,22 +129,24 @@ pub fn Query.run(take self, network: Network, goal: Size? = none) -> Found {
   while search.next() is some(visit) {
     invariant @is_sound_so_far(network, search) and @has_begun(search, @starts.size)
     invariant @lists_arrivals(network, arrivals, search.visits)
-    invariant every done in search.visits { @is_extended(network, search, done) }
+    invariant @has_dealt_with(network, search, search.visits.size)
+    invariant lists_jumps(fewest_jumps, search.visits)
     invariant not (goal is some(node) and arrivals.has(node))
-    decreases 3 * network.outgoing.size - search.visits.size
+    decreases @context_count(network) * network.outgoing.size - search.visits.size
 
-    proof search.visits_are_bounded(3, network.outgoing.size)
+    proof search.visits_are_bounded(@context_count(network), network.outgoing.size)
     prove @is_sound_so_far(network, search)
-    prove every done in search.visits[..visit] { @is_extended(network, search, done) }
+    prove @has_dealt_with(network, search, visit)
     @note_arrival(network, edit arrivals, search.visits)
     place = search.visits[visit].place
     if goal == place.stop and @is_answer(network, place) { break }
-    if @counts_jumps(network) and not note_jumps(edit fewest_jumps, place) { continue }
+    if @counts_jumps(network) and not note_jumps(edit fewest_jumps, search.visits) { continue }
     spec before = search
     @extend(network, edit search, visit)
-    proof @extensions_stay(network, before, search, search.visits[..visit])
+    proof @extensions_stay(network, before, search, visit)
   }
 
+  proof search.visits_are_bounded(@context_count(network), network.outgoing.size)
   stopped_at_goal: ProofOnly<Bool> = proof_only(goal is some(node) and arrivals.has(node))
   proof @search_is_complete(network, search, arrivals, stopped_at_goal)
   Found { query: self, visits: search.visits, arrivals, stopped_at_goal }
@@ -177,7 +180,12 @@ type FewestJumps = Map<(Size, Size), Size>
 // Records the latest visit's jumps, and says whether it's worth going on from there. It isn't if an
 // earlier visit had no more jumps, since that one is as near and can go wherever this one can.
 // Otherwise a search would go round a circle of jumps until it had used up its limit.
-fn note_jumps(edit fewest_jumps: FewestJumps, place: Place) -> Bool {
+fn note_jumps(edit fewest_jumps: FewestJumps, visits: [Visit]) -> Bool {
+  proved require visits.size > 0 and lists_jumps(fewest_jumps, visits[..visits.size - 1])
+  claim lists_jumps(fewest_jumps, visits)
+  claim result or is_outdone(visits, visits.size - 1)
+
+  place = visits[visits.size - 1].place
   key = (phase_of(place.context), place.stop)
   if fewest_jumps.get(key) is some(fewest) and fewest <= jumps_of(place.context) { return false }
   fewest_jumps[key] = jumps_of(place.context)
@@ -257,6 +265,7 @@ pub fn Found.route(self, network: Network, node: Size) -> Route? {
     // The links so far are the rest of a route that obeys the rule.
     invariant at < @visits.size and @query.leads_on(network, links, @visits[at].place, node)
     invariant length == capped(@visits[at].length + route_length(links))
+    invariant links.size + at < @visits.size
     decreases at
 
     proof @query.step_back(

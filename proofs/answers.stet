@@ -53,7 +53,7 @@ spec fn Tables.distance(self, found: Found, node: Node) -> Length? {
 proof fn Tables.usable_paths(self, path: [Edge<Node, Tag>], from: Node, to: Node, query: Query) {
   claim is_path(usable_edges(@edge_list(), query.jumps), path, from, to, query.rule)
     == (is_path(@edge_list(), path, from, to, query.rule)
-      and (query.jumps is :followed or not has_jump(path)))
+      and (query.jumps is not :left_out or jump_count(path) == 0))
 }
 
 proof fn Tables.route_explains(self, query: Query, links: [Link], start: Size, node: Size) {

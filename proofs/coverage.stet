@@ -105,7 +105,7 @@ spec fn keeps_up(
 ) -> Bool {
   is_route(network, links, from, at.node, midway(rule))
     and entered(network, links) == at.unclosed
-    and turns(links).has_jump == at.has_jumped
+    and turns(links).has_jump() == at.has_jumped
 }
 
 proof fn closing_keeps_up(
@@ -124,7 +124,9 @@ proof fn closing_keeps_up(
 
   spec closed = links[..last] + summarized(network, links[last], links[last + 1..], edge.to)
   claim if after_edge(at, edge, rule is :partial) is some(next) {
-    keeps_up(network, closed, from, next, rule) and route_length(closed) <= route_length(links) + 1
+    keeps_up(network, closed, from, next, rule)
+      and route_length(closed) <= route_length(links) + 1
+      and turns(closed).jump_count == turns(links).jump_count
   }
 
   if after_edge(at, edge, rule is :partial) is some(next) and edge.kind is :close(tag) {
@@ -157,6 +159,8 @@ proof fn edge_keeps_up(
   claim if after_edge(at, edge, rule is :partial) is some(next) {
     keeps_up(network, with_edge(network, links, edge), from, next, rule)
       and route_length(with_edge(network, links, edge)) <= route_length(links) + 1
+      and turns(with_edge(network, links, edge)).jump_count
+        == turns(links).jump_count + jump_count([edge])
   }
 
   unfold with_edge(network, links, edge)
@@ -178,6 +182,7 @@ proof fn route_keeps_up(network: Network, path: [NumberedEdge], from: Size, rule
   claim if after_path(NumberedPosition { node: from }, path, rule is :partial) is some(end) {
     keeps_up(network, route_for(network, path), from, end, rule)
       and route_length(route_for(network, path)) <= path.size
+      and turns(route_for(network, path)).jump_count == jump_count(path)
   }
 
   if path.last() is some(edge) {
@@ -199,9 +204,8 @@ pub proof fn path_has_route(
   require network.is_sound(), network.is_complete(), is_path(network.edges, path, from, to, rule)
   claim is_route(network, route_for(network, path), from, to, rule)
   claim route_length(route_for(network, path)) <= path.size
-  claim turns(route_for(network, path)).has_jump == has_jump(path)
+  claim turns(route_for(network, path)).jump_count == jump_count(path)
 
   route_keeps_up(network, path, from, rule)
   last_turn_is_open(network, route_for(network, path))
-  jumps_are_remembered(NumberedPosition { node: from }, path, rule is :partial)
 }

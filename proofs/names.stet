@@ -92,6 +92,13 @@ proof fn Names.walks_alike(self, from: Size, path: [NumberedEdge], lenient: Bool
   }
 }
 
+proof fn Names.jumps_alike(self, path: [NumberedEdge]) {
+  require @covers_all(path)
+  claim jump_count(path) == jump_count(@all_named(path))
+
+  if path.size > 0 { @jumps_alike(path[..path.size - 1]) }
+}
+
 pub proof fn Names.paths_alike(
   self,
   graph: [NumberedEdge],
@@ -104,9 +111,10 @@ pub proof fn Names.paths_alike(
   require from < @nodes.size, to < @nodes.size
   claim is_path(graph, path, from, to, rule)
     == is_path(@all_named(graph), @all_named(path), @nodes.key_at(from), @nodes.key_at(to), rule)
-  claim has_jump(path) == has_jump(@all_named(path))
+  claim jump_count(path) == jump_count(@all_named(path))
 
   @walks_alike(from, path, rule is :partial)
+  @jumps_alike(path)
 }
 
 // Finds each of a path's edges among the graph's numbered ones.

@@ -5,18 +5,24 @@ part of query
 
 // The links are a route from the start to the stop, or the other way if the query goes backward.
 pub spec fn Query.connects(self, network: Network, links: [Link], start: Int, stop: Int) -> Bool {
-  @can_take(network, links, start, stop) and turns(links).obeys(@rule)
+  @can_take(network, links, start, stop) and turns(links).obeys(@rule) and @allows_jumps(links)
 }
 
-// The same, except that the rule may not allow the first or the last turn.
+spec fn Query.allows_jumps(self, links: [Link]) -> Bool {
+  match @jumps {
+    :followed => true
+    :left_out => turns(links).jump_count == 0
+    :at_most(limit) => turns(links).jump_count <= limit
+  }
+}
+
+// Like `connects`, but with any number of jumps, and the rule may not allow the first or last turn.
 spec fn Query.can_take(self, network: Network, links: [Link], start: Int, stop: Int) -> Bool {
   (if @direction is :forward {
     is_chain(network, links, start, stop)
   } else {
     is_chain(network, links, stop, start)
-  })
-    and turns(links).is_in_order
-    and (@jumps is :followed or not turns(links).has_jump)
+  }) and turns(links).is_in_order
 }
 
 spec fn Query.near_end(self, link: Link) -> Size {
@@ -43,13 +49,24 @@ spec fn Query.descends(self, turn: Role?) -> Bool {
 
 // The search would need a jump to get from the place to an answer, and has no way to one.
 spec fn Query.is_dead_end(self, network: Network, place: Place) -> Bool {
-  @needs_jump(place.context) and (@jumps is :left_out or not @approaches(network).has(place.stop))
+  @needs_jump(place.context)
+    and (not @may_jump(place.context) or not @approaches(network).has(place.stop))
+}
+
+// Every context that the search uses is less than this.
+spec fn Query.context_count(self, network: Network) -> Size {
+  if @jumps is :at_most(limit) and @counts_jumps(network) {
+    (limit + 1) * phase_count
+  } else {
+    phase_count
+  }
 }
 
 // Each visit is to a start, or follows an allowed link from an earlier visit.
 pub spec fn Found.is_sound(self, network: Network) -> Bool {
   (every start in @query.starts { start < network.node_count })
     and is_nearest_first(@visits)
+    and (@query.counts_jumps(network) or @visits.size <= phase_count * network.outgoing.size)
     and @query.lists_arrivals(network, @arrivals, @visits)
     and every at, visit in @visits { @query.is_sound_visit(network, visit, @visits, at) }
 }
@@ -62,7 +79,10 @@ spec fn Query.is_sound_visit(
   count: Int,
 ) -> Bool {
   Visit { place, length, last } = visit
-  if place.context > descending or place.stop >= network.outgoing.size { return false }
+  if place.context >= @context_count(network) or place.stop >= network.outgoing.size {
+    return false
+  }
+
   step =
     last else return @starts.has(place.stop) and place.context == @first_context() and length == 0
   earlier = visits.get(step.visit) else return false
@@ -113,9 +133,15 @@ pub spec fn Found.distance(self, node: Size) -> Length? {
 spec fn Query.leads_on(self, network: Network, links: [Link], place: Place, node: Size) -> Bool {
   route = if @direction is :forward { links.reversed() } else { links }
   @can_take(network, route, place.stop, node)
-    and (place.context == climbing or not @climbs(@near_turn(route)))
+    and (phase_of(place.context) == climbing or not @climbs(@near_turn(route)))
     and (@may_end_descending() or not @descends(@far_turn(route)))
     and (@far_turn(route) is not none or not @needs_jump(place.context))
+    and match @jumps {
+      :followed => true
+      :left_out => turns(route).jump_count == 0
+      :at_most(limit) =>
+        not @counts_jumps(network) or jumps_of(place.context) + turns(route).jump_count <= limit
+    }
 }
 
 proof fn Query.step_back(
@@ -138,21 +164,45 @@ proof fn Query.step_back(
   }
 }
 
-// The search visited every start, and followed every link that it could, as far as it had to go.
+// The places are the same, except that the first may have counted fewer jumps.
+spec fn is_as_good(place: Place, other: Place) -> Bool {
+  place.stop == other.stop
+    and phase_of(place.context) == phase_of(other.context)
+    and jumps_of(place.context) <= jumps_of(other.context)
+}
+
+spec fn is_outdone(visits: [Visit], at: Int) -> Bool {
+  0 <= at < visits.size
+    and any earlier in 0..at { is_as_good(visits[earlier].place, visits[at].place) }
+}
+
+// Each count is that of one of the visits.
+spec fn lists_jumps(fewest_jumps: FewestJumps, visits: [Visit]) -> Bool {
+  every key, fewest in fewest_jumps {
+    any visit in visits {
+      key == (phase_of(visit.place.context), visit.place.stop)
+        and fewest == jumps_of(visit.place.context)
+    }
+  }
+}
+
+// The search visited every start, and followed every link that it could from each visit that wasn't
+// outdone, as far as it had to go.
 pub spec fn Found.is_complete(self, network: Network) -> Bool {
   (every start in @query.starts {
     @has_reached(Place { context: @query.first_context(), stop: start }, 0)
   })
-    and every visit in @visits {
-      every link in network.links {
+    and every at, visit in @visits {
+      is_outdone(@visits, at) or every link in network.links {
         @query.near_end(link) != visit.place.stop or @has_followed(network, visit, link)
       }
     }
 }
 
-// The search got to the place within the limit, unless it had met its goal by then.
+// The search got to as good a place within the length `limit`, unless it had met its goal by then.
 spec fn Found.has_reached(self, place: Place, limit: Int) -> Bool {
-  has_place(@visits, place, limit) or (@stopped_at_goal and limit >= radius(@visits))
+  (any visit in @visits { is_as_good(visit.place, place) and visit.length <= limit })
+    or (@stopped_at_goal and limit >= radius(@visits))
 }
 
 spec fn Found.has_followed(self, network: Network, visit: Visit, link: Link) -> Bool {
@@ -164,6 +214,13 @@ spec fn Found.has_followed(self, network: Network, visit: Visit, link: Link) -> 
 spec fn Query.has_begun(self, search: Search, count: Int) -> Bool {
   every at, start in @starts {
     at >= count or search.has_seen(Place { context: @first_context(), stop: start }, 0)
+  }
+}
+
+// Each of the first `count` visits has been extended, or didn't need to be.
+spec fn Query.has_dealt_with(self, network: Network, search: Search, count: Int) -> Bool {
+  every at, visit in search.visits {
+    at >= count or is_outdone(search.visits, at) or @is_extended(network, search, visit)
   }
 }
 
@@ -185,16 +242,9 @@ spec fn Query.has_followed(
   @is_dead_end(network, place) or search.has_seen(place, visit.length + link.length)
 }
 
-proof fn Query.extensions_stay(
-  self,
-  network: Network,
-  before: Search,
-  search: Search,
-  visits: [Visit],
-) {
-  require before.offers.is_prefix_of(search.offers),
-    every visit in visits { @is_extended(network, before, visit) }
-  claim every visit in visits { @is_extended(network, search, visit) }
+proof fn Query.extensions_stay(self, network: Network, before: Search, search: Search, count: Int) {
+  require search.has_grown(before), @has_dealt_with(network, before, count)
+  claim @has_dealt_with(network, search, count)
 }
 
 // A search that stops at its goal hasn't extended that visit, but couldn't find anything nearer.
@@ -206,10 +256,7 @@ proof fn Query.search_is_complete(
   stopped_at_goal: Bool,
 ) {
   require @has_begun(search, @starts.size)
-  require every at, visit in search.visits {
-    @is_extended(network, search, visit) or (stopped_at_goal and at == search.visits.size - 1)
-  }
-
+  require @has_dealt_with(network, search, search.visits.size - if stopped_at_goal { 1 } else { 0 })
   require every offer in search.offers {
     has_place(search.visits, offer.place, offer.length)
       or (stopped_at_goal and offer.length >= radius(search.visits))
@@ -218,9 +265,13 @@ proof fn Query.search_is_complete(
   claim Found { query: self, visits: search.visits, arrivals, stopped_at_goal }.is_complete(network)
 }
 
-spec fn Query.context_at_end(self, links: [Link]) -> Size {
+spec fn Query.context_at_end(self, network: Network, links: [Link]) -> Size {
+  require @allows_jumps(links)
+
   turn = @far_turn(links)
-  if turn is none { @first_context() } else if @descends(turn) { descending } else { climbing }
+  if turn is none { return @first_context() }
+  phase = if @descends(turn) { descending } else { climbing }
+  context_of(phase, if @counts_jumps(network) { turns(links).jump_count } else { 0 })
 }
 
 // This is why the search may skip dead ends.
@@ -229,10 +280,29 @@ proof fn Query.dead_ends_lead_nowhere(self, network: Network, from: Place, link:
   claim not @is_dead_end(network, from) or @is_dead_end(network, to)
 }
 
-proof fn Found.visits_end(self, network: Network, links: [Link], start: Size, stop: Size) {
-  spec end = Place { context: @query.context_at_end(links), stop }
+// This is why the search may skip a visit that's outdone: fewer jumps never rule out a link.
+proof fn Found.visit_goes_on(self, network: Network, at: Int, from: Place, link: Link, to: Place) {
+  require @is_complete(network), is_nearest_first(@visits)
+  require 0 <= at < @visits.size, is_as_good(@visits[at].place, from)
+  require network.links.has(link),
+    @query.is_step(network, from, link, to),
+    not @query.is_dead_end(network, to)
+  decreases at
+  claim @has_reached(to, @visits[at].length + link.length)
 
-  require @is_complete(network), network.has_approaches(), @query.starts.has(start)
+  if @visits[..at].find_where(earlier => is_as_good(earlier.place, @visits[at].place))
+      is some(better) {
+    @visit_goes_on(network, better, from, link, to)
+  }
+}
+
+proof fn Found.visits_end(self, network: Network, links: [Link], start: Size, stop: Size) {
+  require @query.allows_jumps(links)
+
+  spec end = Place { context: @query.context_at_end(network, links), stop }
+
+  require @is_complete(network), is_nearest_first(@visits)
+  require network.has_approaches(), @query.starts.has(start)
   require @query.can_take(network, links, start, stop), not @query.is_dead_end(network, end)
   require @query.may_begin_climbing() or not @query.climbs(@query.near_turn(links))
   decreases links.size
@@ -248,10 +318,15 @@ proof fn Found.visits_end(self, network: Network, links: [Link], start: Size, st
       prove turns([link]) == turn_of(link)
     }
 
-    before = Place { context: @query.context_at_end(rest), stop: @query.near_end(link) }
+    before = Place { context: @query.context_at_end(network, rest), stop: @query.near_end(link) }
     prove @query.is_step(network, before, link, end)
     @query.dead_ends_lead_nowhere(network, before, link, end)
     @visits_end(network, rest, start, before.stop)
+    if @visits.find_where(
+      visit => is_as_good(visit.place, before) and visit.length <= route_length(rest)
+    ) is some(at) {
+      @visit_goes_on(network, at, before, link, end)
+    }
   }
 }
 

@@ -6,7 +6,7 @@ import ../network { Link, Network, Role }
 import ../search { Place, capped, has_place }
 import ../paths {
   NumberedEdge, NumberedPosition, Position, Rule, after_edge, after_path, has_jump, is_path,
-  jumps_are_remembered, walks_inside, walks_join,
+  jump_count, jumps_are_remembered, walks_inside, walks_join,
 }
 
 // The links lead from one stop to the other.
@@ -74,6 +74,28 @@ pub proof fn route_is_measured(network: Network, links: [Link]) {
     before = links[..links.size - 1]
     route_is_measured(network, before)
     if link.role is :summary(inner) { stretch_is_measured(network, inner) }
+  }
+}
+
+proof fn stretch_has_no_jump(network: Network, at: Int) {
+  require network.is_sound(), 0 <= at < network.stretches.size
+  decreases at
+  claim jump_count(stretch_edges(network, at)) == 0
+
+  if network.stretches[at].last is some(step) {
+    stretch_has_no_jump(network, step.visit)
+    if network.links[step.link].role is :summary(inner) { stretch_has_no_jump(network, inner) }
+  }
+}
+
+// No jump hides inside a summary.
+proof fn route_counts_its_jumps(network: Network, links: [Link]) {
+  require network.is_sound(), every link in links { network.links.has(link) }
+  claim jump_count(route_edges(network, links)) == turns(links).jump_count
+
+  if links.last() is some(link) {
+    route_counts_its_jumps(network, links[..links.size - 1])
+    if link.role is :summary(inner) { stretch_has_no_jump(network, inner) }
   }
 }
 
@@ -177,7 +199,7 @@ proof fn route_is_walked(network: Network, links: [Link], from: Size, to: Size, 
     position(network, from, [], false),
     route_edges(network, links),
     rule is :partial,
-  ) == some(position(network, to, entered(network, links), turns(links).has_jump))
+  ) == some(position(network, to, entered(network, links), turns(links).has_jump()))
 
   if links.last() is some(link) {
     before = links[..links.size - 1]
@@ -195,7 +217,7 @@ proof fn route_is_walked(network: Network, links: [Link], from: Size, to: Size, 
         network,
         link,
         entered(network, before),
-        turns(before).has_jump,
+        turns(before).has_jump(),
         rule is :partial,
       )
     }
@@ -209,13 +231,9 @@ pub proof fn route_is_path(network: Network, links: [Link], from: Size, to: Size
   require network.is_sound(), is_route(network, links, from, to, rule)
   require from < network.node_count, to < network.node_count
   claim is_path(network.edges, route_edges(network, links), from, to, rule)
-  claim has_jump(route_edges(network, links)) == turns(links).has_jump
+  claim jump_count(route_edges(network, links)) == turns(links).jump_count
 
   route_is_walked(network, links, from, to, rule)
   last_turn_is_open(network, links)
-  jumps_are_remembered(
-    position(network, from, [], false),
-    route_edges(network, links),
-    rule is :partial,
-  )
+  route_counts_its_jumps(network, links)
 }

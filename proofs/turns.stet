@@ -11,8 +11,10 @@ pub spec data Turns {
   first: Role? = none,
   last: Role? = none,
   is_in_order: Bool = true,
-  has_jump: Bool = false,
+  jump_count: Int = 0,
 }
+
+pub spec fn Turns.has_jump(self) -> Bool { @jump_count > 0 }
 
 pub spec fn Turns.obeys(self, rule: Rule) -> Bool {
   @is_in_order
@@ -22,7 +24,7 @@ pub spec fn Turns.obeys(self, rule: Rule) -> Bool {
 
 pub spec fn turn_of(link: Link) -> Turns {
   if not is_turn(link) { return Turns {} }
-  Turns { first: link.role, last: link.role, has_jump: link.role is :jump }
+  Turns { first: link.role, last: link.role, jump_count: if link.role is :jump { 1 } else { 0 } }
 }
 
 // The turns of two routes in a row.
@@ -33,12 +35,12 @@ pub spec fn Turns.then(self, next: Turns) -> Turns {
     is_in_order: @is_in_order
       and next.is_in_order
       and not (@last is some(:enter) and next.first is some(:leave)),
-    has_jump: @has_jump or next.has_jump,
+    jump_count: @jump_count + next.jump_count,
   }
 }
 
 pub spec fn turns(links: [Link]) -> Turns {
-  claim result.is_possible()
+  claim result.is_possible() and 0 <= result.jump_count <= links.size
 
   link = links.last() else return Turns {}
   turns(links[..links.size - 1]).then(turn_of(link))
@@ -49,8 +51,8 @@ pub spec fn Turns.is_possible(self) -> Bool {
   if @first is none { return self == Turns {} }
   @first is some(:enter | :leave | :jump)
     and @last is some(:enter | :leave | :jump)
-    and (@has_jump or (@first is not some(:jump) and @last is not some(:jump)))
-    and (@has_jump or not @is_in_order or @first is some(:leave) or @last is some(:enter))
+    and (@has_jump() or (@first is not some(:jump) and @last is not some(:jump)))
+    and (@has_jump() or not @is_in_order or @first is some(:leave) or @last is some(:enter))
 }
 
 pub proof fn turns_join(first: [Link], second: [Link]) {
