@@ -5,10 +5,10 @@
 // their own types, and refuse their release if that search failed.
 must not panic
 
-import ./matched { Graph }
+import ./matched { Graph, JumpLimit, Summaries, Witness }
 import ./paths {
-  NumberedEdge, NumberedPosition, Rule, after_path, has_jump, is_path, jumps_are_remembered,
-  walks_inside, walks_join,
+  NumberedEdge, NumberedPosition, Path, Rule, after_path, has_jump, is_path, is_path_within,
+  jumps_are_remembered, walks_inside, walks_join,
 }
 
 // The edges are the graph's, and are joined end to end. Their kinds don't matter.
@@ -280,6 +280,119 @@ pub proof fn sections_can_be_crossed(
   if opening.kind is :open(tag) {
     walks_inside(NumberedPosition { node: opening.to, unclosed: [tag] }, inside, rule is :partial)
     jumps_are_remembered(NumberedPosition { node: opening.to }, inside, false)
+  }
+}
+
+// The next laws are about jump limits, in terms of the queries themselves.
+
+spec fn has_at_most(found: Witness<Int, Int>?, limit: Int) -> Bool {
+  witness = found else return true
+  witness.edge_list().count(edge => edge.kind is :jump) <= limit
+}
+
+pub proof fn no_witness_is_over_its_limit(
+  summaries: Summaries<Int, Int>,
+  nodes: [Int],
+  node: Int,
+  other: Int,
+  rule: Rule,
+  limit: JumpLimit,
+) {
+  require summaries.has_nodes(nodes), summaries.has_nodes([node, other])
+  claim has_at_most(summaries.path(node, other, rule, :at_most(limit)), limit)
+  claim has_at_most(summaries.forward_slice(nodes, rule, :at_most(limit)).witness(node), limit)
+  claim has_at_most(summaries.backward_slice(nodes, rule, :at_most(limit)).witness(node), limit)
+}
+
+// Neither is there, or both are and have the same length.
+spec fn are_as_long(first: Witness<Int, Int>?, second: Witness<Int, Int>?) -> Bool {
+  one = first else return second is none
+  second is some(other) and one.length == other.length
+}
+
+// A limit of 0 finds the same nodes as leaving jumps out, with witnesses of the same lengths.
+pub proof fn zero_is_left_out_in_paths(
+  summaries: Summaries<Int, Int>,
+  from: Int,
+  to: Int,
+  rule: Rule,
+) {
+  require summaries.has_nodes([from, to])
+  claim are_as_long(
+    summaries.path(from, to, rule, :at_most(0)),
+    summaries.path(from, to, rule, :left_out),
+  )
+
+  zero_allows_the_same_paths(summaries, rule)
+}
+
+pub proof fn zero_is_left_out_forward(
+  summaries: Summaries<Int, Int>,
+  nodes: [Int],
+  node: Int,
+  rule: Rule,
+) {
+  require summaries.has_nodes(nodes)
+  claim are_as_long(
+    summaries.forward_slice(nodes, rule, :at_most(0)).witness(node),
+    summaries.forward_slice(nodes, rule, :left_out).witness(node),
+  )
+
+  zero_allows_the_same_paths(summaries, rule)
+  zero = summaries.forward_slice(nodes, rule, :at_most(0))
+  left_out = summaries.forward_slice(nodes, rule, :left_out)
+  prove zero.has(node) == left_out.has(node)
+  if zero.witness(node) is some(one) and left_out.witness(node) is some(other) {
+    prove one.is_no_longer_than(other.edge_list())
+    prove other.is_no_longer_than(one.edge_list())
+  }
+}
+
+pub proof fn zero_is_left_out_backward(
+  summaries: Summaries<Int, Int>,
+  nodes: [Int],
+  node: Int,
+  rule: Rule,
+) {
+  require summaries.has_nodes(nodes)
+  claim are_as_long(
+    summaries.backward_slice(nodes, rule, :at_most(0)).witness(node),
+    summaries.backward_slice(nodes, rule, :left_out).witness(node),
+  )
+
+  zero_allows_the_same_paths(summaries, rule)
+  zero = summaries.backward_slice(nodes, rule, :at_most(0))
+  left_out = summaries.backward_slice(nodes, rule, :left_out)
+  prove zero.has(node) == left_out.has(node)
+  if zero.witness(node) is some(one) and left_out.witness(node) is some(other) {
+    prove one.is_no_longer_than(other.edge_list())
+    prove other.is_no_longer_than(one.edge_list())
+  }
+}
+
+proof fn zero_allows_the_same_paths(summaries: Summaries<Int, Int>, rule: Rule) {
+  claim every path: Path<Int, Int> {
+    every from: Int {
+      every to: Int {
+        is_path_within(summaries.edges_for(:at_most(0)), path.edges, from, to, rule, :at_most(0))
+          == is_path_within(summaries.edges_for(:left_out), path.edges, from, to, rule, :left_out)
+      }
+    }
+  }
+}
+
+// A leak that's been reported never goes away when the limit is raised or dropped.
+pub proof fn a_higher_limit_loses_nothing(
+  summaries: Summaries<Int, Int>,
+  from: Int,
+  to: Int,
+  rule: Rule,
+  limit: JumpLimit,
+  higher: JumpLimit,
+) {
+  require summaries.has_nodes([from, to]), limit <= higher
+  claim if summaries.reaches(from, to, rule, :at_most(limit)) {
+    summaries.reaches(from, to, rule, :at_most(higher)) and summaries.reaches(from, to, rule)
   }
 }
 

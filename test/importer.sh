@@ -35,10 +35,16 @@ fn main() {
   Console.print("{leaks} {is_needed} {slice.nodes().size} {witness.edges().size}")
   is_cached = summaries.reaches(:secret, :local("cache"))
   is_direct = summaries.reaches(:secret, :local("cache"), jumps: :left_out)
-  Console.print("{is_cached} {is_direct}")
+  is_near = summaries.reaches(:secret, :local("cache"), jumps: :at_most(1))
+  Console.print("{is_cached} {is_direct} {is_near}")
 }
 END
 
 stet release
 test "$(out/main)" = "false true 6 3
-true false"
+true false true"
+
+# A negative limit doesn't compile.
+sed 's/:at_most(1)/:at_most(-1)/' src/main.stet > negative && mv negative src/main.stet
+if stet check > refusal 2>&1; then exit 1; fi
+grep JumpLimit refusal

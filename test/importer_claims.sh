@@ -13,7 +13,7 @@ stet add "$package" me/matched
 
 prove_with_body() {
   cat > src/main.stet <<END
-import me/matched { Graph, Summaries }
+import me/matched { Graph, JumpLimit, Summaries }
 
 fn affects(summaries: Summaries<Int, Int>, from: Int, to: Int) -> Bool {
   claim if summaries.has_nodes([from, to]) {
@@ -40,18 +40,34 @@ fn affects_directly(summaries: Summaries<Int, Int>, from: Int, to: Int) -> Bool 
   $2
 }
 
+// So is a jump limit.
+fn affects_within(summaries: Summaries<Int, Int>, from: Int, to: Int, limit: JumpLimit) -> Bool {
+  claim if summaries.has_nodes([from, to]) {
+    succeeds
+      and result == summaries.reaches(from, to, jumps: :at_most(limit))
+      and result == summaries.forward_slice([from], jumps: :at_most(limit)).has(to)
+      and result == summaries.backward_slice([to], jumps: :at_most(limit)).has(from)
+  }
+
+  $3
+}
+
 fn main() {
   var graph = Graph<Int, Int>.new()
   graph.add_plain(1, 2)
   Console.print("{affects(graph.summarize(), 1, 2)} {affects_directly(graph.summarize(), 1, 2)}")
+  Console.print("{affects_within(graph.summarize(), 1, 2, 2)}")
 }
 END
   stet prove
 }
 
 prove_with_body 'summaries.reaches(from, to)' \
-  'summaries.reaches(from, to, jumps: :left_out)'
+  'summaries.reaches(from, to, jumps: :left_out)' \
+  'summaries.reaches(from, to, jumps: :at_most(limit))'
 prove_with_body 'summaries.forward_slice([from]).has(to)' \
-  'summaries.forward_slice([from], jumps: :left_out).has(to)'
+  'summaries.forward_slice([from], jumps: :left_out).has(to)' \
+  'summaries.forward_slice([from], jumps: :at_most(limit)).has(to)'
 prove_with_body 'summaries.backward_slice([to]).has(from)' \
-  'summaries.backward_slice([to], jumps: :left_out).has(from)'
+  'summaries.backward_slice([to], jumps: :left_out).has(from)' \
+  'summaries.backward_slice([to], jumps: :at_most(limit)).has(from)'
