@@ -49,7 +49,7 @@ Nodes and tags can be of any type that can be a Map's key and owns its data, suc
 
 A query on the summaries fails with `UnknownNode` if it names a node that isn't in the graph.
 
-`jumps` is `:followed`, the default, or `:left_out`. The rule says which paths count. None of them lets an opening be closed by the wrong tag. This table is for paths that don't jump.
+`jumps` is `:followed`, the default, `:left_out` or `:at_most(limit)`. The rule says which paths count. None of them lets an opening be closed by the wrong tag. This table is for paths that don't jump.
 
 | Rule | A path | Like |
 |-|-|-|
@@ -75,6 +75,8 @@ fn main() {
   summaries = graph.summarize()
   Console.print("{summaries.reaches("secret", "log")}")  // true
   Console.print("{summaries.reaches("secret", "log", jumps: :left_out)}")  // false
+  Console.print("{summaries.reaches("secret", "log", jumps: :at_most(2))}")  // true
+  Console.print("{summaries.reaches("secret", "log", jumps: :at_most(1))}")  // false
 
   if summaries.path("secret", "log") is some(witness) {
     // secret -> value (open 1), value -> global (jump), global -> result (jump),
@@ -92,23 +94,32 @@ fn main() {
 
 Flow through shared state is less certain than direct flow. To tell them apart, ask again with `jumps: :left_out`, on the same summaries. The query then answers as if the jumps hadn't been added, except that their ends are still known nodes.
 
+Each further trip through shared state is less certain again, so any query can give a **jump limit**, as `jumps: :at_most(limit)`. A write to a global and a read from it are two jumps, so `:at_most(2)` finds the leaks that need at most one global.
+
+- The limit is the most jumps that a path may take. Each jump counts as one, also a jump from a node to itself, and no other edge counts. In a slice from several nodes, each path has the whole limit.
+- A node that's beyond the limit is just not reached. `:at_most(0)` finds the same nodes as `:left_out`, with witnesses of the same lengths.
+- A witness is the shortest path that keeps to the limit, so it may be longer than it is with no limit.
+- The limit is a `JumpLimit`, which is any Int from 0 up. A negative literal doesn't compile, and a negative Int panics, so convert one from outside with `JumpLimit.of(n)`, which returns none for it.
+
 ## Costs
 - Summarizing stores a stretch for each entry and each node that the entry reaches by a balanced path. For separate routines, with a tag for each call, that's about the size of the graph, and 200,000 nodes take under a second.
 - If many entries flow into one large region, it's their product: 1,000 entries into 10,000 nodes took 2 seconds and 1 GB. Routines become one region if they all read and write one global node by plain edges, or all call one helper with the same tag. Either way, 3,000 small ones took 5 seconds and 1.3 GB.
 - Jumps are never part of a stretch, so they don't join routines into a region. With jumps, 100,000 small routines around one global were summarized and sliced both ways in about a second. Summarizing also lists the ways to each jump, in time and memory that are linear in the edges and summaries. That added a fifth to the time for those routines, and up to tripled it for a graph with no sections to summarize.
 - If many edges share a few tags, the time can be cubic in the number of nodes, even in a sparse graph. A random one with 5,000 nodes, 10,000 edges and 10 tags took 26 seconds.
 - A query is one shortest-path search, over just the edges and summaries that it can take. If its rule won't let it stop inside a section, it steps over that section, and only goes in along the ways to a jump.
+- With a jump limit, a query goes on from a node again whenever a longer way gets there with fewer jumps. So it can cost up to about `limit + 1` times as much, but it never goes round a circle to use up its limit. Slicing a random program of a million nodes took 2.5 seconds with no limit, 5 with a limit of 2, and 9 with a limit of 100 or 100,000. The worst case is a chain whose every step is either a jump or a longer detour: 100,000 steps took 5 seconds with a limit of 100. A limit of at least three times the number of nodes and opening edges together can't matter, and costs nothing.
 - `slice.witness` retraces its path, an edge or a summary at a time. So asking for every node's witness is quadratic on a long chain, and took 6 seconds for 40,000 nodes.
 - Even a shortest witness can be exponentially long, as when each routine calls the next one twice. Its `length` is known at once (it's none from 2^63 - 1 edges up), and `iter()` doesn't store the path. `edges()` does, so look at the length first if the graph isn't your own.
 
 ## What's proved
-A *path* here is a list of the edges that you added, joined end to end, that obeys the rule. `is_path` in paths.stet is the exact definition. If a query leaves jumps out, its paths are those of the graph with the same nodes and all of the other edges.
+A *path* here is a list of the edges that you added, joined end to end, that obeys the rule. `is_path` in paths.stet is the exact definition. If a query leaves jumps out, its paths are those of the graph with the same nodes and all of the other edges. If it has a jump limit, its paths are those with no more jumps than that (`is_path_within`).
 
 - `reaches` is true exactly when there's a path, of any length or depth, and `path` returns a witness exactly then.
 - A forward slice has exactly the nodes that a path leads to from one of the given nodes, and a backward slice exactly those that a path leads from. Each of those nodes has a witness, and no other node has.
 - Every witness is such a path, between the nodes that were asked about, and no such path is shorter. In a slice from several nodes, no path from any of them is shorter (or to any of them, in a backward slice).
 - `witness.length` is exactly the number of edges that `edges()` and `iter()` give. It's none exactly when there are 2^63 - 1 or more.
 - `slice.nodes()` lists each of the slice's nodes once, and a node never comes before one with a shorter witness.
+- No witness has more jumps than its query's limit. A limit of 0 finds the same nodes as leaving jumps out, with witnesses of the same lengths, and `reaches` stays true when its limit is raised or dropped.
 - A query fails exactly when it names an unknown node, and `UnknownNode` has the position of the first.
 - Every call finishes, and none panics.
 
@@ -122,14 +133,14 @@ The definition of a path is checked too. Laws in proved.stet say the same thing 
 Where the proofs stop:
 
 - In "shorter", all lengths of 2^63 - 1 edges or more count as equal.
-- The calls are proved for five types, each as both node and tag: Int, Text, and one tuple, one record and one variant. The code only hashes, compares and copies nodes and tags, but there's no proof for all types at once. The laws are proved for the numbers that stand for nodes and tags inside the package, and numbering is proved not to change what's a path.
+- The calls are proved for five types, each as both node and tag: Int, Text, and one tuple, one record and one variant. The code only hashes, compares and copies nodes and tags, but there's no proof for all types at once. The laws that compare two queries' jump limits are proved for Ints. The laws about brackets are proved for the numbers that stand for nodes and tags inside the package, and numbering is proved not to change what's a path.
 - A call can still run out of memory, or take very long.
 - std's Map, Set and Heap are taken to do what they claim.
 
 Your own claims can rely on these. In a claim, write `witness.edge_list()` for `witness.edges()`, which the prover refuses unless your code reads a witness's edges too.
 
 ## What's only tested
-- That by default the rule is `:balanced` and jumps are followed, and how an edge prints.
+- That by default the rule is `:balanced` and jumps are followed with no limit, that a negative limit is refused, and how an edge prints.
 - Other types of nodes and tags. tests/types.tests compares a few with a slow model, tests/model.tests, which also checks the proved answers on graphs of up to 48 nodes.
 - That a program that imports the package can be released, which proves many of the claims again (test/importer.sh), and can prove claims of its own about the queries (test/importer_claims.sh).
-- The costs are only measured. test/large.stet runs graphs with 200,000 callers or levels of nesting, test/query_cost.stet checks that edges which a query can't take don't slow it down, and test/jump_cost.stet compares jumps with dead ends.
+- The costs are only measured. test/large.stet runs graphs with 200,000 callers or levels of nesting, test/query_cost.stet checks that edges which a query can't take don't slow it down, and test/jump_cost.stet compares jumps with dead ends. It and tests/costs.tests also check that a high jump limit doesn't make a query slow where jumps go round in circles.
