@@ -341,7 +341,6 @@ pub proof fn zero_is_left_out_forward(
   zero_allows_the_same_paths(summaries, rule)
   zero = summaries.forward_slice(nodes, rule, :at_most(0))
   left_out = summaries.forward_slice(nodes, rule, :left_out)
-  prove zero.has(node) == left_out.has(node)
   if zero.witness(node) is some(one) and left_out.witness(node) is some(other) {
     prove one.is_no_longer_than(other.edge_list())
     prove other.is_no_longer_than(one.edge_list())
@@ -363,7 +362,6 @@ pub proof fn zero_is_left_out_backward(
   zero_allows_the_same_paths(summaries, rule)
   zero = summaries.backward_slice(nodes, rule, :at_most(0))
   left_out = summaries.backward_slice(nodes, rule, :left_out)
-  prove zero.has(node) == left_out.has(node)
   if zero.witness(node) is some(one) and left_out.witness(node) is some(other) {
     prove one.is_no_longer_than(other.edge_list())
     prove other.is_no_longer_than(one.edge_list())

@@ -127,6 +127,7 @@ pub fn Query.run(take self, network: Network, goal: Size? = none) -> Found {
   }
 
   while search.next() is some(visit) {
+    // The prover can find some of these, but together they say what each variable holds.
     invariant @is_sound_so_far(network, search) and @has_begun(search, @starts.size)
     invariant @lists_arrivals(network, arrivals, search.visits)
     invariant @has_dealt_with(network, search, search.visits.size)
@@ -146,6 +147,7 @@ pub fn Query.run(take self, network: Network, goal: Size? = none) -> Found {
     proof @extensions_stay(network, before, search, visit)
   }
 
+  // This bound is why a limit that isn't counted is still kept.
   proof search.visits_are_bounded(@context_count(network), network.outgoing.size)
   stopped_at_goal: ProofOnly<Bool> = proof_only(goal is some(node) and arrivals.has(node))
   proof @search_is_complete(network, search, arrivals, stopped_at_goal)

@@ -319,7 +319,6 @@ proof fn Found.visits_end(self, network: Network, links: [Link], start: Size, st
     }
 
     before = Place { context: @query.context_at_end(network, rest), stop: @query.near_end(link) }
-    prove @query.is_step(network, before, link, end)
     @query.dead_ends_lead_nowhere(network, before, link, end)
     @visits_end(network, rest, start, before.stop)
     if @visits.find_where(
