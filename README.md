@@ -119,7 +119,9 @@ A *path* here is a list of the edges that you added, joined end to end, that obe
 - Every witness is such a path, between the nodes that were asked about, and no such path is shorter. In a slice from several nodes, no path from any of them is shorter (or to any of them, in a backward slice).
 - `witness.length` is exactly the number of edges that `edges()` and `iter()` give. It's none exactly when there are 2^63 - 1 or more.
 - `slice.nodes()` lists each of the slice's nodes once, and a node never comes before one with a shorter witness.
-- No witness has more jumps than its query's limit. A limit of 0 finds the same nodes as leaving jumps out, with witnesses of the same lengths, and `reaches` stays true when its limit is raised or dropped.
+- No witness has more jumps than its query's limit.
+- A limit of 0 finds the same nodes as leaving jumps out, with witnesses of the same lengths.
+- If `reaches` is true with one limit, it's true with any higher limit, and with no limit.
 - A query fails exactly when it names an unknown node, and `UnknownNode` has the position of the first.
 - Every call finishes, and none panics.
 
@@ -134,10 +136,14 @@ Where the proofs stop:
 
 - In "shorter", all lengths of 2^63 - 1 edges or more count as equal.
 - The calls are proved for five types, each as both node and tag: Int, Text, and one tuple, one record and one variant. The code only hashes, compares and copies nodes and tags, but there's no proof for all types at once. The laws that compare two queries' jump limits are proved for Ints. The laws about brackets are proved for the numbers that stand for nodes and tags inside the package, and numbering is proved not to change what's a path.
-- A call can still run out of memory, or take very long.
+- A call can still run out of memory, or take very long. A high jump limit can do that even on a graph that's otherwise quick to search.
+- A negative Int in `:at_most(n)` panics in your own code, before the query is called.
 - std's Map, Set and Heap are taken to do what they claim.
 
-Your own claims can rely on these. In a claim, write `witness.edge_list()` for `witness.edges()`, which the prover refuses unless your code reads a witness's edges too.
+Your own claims can rely on what's proved of each call. They can't use the laws in proved.stet, such as that a limit of 0 is the same as leaving jumps out, since that file is private. In a claim:
+
+- Write `witness.edge_list()` in place of `witness.edges()`. The prover refuses `edges()` unless your code reads a witness's edges too.
+- If your code makes a query, and the claim repeats it with other `jumps`, put the claim inside `if summaries.reaches(…) returns other { … }`. Otherwise the prover doesn't know that the second call returns.
 
 ## What's only tested
 - That by default the rule is `:balanced` and jumps are followed with no limit, that a negative limit is refused, and how an edge prints.
