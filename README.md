@@ -123,7 +123,7 @@ A *path* here is a list of the edges that you added, joined end to end, that obe
 - A limit of 0 finds the same nodes as leaving jumps out, with witnesses of the same lengths.
 - If `reaches` is true with one limit, it's true with any higher limit, and with no limit.
 - A query fails exactly when it names an unknown node, and `UnknownNode` has the position of the first.
-- Every call finishes, and none panics.
+- Every call finishes, and none panics. Your program may say `must terminate` and `must not panic`, and its release then proves that for your own types. The second refuses a recursive type of node or tag, since hashing one could run out of stack.
 
 The definition of a path is checked too. Laws in proved.stet say the same thing by counting brackets, with no stack:
 
@@ -148,5 +148,5 @@ Your own claims can rely on what's proved of each call. They can't use the laws 
 ## What's only tested
 - That by default the rule is `:balanced` and jumps are followed with no limit, that a negative limit is refused, and how an edge prints.
 - Other types of nodes and tags. tests/types.tests compares a few with a slow model, tests/model.tests, which also checks the proved answers on graphs of up to 48 nodes.
-- That a program that imports the package can be released, which proves many of the claims again (test/importer.sh), and can prove claims of its own about the queries (test/importer_claims.sh).
+- That a program that imports the package can be released, which proves many of the claims again (test/importer.sh), also if it says `must terminate` and `must not panic` (test/importer_demands.sh), and can prove claims of its own about the queries (test/importer_claims.sh).
 - The costs are only measured. test/large.stet runs graphs with 200,000 callers or levels of nesting, test/query_cost.stet checks that edges which a query can't take don't slow it down, and test/jump_cost.stet compares jumps with dead ends. It and tests/costs.tests also check that a high jump limit doesn't make a query slow where jumps go round in circles.

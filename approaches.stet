@@ -7,11 +7,6 @@ part of network
 // those of its links that begin such a way. It's empty if the graph has no jumps.
 pub type Approaches = Map<Size, LinkGroups>
 
-// The ends of a link, for a search that follows the edges or goes against them.
-fn Link.near_end(self, is_forward: Bool) -> Size {
-  if is_forward { @from } else { @to }
-}
-
 // Works back from all the jumps at once, and looks at each link at most once.
 fn Network.find_approaches(self, is_forward: Bool) -> Approaches {
   claim @are_approaches(result, is_forward)
@@ -59,6 +54,7 @@ fn Network.add_approaches(self, edit approaches: Approaches, positions: [Size], 
     }
 
     link = @links[at]
-    approaches.get_or_insert(link.near_end(is_forward), LinkGroups {}).group(link.role).push(at)
+    stop = if is_forward { link.from } else { link.to }
+    approaches.get_or_insert(stop, LinkGroups {}).group(link.role).push(at)
   }
 }

@@ -112,7 +112,7 @@ type Tables<Node: Key + Copy + Owned, Tag: Key + Copy + Owned> {
   network: Network,
 }
   claim @network.node_count == @names.nodes.size and @names.covers_all(@network.edges)
-  claim @network.is_sound() and @network.is_complete() and @network.has_approaches()
+  claim @network.is_sound() and @network.is_complete() and @network.is_finished
 
 fn Tables.number(self, node: Node, position: Size) -> Size {
   @names.nodes.position(node) else fail UnknownNode { position }
@@ -263,7 +263,7 @@ type Answer<Node: Key + Copy + Owned, Tag: Key + Copy + Owned> {
   tables: Frozen<Tables<Node, Tag>>,
   found: Found,
 }
-  claim @found.is_sound(@tables.network) and @found.is_complete(@tables.network)
+  claim @found.is_about(@tables.network) and @found.is_complete(@tables.network)
 
 // The nodes that a query found.
 pub type Slice<Node: Key + Copy + Owned, Tag: Key + Copy + Owned> { answer: Answer<Node, Tag> }

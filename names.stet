@@ -59,8 +59,16 @@ fn number_of<Name: Key + Copy + Owned>(edit names: Set<Name>, name: Name) -> Siz
   names.size - 1
 }
 
+// Whether the edge's numbers all stand for names.
+pub fn Names.covers(self, edge: NumberedEdge) -> Bool {
+  edge.from < @nodes.size and edge.to < @nodes.size and match edge.kind {
+    :plain | :jump => true
+    :open(tag) | :close(tag) => tag < @tags.size
+  }
+}
+
 pub fn Names.named(self, edge: NumberedEdge) -> Edge<Node, Tag> {
-  proved require @covers(edge)
+  require @covers(edge)
   claim result == @with_names(edge)
 
   kind: Kind<Tag> = match edge.kind {

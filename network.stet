@@ -55,10 +55,13 @@ pub type Network {
   // The ways to a jump, for a search that follows the edges and for one that goes against them.
   pub readonly forward_approaches: Approaches = Map(),
   pub readonly backward_approaches: Approaches = Map(),
+  // Whether it's ready for queries.
+  pub readonly is_finished: ProofOnly<Bool> = proof_only(false),
 }
   claim every edge in @edges { edge.from < @node_count and edge.to < @node_count }
   claim @outgoing.size == @node_count + @doors.size and @incoming.size == @outgoing.size
   claim is_index(@outgoing, @links, true) and is_index(@incoming, @links, false)
+  claim if @is_finished { @has_approaches() }
 
 // For one node, the stop of the door that each tag has there.
 type Doors = Map<Size, Size>
@@ -66,7 +69,7 @@ type Doors = Map<Size, Size>
 pub fn Network.new(node_count: Size, take edges: List<NumberedEdge>) -> Network {
   proved require every edge in edges { edge.from < node_count and edge.to < node_count }
   claim result.node_count == node_count and result.edges == edges
-  claim result.is_sound() and result.is_complete() and result.has_approaches()
+  claim result.is_sound() and result.is_complete() and result.is_finished
 
   no_links = List.filled(node_count, LinkGroups {})
   var network = Network { node_count, edges, outgoing: no_links, incoming: no_links }
@@ -75,11 +78,12 @@ pub fn Network.new(node_count: Size, take edges: List<NumberedEdge>) -> Network 
   network.add_unmatched_links()
   network.forward_approaches = network.find_approaches(true)
   network.backward_approaches = network.find_approaches(false)
+  network.is_finished = proof_only(true)
   network
 }
 
 fn Network.add(edit self, link: Link) {
-  proved require link.from < @outgoing.size and link.to < @outgoing.size
+  proved require not @is_finished and link.from < @outgoing.size and link.to < @outgoing.size
   claim @links == old @links + [link]
   claim @has_same_graph(old self) and @doors == old @doors and @stretches == old @stretches
 
@@ -90,6 +94,7 @@ fn Network.add(edit self, link: Link) {
 
 // Returns the new door's stop.
 fn Network.add_door(edit self, door: ProofOnly<Door>) -> Size {
+  proved require not @is_finished
   claim @doors == old @doors + [door] and result == @node_count + old @doors.size
   claim @has_same_graph(old self) and @links == old @links
 
@@ -101,7 +106,7 @@ fn Network.add_door(edit self, door: ProofOnly<Door>) -> Size {
 
 // Also adds the doors, and returns each node's.
 fn Network.add_level_links(edit self) -> List<Doors> {
-  proved require @links.size == 0 and @doors.size == 0
+  proved require not @is_finished and @links.size == 0 and @doors.size == 0
   claim @has_same_graph(old self) and @lists_doors(result) and @has_level_links(@edges.size)
   claim every link in @links { link.role is :level and @is_sound_link(link, []) }
 
@@ -127,6 +132,7 @@ fn Network.add_level_links(edit self) -> List<Doors> {
 }
 
 fn Network.add_unmatched_links(edit self) {
+  proved require not @is_finished
   proved require @is_sound() and @has_level_links(@edges.size) and @has_all_summaries()
   claim @has_same_graph(old self) and @is_sound() and @is_complete()
 

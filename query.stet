@@ -107,14 +107,16 @@ pub type Found {
   visits: List<Visit>,
   pub readonly arrivals: Map<Size, Size>,
   pub readonly stopped_at_goal: ProofOnly<Bool>,
+  network: ProofOnly<Network>,
 }
+  claim @is_sound(@network)
 
 // If there's a goal, the search stops as soon as it gets there.
 pub fn Query.run(take self, network: Network, goal: Size? = none) -> Found {
-  proved require network.has_approaches()
+  proved require network.is_finished
   proved require every start in @starts { start < network.node_count }
   proved require if goal is some(node) { node < network.node_count } else { true }
-  claim result.query == old self and result.is_sound(network) and result.is_complete(network)
+  claim result.query == old self and result.is_about(network) and result.is_complete(network)
   claim result.stopped_at_goal == (goal is some(node) and result.arrivals.has(node))
 
   var search = Search(), arrivals = Map<Size, Size>(), fewest_jumps = FewestJumps()
@@ -150,8 +152,17 @@ pub fn Query.run(take self, network: Network, goal: Size? = none) -> Found {
   // This bound is why a limit that isn't counted is still kept.
   proof search.visits_are_bounded(@context_count(network), network.outgoing.size)
   stopped_at_goal: ProofOnly<Bool> = proof_only(goal is some(node) and arrivals.has(node))
-  proof @search_is_complete(network, search, arrivals, stopped_at_goal)
-  Found { query: self, visits: search.visits, arrivals, stopped_at_goal }
+  spec finished = search
+  found = Found {
+    query: self,
+    visits: search.visits,
+    arrivals,
+    stopped_at_goal,
+    network: proof_only(network),
+  }
+
+  proof found.search_is_complete(network, finished)
+  found
 }
 
 // Whether a visit to the place puts a node in the slice.
@@ -161,8 +172,11 @@ fn Query.is_answer(self, network: Network, place: Place) -> Bool {
 
 // Records the latest visit, if it's the first answer at its node.
 fn Query.note_arrival(self, network: Network, edit arrivals: Map<Size, Size>, visits: [Visit]) {
-  proved require visits.size > 0 and @lists_arrivals(network, arrivals, visits[..visits.size - 1])
-  claim @lists_arrivals(network, arrivals, visits)
+  proved require visits.size > 0
+  claim if @lists_arrivals(network, old arrivals, visits[..visits.size - 1]) {
+    @lists_arrivals(network, arrivals, visits)
+  }
+
   claim every node: Size {
     arrivals.has(node)
       == ((old arrivals).has(node)
@@ -183,9 +197,10 @@ type FewestJumps = Map<(Size, Size), Size>
 // earlier visit had no more jumps, since that one is as near and can go wherever this one can.
 // Otherwise a search would go round a circle of jumps until it had used up its limit.
 fn note_jumps(edit fewest_jumps: FewestJumps, visits: [Visit]) -> Bool {
-  proved require visits.size > 0 and lists_jumps(fewest_jumps, visits[..visits.size - 1])
-  claim lists_jumps(fewest_jumps, visits)
-  claim result or is_outdone(visits, visits.size - 1)
+  proved require visits.size > 0
+  claim if lists_jumps(old fewest_jumps, visits[..visits.size - 1]) {
+    lists_jumps(fewest_jumps, visits) and (result or is_outdone(visits, visits.size - 1))
+  }
 
   place = visits[visits.size - 1].place
   key = (phase_of(place.context), place.stop)
@@ -196,9 +211,10 @@ fn note_jumps(edit fewest_jumps: FewestJumps, visits: [Visit]) -> Bool {
 
 // Offers each link that the query may follow from the latest visit.
 fn Query.extend(self, network: Network, edit search: Search, visit: Size) {
-  proved require network.has_approaches()
-  proved require @is_sound_so_far(network, search) and visit == search.visits.size - 1
-  claim @is_sound_so_far(network, search) and search.has_grown(old search)
+  proved require network.is_finished
+  proved require visit == search.visits.size - 1
+    and search.visits[visit].place.stop < network.outgoing.size
+  claim @grows_soundly(network, old search, search)
   claim @is_extended(network, search, search.visits[visit])
 
   @follow_group(network, edit search, visit, :level)
@@ -210,9 +226,10 @@ fn Query.extend(self, network: Network, edit search: Search, visit: Size) {
 // Offers the links in one role's group. If the query may not follow them, it never looks at them.
 // It's inline so that each role gets its own code, which saves a tenth of a query's work.
 inline fn Query.follow_group(self, network: Network, edit search: Search, visit: Size, role: Role) {
-  proved require network.has_approaches()
-  proved require @is_sound_so_far(network, search) and visit == search.visits.size - 1
-  claim @is_sound_so_far(network, search) and search.has_grown(old search)
+  proved require network.is_finished
+  proved require visit == search.visits.size - 1
+    and search.visits[visit].place.stop < network.outgoing.size
+  claim @grows_soundly(network, old search, search)
   claim every at in @links_at(network, search.visits[visit].place.stop).group(role) {
     @has_followed(network, search, search.visits[visit], network.links[at])
   }
@@ -228,6 +245,9 @@ inline fn Query.follow_group(self, network: Network, edit search: Search, visit:
   }
 
   positions = groups.group(role)
+
+  // Without this step, the next takes a long search.
+  prove network.are_approaches(@approaches(network), @direction is :forward)
   prove every at in @links_at(network, place.stop).group(role) {
     positions.has(at) or @is_dead_end(network, Place { context, stop: @far_end(network.links[at]) })
   }
@@ -235,7 +255,7 @@ inline fn Query.follow_group(self, network: Network, edit search: Search, visit:
   // Without this step, an importer's claims can't name a query that its code doesn't make.
   prove every at in positions { at < network.links.size }
   for index, at in positions {
-    invariant @is_sound_so_far(network, search) and search.has_grown(old search)
+    invariant @grows_soundly(network, old search, search)
     invariant every done in positions[..index] {
       @has_followed(network, search, search.visits[visit], network.links[done])
     }
@@ -251,7 +271,7 @@ pub data Route { start: Size, links: List<Link>, length: Length }
 
 // Returns the shortest way that the query found between its starts and a node.
 pub fn Found.route(self, network: Network, node: Size) -> Route? {
-  proved require @is_sound(network)
+  proved require @is_about(network)
   claim (result is not none) == @arrivals.has(node)
   claim if result is some(route) {
     @query.starts.has(route.start) and @query.connects(network, route.links, route.start, node)

@@ -51,7 +51,7 @@ type Work {
 // door go further, which may lead to more summaries. Recursion needs no special care, since each
 // entry visits each stop only once.
 fn Network.add_summaries(edit self, doors: [Doors], closings: [Closings]) {
-  proved require @lists_doors(doors) and @has_level_links(@edges.size)
+  proved require not @is_finished and @lists_doors(doors) and @has_level_links(@edges.size)
   proved require closings.size == @node_count and lists_closings(closings, @edges, @edges.size)
   proved require every link in @links { link.role is :level and @is_sound_link(link, []) }
   claim @has_same_graph(old self) and @is_sound()
@@ -121,7 +121,7 @@ fn Network.close_stretch(edit self, edit work: Work, stretch: Size, pairs: [(Siz
           to: edge.to,
           edge: pair.1,
           role: :summary(stretch),
-          length: total_length(work.search.visits[stretch].length, 1),
+          length: capped(work.search.visits[stretch].length + 1),
         },
         work.search.visits,
       )

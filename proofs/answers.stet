@@ -76,7 +76,7 @@ proof fn Tables.path_is_found(
   start: Size,
   node: Node,
 ) {
-  require found.is_sound(@network), found.is_complete(@network), found.query.starts.has(start)
+  require found.is_about(@network), found.is_complete(@network), found.query.starts.has(start)
   require start < @names.nodes.size, @joins(found.query, path, @names.nodes.key_at(start), node)
   claim if @distance(found, node) is some(distance) {
     distance <= path.size
@@ -110,7 +110,7 @@ proof fn Tables.path_is_found(
 }
 
 proof fn Tables.finds_what_is_connected(self, found: Found, node: Node) {
-  require found.is_sound(@network), found.is_complete(@network)
+  require found.is_about(@network), found.is_complete(@network)
   require not found.stopped_at_goal or @has_found(found, node)
   claim @has_found(found, node) == @should_find(found.query, node)
 
@@ -130,7 +130,7 @@ proof fn Tables.finds_what_is_connected(self, found: Found, node: Node) {
 }
 
 proof fn Tables.finds_the_shortest(self, found: Found, node: Node) {
-  require found.is_sound(@network), found.is_complete(@network)
+  require found.is_about(@network), found.is_complete(@network)
   claim if @distance(found, node) is some(distance) {
     every path: Path<Node, Tag> {
       not @explains(found.query, path.edges, node) or distance <= path.edges.size

@@ -2,7 +2,7 @@
 
 part of network
 
-pub spec fn Network.has_approaches(self) -> Bool {
+spec fn Network.has_approaches(self) -> Bool {
   @are_approaches(@forward_approaches, true) and @are_approaches(@backward_approaches, false)
 }
 
@@ -33,6 +33,11 @@ spec fn Network.has_approaches_to(
       lists_approach(approaches, at, link, is_forward)
     }
   }
+}
+
+// The ends of a link, for a search that follows the edges or goes against them.
+spec fn Link.near_end(self, is_forward: Bool) -> Size {
+  if is_forward { @from } else { @to }
 }
 
 spec fn Link.climbs(self, is_forward: Bool) -> Bool {

@@ -3,13 +3,6 @@
 part of names
 
 // Each of the edge's numbers has a name.
-pub spec fn Names.covers(self, edge: NumberedEdge) -> Bool {
-  edge.from < @nodes.size and edge.to < @nodes.size and match edge.kind {
-    :plain | :jump => true
-    :open(tag) | :close(tag) => tag < @tags.size
-  }
-}
-
 pub spec fn Names.covers_all(self, edges: [NumberedEdge]) -> Bool {
   every edge in edges { @covers(edge) }
 }

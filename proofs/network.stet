@@ -128,7 +128,8 @@ spec fn has_followed(search: Search, stretch: Visit, link: Link) -> Bool {
 
 // The work agrees with the network, and its first `count` stretches have been extended.
 spec fn Network.is_consistent(self, work: Work, count: Int) -> Bool {
-  0 <= count <= work.search.visits.size
+  not @is_finished
+    and 0 <= count <= work.search.visits.size
     and @is_sound_so_far(work.search)
     and @lists_waiting(work.waiting, work.search.visits[..count])
     and (every ends in work.summarized {
@@ -148,7 +149,7 @@ spec fn Network.has_begun(self, search: Search, entry_count: Int) -> Bool {
 }
 
 spec fn Network.has_same_graph(self, other: Network) -> Bool {
-  @node_count == other.node_count and @edges == other.edges
+  @node_count == other.node_count and @edges == other.edges and @is_finished == other.is_finished
 }
 
 // The lookup tables hold what their names say.

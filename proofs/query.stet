@@ -62,8 +62,10 @@ spec fn Query.context_count(self, network: Network) -> Size {
   }
 }
 
+pub spec fn Found.is_about(self, network: Network) -> Bool { identical(@network, network) }
+
 // Each visit is to a start, or follows an allowed link from an earlier visit.
-pub spec fn Found.is_sound(self, network: Network) -> Bool {
+spec fn Found.is_sound(self, network: Network) -> Bool {
   (every start in @query.starts { start < network.node_count })
     and is_nearest_first(@visits)
     and (@query.counts_jumps(network) or @visits.size <= phase_count * network.outgoing.size)
@@ -103,6 +105,12 @@ spec fn Query.is_sound_so_far(self, network: Network, search: Search) -> Bool {
     and every offer in search.offers {
       @is_sound_visit(network, offer, search.visits, search.visits.size)
     }
+}
+
+// The search has been offered more, and is still sound if it was before.
+spec fn Query.grows_soundly(self, network: Network, before: Search, search: Search) -> Bool {
+  search.has_grown(before)
+    and if @is_sound_so_far(network, before) { @is_sound_so_far(network, search) }
 }
 
 spec fn Query.lists_arrivals(
@@ -248,21 +256,19 @@ proof fn Query.extensions_stay(self, network: Network, before: Search, search: S
 }
 
 // A search that stops at its goal hasn't extended that visit, but couldn't find anything nearer.
-proof fn Query.search_is_complete(
-  self,
-  network: Network,
-  search: Search,
-  arrivals: Map<Size, Size>,
-  stopped_at_goal: Bool,
-) {
-  require @has_begun(search, @starts.size)
-  require @has_dealt_with(network, search, search.visits.size - if stopped_at_goal { 1 } else { 0 })
+proof fn Found.search_is_complete(self, network: Network, search: Search) {
+  require @visits == search.visits, @query.has_begun(search, @query.starts.size)
+  require @query.has_dealt_with(
+    network,
+    search,
+    @visits.size - if @stopped_at_goal { 1 } else { 0 },
+  )
   require every offer in search.offers {
-    has_place(search.visits, offer.place, offer.length)
-      or (stopped_at_goal and offer.length >= radius(search.visits))
+    has_place(@visits, offer.place, offer.length)
+      or (@stopped_at_goal and offer.length >= radius(@visits))
   }
 
-  claim Found { query: self, visits: search.visits, arrivals, stopped_at_goal }.is_complete(network)
+  claim @is_complete(network)
 }
 
 spec fn Query.context_at_end(self, network: Network, links: [Link]) -> Size {
@@ -276,7 +282,7 @@ spec fn Query.context_at_end(self, network: Network, links: [Link]) -> Size {
 
 // This is why the search may skip dead ends.
 proof fn Query.dead_ends_lead_nowhere(self, network: Network, from: Place, link: Link, to: Place) {
-  require network.has_approaches(), network.links.has(link), @is_step(network, from, link, to)
+  require network.is_finished, network.links.has(link), @is_step(network, from, link, to)
   claim not @is_dead_end(network, from) or @is_dead_end(network, to)
 }
 
@@ -302,7 +308,7 @@ proof fn Found.visits_end(self, network: Network, links: [Link], start: Size, st
   spec end = Place { context: @query.context_at_end(network, links), stop }
 
   require @is_complete(network), is_nearest_first(@visits)
-  require network.has_approaches(), @query.starts.has(start)
+  require network.is_finished, @query.starts.has(start)
   require @query.can_take(network, links, start, stop), not @query.is_dead_end(network, end)
   require @query.may_begin_climbing() or not @query.climbs(@query.near_turn(links))
   decreases links.size
@@ -330,10 +336,7 @@ proof fn Found.visits_end(self, network: Network, links: [Link], start: Size, st
 }
 
 pub proof fn Found.has_route_end(self, network: Network, links: [Link], start: Size, node: Size) {
-  require @is_sound(network),
-    @is_complete(network),
-    network.has_approaches(),
-    node < network.node_count
+  require @is_about(network), @is_complete(network), network.is_finished, node < network.node_count
   require @query.starts.has(start), @query.connects(network, links, start, node)
   claim if @distance(node) is some(distance) {
     distance <= route_length(links)
