@@ -1,4 +1,5 @@
 import matched { Graph }
+import ./samples { lengths }
 
 // If each query went through all the callers, this would exceed a test's limit on steps. Setting a
 // time limit would lift that one.
@@ -78,5 +79,32 @@ test "a limit that's far more than the graph's size costs nothing" {
   expect (try summaries.path(0, 2 * steps, jumps: :at_most(3))).length == 2 * steps - 3
   for limit in [1_000_000, Int.max_value()] {
     expect (try summaries.path(0, 2 * steps, jumps: :at_most(limit))).length == steps
+  }
+}
+
+// "a" hands its value to 100,000 routines, and none of them returns or stores it.
+fn dispatcher() -> Graph<Text, Int> {
+  var graph = Graph<Text, Int>.new()
+  for at in 0..100_000 { graph.add_open("a", "in{at}", at) }
+  graph
+}
+
+test "a balanced query doesn't pay for openings that lead nowhere" {
+  summaries = dispatcher().summarize()
+  for _ in 0..10_000 { expect lengths(summaries.forward_slice(["a"])) == "a [0]" }
+}
+
+test "a balanced query finds the few openings that lead somewhere, without trying the rest" {
+  var graph = dispatcher()
+  graph.add_close("in7", "b", 7)
+  graph.add_jump("in8", "G")
+
+  summaries = graph.summarize()
+  expect summaries.forward_slice(["a"], :unfinished).nodes().size == 100_003
+  for _ in 0..10_000 {
+    // The order of equally near nodes isn't specified.
+    found = lengths(summaries.forward_slice(["a"]))
+    expect found.split_text(", ").list().sorted() == ["G [2]", "a [0]", "b [2]"]
+    expect lengths(summaries.forward_slice(["a"], jumps: :left_out)) == "a [0], b [2]"
   }
 }
