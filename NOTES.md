@@ -12,7 +12,7 @@ None.
 6. Forward and backward agree: b is in a's forward slice exactly when a is in b's backward slice.
 7. A witness is a shortest path among those that the query allows, with jumps or without, and its `length` is the number of its edges, so I can trust it before I call `edges()`.
 8. A slice lists each of its nodes once, nearest first.
-9. A query doesn't pay for edges that it can't take, such as the returns to a shared routine's other callers, or the jumps beyond its limit.
+9. A query doesn't pay for edges that it can't take, such as the returns to a shared routine's other callers, the jumps beyond its limit, or, in a balanced query, openings that can't be closed and lead to no jump.
 10. With jumps left out, every answer is right for the graph that has the same nodes and all of the other edges.
 11. Summarizing a graph with jumps costs about as much as it would if they led to dead ends, however many routines share a global.
 12. No witness has more jumps than its query's limit.

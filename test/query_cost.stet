@@ -90,8 +90,6 @@ fn slowed_count(crowd: Crowd, has_jumps: Bool) -> Int {
   crowded = crowded_star(crowd, has_jumps).summarize()
   var count = 0
   for question in questions() {
-    // A forward query can take any opening edge, even if it then finds no way to close it.
-    if question.is_forward and crowd.leaves_hub and crowd.kind is :open(_) { continue }
     if question.slice_size(crowded) != question.slice_size(alone) { continue }
     before = question.time(alone)
     after = question.time(crowded)
