@@ -106,7 +106,7 @@ Each further trip through shared state is less certain again, so any query can g
 - If many entries flow into one large region, it's their product: 1,000 entries into 10,000 nodes took 2 seconds and 1 GB. Routines become one region if they all read and write one global node by plain edges, or all call one helper with the same tag. Either way, 3,000 small ones took 5 seconds and 1.3 GB.
 - Jumps are never part of a stretch, so they don't join routines into a region. With jumps, 100,000 small routines around one global were summarized and sliced both ways in about a second. Summarizing also lists the ways to each jump, in time and memory that are linear in the edges and summaries. That added a fifth to the time for those routines, and up to tripled it for a graph with no sections to summarize.
 - If many edges share a few tags, the time can be cubic in the number of nodes, even in a sparse graph. A random one with 5,000 nodes, 10,000 edges and 10 tags took 26 seconds.
-- A query is one shortest-path search, over just the edges and summaries that it can take. If its rule won't let it stop inside a section, it steps over that section, and only goes in along the ways to a jump.
+- A query is one shortest-path search, over just the edges and summaries that it can take. If its rule won't let it stop inside a section, it steps over that section, and only goes in along the ways to a jump. So a balanced query never looks at an opening that can't be closed and leads to no jump.
 - With a jump limit, a query goes on from a node again whenever a longer way gets there with fewer jumps. So it can cost up to about `limit + 1` times as much, but it never goes round a circle to use up its limit. Slicing a random program of a million nodes took 2.5 seconds with no limit, 5 with a limit of 2, and 9 with a limit of 100 or 100,000. The worst case is a chain whose every step is either a jump or a longer detour: 100,000 steps took 5 seconds with a limit of 100. A limit of at least three times the number of nodes and opening edges together can't matter, and costs nothing.
 - `slice.witness` retraces its path, an edge or a summary at a time. So asking for every node's witness is quadratic on a long chain, and took 6 seconds for 40,000 nodes.
 - Even a shortest witness can be exponentially long, as when each routine calls the next one twice. Its `length` is known at once (it's none from 2^63 - 1 edges up), and `iter()` doesn't store the path. `edges()` does, so look at the length first if the graph isn't your own.

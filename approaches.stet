@@ -9,6 +9,7 @@ pub type Approaches = Map<Size, LinkGroups>
 
 // Works back from all the jumps at once, and looks at each link at most once.
 fn Network.find_approaches(self, is_forward: Bool) -> Approaches {
+  proved require not @is_finished
   claim @are_approaches(result, is_forward)
 
   var approaches = Approaches(), done = 0

@@ -46,7 +46,8 @@ pub type Network {
   pub readonly edges: List<NumberedEdge>,
   pub readonly doors: ProofOnly<List<Door>> = proof_only([]),
   pub readonly links: List<Link> = [],
-  // For each stop, the links that leave it, and those that lead to it.
+  // For each stop, the links that leave it, and those that lead to it. Once the network is
+  // finished, `outgoing` leaves out the links to doors that have no summaries.
   pub readonly outgoing: List<LinkGroups>,
   pub readonly incoming: List<LinkGroups>,
   // The shortest way from each entry to each stop that it reaches with nothing else left open. A
@@ -55,12 +56,12 @@ pub type Network {
   // The ways to a jump, for a search that follows the edges and for one that goes against them.
   pub readonly forward_approaches: Approaches = Map(),
   pub readonly backward_approaches: Approaches = Map(),
-  // Whether it's ready for queries.
+  // Whether it has all its links and approaches.
   pub readonly is_finished: ProofOnly<Bool> = proof_only(false),
 }
   claim every edge in @edges { edge.from < @node_count and edge.to < @node_count }
   claim @outgoing.size == @node_count + @doors.size and @incoming.size == @outgoing.size
-  claim is_index(@outgoing, @links, true) and is_index(@incoming, @links, false)
+  claim @is_index(@outgoing, true) and @is_index(@incoming, false)
   claim if @is_finished { @has_approaches() }
 
 // For one node, the stop of the door that each tag has there.
@@ -79,6 +80,7 @@ pub fn Network.new(node_count: Size, take edges: List<NumberedEdge>) -> Network 
   network.forward_approaches = network.find_approaches(true)
   network.backward_approaches = network.find_approaches(false)
   network.is_finished = proof_only(true)
+  network.hide_blind_doors()
   network
 }
 
@@ -147,4 +149,18 @@ fn Network.add_unmatched_links(edit self) {
       :jump => @add(Link { from, to, edge, role: :jump })
     }
   }
+}
+
+// Hides the doors that nothing comes back out of, so that no query pays for trying them. One that
+// may stay inside the section, or jump out of it, goes in by the opening's `enter` link.
+fn Network.hide_blind_doors(edit self) {
+  proved require @is_finished and @is_sound()
+  claim identical(self, Network { ..old self, outgoing: @outgoing })
+
+  is_blind = List.filled_by(
+    @outgoing.size,
+    stop => stop >= @node_count and @outgoing[stop].matched.is_empty(),
+  )
+  prove every stop, blind in is_blind { not blind or @is_blind_door(stop) }
+  for edit groups in @outgoing { groups.matched.retain(at => not is_blind[@links[at].to]) }
 }

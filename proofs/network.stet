@@ -154,12 +154,18 @@ spec fn Network.has_same_graph(self, other: Network) -> Bool {
 
 // The lookup tables hold what their names say.
 
-pub spec fn is_index(index: [LinkGroups], links: [Link], is_by_start: Bool) -> Bool {
-  (every stop, groups in index { groups.are_at(stop, links, is_by_start) })
-    and every at, link in links {
+spec fn Network.is_index(self, index: [LinkGroups], is_by_start: Bool) -> Bool {
+  (every stop, groups in index { groups.are_at(stop, @links, is_by_start) })
+    and every at, link in @links {
       index.get(if is_by_start { link.from } else { link.to }) is some(groups)
-        and any other in groups.group(link.role) { other == at }
+        and ((any other in groups.group(link.role) { other == at })
+          or (is_by_start and @is_finished and @is_blind_door(link.to)))
     }
+}
+
+// No link leaves the door.
+pub spec fn Network.is_blind_door(self, stop: Int) -> Bool {
+  stop >= @node_count and every link in @links { link.from != stop }
 }
 
 // Each position is that of a link at the stop, and is in its role's group.

@@ -47,10 +47,12 @@ spec fn Query.descends(self, turn: Role?) -> Bool {
   if @direction is :forward { turn is some(:enter) } else { turn is some(:leave) }
 }
 
-// The search would need a jump to get from the place to an answer, and has no way to one.
+// The place is a door that nothing leaves. Or the search would need a jump to get from there to an
+// answer, and has no way to one.
 spec fn Query.is_dead_end(self, network: Network, place: Place) -> Bool {
-  @needs_jump(place.context)
-    and (not @may_jump(place.context) or not @approaches(network).has(place.stop))
+  (@direction is :forward and network.is_blind_door(place.stop))
+    or (@needs_jump(place.context)
+      and (not @may_jump(place.context) or not @approaches(network).has(place.stop)))
 }
 
 // Every context that the search uses is less than this.
