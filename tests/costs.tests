@@ -108,3 +108,52 @@ test "a balanced query finds the few openings that lead somewhere, without tryin
     expect lengths(summaries.forward_slice(["a"], jumps: :left_out)) == "a [0], b [2]"
   }
 }
+
+// Each routine returns its value to the next, and also stores it in a global that the next reads.
+fn pipeline() -> Graph<Text, Int> {
+  var graph = Graph<Text, Int>.new()
+  for at in 0..5_000 {
+    graph.add_open("x{at}", "in{at}", at)
+    graph.add_plain("in{at}", "out{at}")
+    graph.add_close("out{at}", "x{at + 1}", at)
+    graph.add_jump("in{at}", "global{at}")
+    graph.add_jump("global{at}", "in{at + 1}")
+  }
+
+  graph
+}
+
+test "a generous limit doesn't slow down a pipeline, whatever other jumps the graph has" {
+  var graph = pipeline()
+  for at in 0..each(0, 100_000) { graph.add_jump("y{at}", "y{at + 1}") }
+
+  summaries = graph.summarize()
+  slice = summaries.forward_slice(["x0"], jumps: :at_most(10_000))
+  expect slice.nodes().size == 20_000 and (try slice.witness("x5000")).length == 10_001
+  expect summaries.backward_slice(["x5000"], jumps: :at_most(10_000)).nodes().size == 14_999
+}
+
+test "a generous limit doesn't slow down a circle" {
+  size = 4_000
+  var graph = Graph<Text, Int>.new()
+  for at in 0..size {
+    graph.add_jump("n{at}", "n{(at + 1) % size}")
+    graph.add_plain("n{at}", "d{at}")
+    graph.add_plain("d{at}", "n{(at + 1) % size}")
+  }
+
+  // With the lower limit, the longest witnesses have no jump to spare.
+  summaries = graph.summarize()
+  for limit in [5_000, 3_999] {
+    expect summaries.forward_slice(["n0"], jumps: :at_most(limit)).nodes().size == 8_000
+    expect (try summaries.path("n0", "n3999", jumps: :at_most(limit))).length == 3_999
+  }
+}
+
+test "a tight limit makes the way through a pipeline longer" {
+  summaries = pipeline().summarize()
+  for (limit, length) in [(2, 14_999), (100, 14_950)] {
+    expect (try summaries.path("x0", "x5000", jumps: :at_most(limit))).length == length
+    expect summaries.forward_slice(["x0"], jumps: :at_most(limit)).nodes().size == 20_000
+  }
+}
