@@ -19,6 +19,7 @@ None.
 13. A limit of 0 finds the same nodes, with witnesses of the same lengths, as leaving jumps out.
 14. A query with no limit may take any number of jumps, and neither it nor summarizing pays for counting them.
 15. A program that imports the package can be released, also if it says `must terminate` or `must not panic`. One that doesn't say so isn't held to either.
+16. A jump limit that rules out no shortest path costs about as much time and memory as no limit, for every query and rule, whatever else the graph holds.
 
 ## Other rules
 - A jump counts as one edge, and may be taken at any depth, under every rule. It abandons all of the path's unclosed openings. It may lead from a node to itself, or lie beside other edges with the same ends.
