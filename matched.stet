@@ -156,7 +156,7 @@ pub fn Summaries.path(
 
   start = @tables.number(from, 0)
   goal = @tables.number(to, 1)
-  found = Query { starts: [start], direction: :forward, rule, jumps }.run(@tables.network, goal)
+  found = Query { starts: [start], direction: :forward, rule, jumps, goal }.run(@tables.network)
   proof @tables.finds_what_is_connected(found, to)
   Answer { tables: @tables, found }.witness(goal)
 }
@@ -267,7 +267,7 @@ type Answer<Node: Key + Copy + Owned, Tag: Key + Copy + Owned> {
 
 // The nodes that a query found.
 pub type Slice<Node: Key + Copy + Owned, Tag: Key + Copy + Owned> { answer: Answer<Node, Tag> }
-  claim not @answer.found.stopped_at_goal
+  claim @answer.found.query.goal is none
 
 pub fn Slice.has(self, node: Node) -> Bool {
   claim result == @answer.tables.should_find(@answer.found.query, node)

@@ -1,6 +1,6 @@
 // Searches a network from some of its nodes.
 
-part proofs/query
+part run, proofs/query
 
 import ./network { Approaches, Link, LinkGroups, Network, Role }
 import ./paths { Jumps, Rule }
@@ -9,7 +9,16 @@ import ./search { Length, Place, Search, Step, Visit, capped, has_place, is_near
 
 pub type Direction = forward | backward
 
-pub data Query { starts: List<Size>, direction: Direction, rule: Rule, jumps: Jumps }
+pub data Query {
+  starts: List<Size>,
+  direction: Direction,
+  rule: Rule,
+  jumps: Jumps,
+  // If there's a goal, no other node is an answer, and the search stops as soon as it gets there.
+  goal: Size? = none,
+}
+
+pub fn Query.asks_about(self, node: Size) -> Bool { @goal is none or @goal == node }
 
 fn Query.links_at(self, network: Network, stop: Size) -> read LinkGroups {
   from network
@@ -100,74 +109,19 @@ fn Query.context_after(self, network: Network, context: Size, role: Role) -> Siz
   context_of(descending, jumps_of(context))
 }
 
-// What a query found. `arrivals` has each node that it reached, nearest first, with the position of
-// the first visit to that node by a path that obeys the rule.
+// What a query found. `arrivals` has each node that's an answer, nearest first, with the position
+// of the first visit to that node by a path that obeys the rule.
 pub type Found {
   pub readonly query: Query,
   visits: List<Visit>,
   pub readonly arrivals: Map<Size, Size>,
-  pub readonly stopped_at_goal: ProofOnly<Bool>,
   network: ProofOnly<Network>,
 }
   claim @is_sound(@network)
 
-// If there's a goal, the search stops as soon as it gets there.
-pub fn Query.run(take self, network: Network, goal: Size? = none) -> Found {
-  proved require network.is_finished
-  proved require every start in @starts { start < network.node_count }
-  proved require if goal is some(node) { node < network.node_count } else { true }
-  claim result.query == old self and result.is_about(network) and result.is_complete(network)
-  claim result.stopped_at_goal == (goal is some(node) and result.arrivals.has(node))
-
-  var search = Search(), arrivals = Map<Size, Size>(), fewest_jumps = FewestJumps()
-  for at, start in @starts {
-    invariant search.visits.size == 0
-      and @is_sound_so_far(network, search)
-      and @has_begun(search, at)
-
-    search.begin_at(Place { context: @first_context(), stop: start })
-  }
-
-  while search.next() is some(visit) {
-    // The prover can find some of these, but together they say what each variable holds.
-    invariant @is_sound_so_far(network, search) and @has_begun(search, @starts.size)
-    invariant @lists_arrivals(network, arrivals, search.visits)
-    invariant @has_dealt_with(network, search, search.visits.size)
-    invariant lists_jumps(fewest_jumps, search.visits)
-    invariant not (goal is some(node) and arrivals.has(node))
-    decreases @context_count(network) * network.outgoing.size - search.visits.size
-
-    proof search.visits_are_bounded(@context_count(network), network.outgoing.size)
-    prove @is_sound_so_far(network, search)
-    prove @has_dealt_with(network, search, visit)
-    @note_arrival(network, edit arrivals, search.visits)
-    place = search.visits[visit].place
-    if goal == place.stop and @is_answer(network, place) { break }
-    if @counts_jumps(network) and not note_jumps(edit fewest_jumps, search.visits) { continue }
-    spec before = search
-    @extend(network, edit search, visit)
-    proof @extensions_stay(network, before, search, visit)
-  }
-
-  // This bound is why a limit that isn't counted is still kept.
-  proof search.visits_are_bounded(@context_count(network), network.outgoing.size)
-  stopped_at_goal: ProofOnly<Bool> = proof_only(goal is some(node) and arrivals.has(node))
-  spec finished = search
-  found = Found {
-    query: self,
-    visits: search.visits,
-    arrivals,
-    stopped_at_goal,
-    network: proof_only(network),
-  }
-
-  proof found.search_is_complete(network, finished)
-  found
-}
-
-// Whether a visit to the place puts a node in the slice.
+// Whether a visit to the place finds a node that the query asks about.
 fn Query.is_answer(self, network: Network, place: Place) -> Bool {
-  place.stop < network.node_count and not @needs_jump(place.context)
+  place.stop < network.node_count and @asks_about(place.stop) and not @needs_jump(place.context)
 }
 
 // Records the latest visit, if it's the first answer at its node.

@@ -38,6 +38,10 @@ spec fn Tables.joins(self, query: Query, path: [Edge<Node, Tag>], start: Node, n
   }
 }
 
+spec fn Tables.asks_about(self, query: Query, node: Node) -> Bool {
+  query.goal is none or query.goal == @names.nodes.position(node)
+}
+
 spec fn Tables.should_find(self, query: Query, node: Node) -> Bool {
   any path: Path<Node, Tag> { @explains(query, path.edges, node) }
 }
@@ -81,7 +85,7 @@ proof fn Tables.path_is_found(
   claim if @distance(found, node) is some(distance) {
     distance <= path.size
   } else {
-    found.stopped_at_goal
+    not @asks_about(found.query, node)
   }
 
   is_forward = found.query.direction is :forward
@@ -111,7 +115,7 @@ proof fn Tables.path_is_found(
 
 proof fn Tables.finds_what_is_connected(self, found: Found, node: Node) {
   require found.is_about(@network), found.is_complete(@network)
-  require not found.stopped_at_goal or @has_found(found, node)
+  require @asks_about(found.query, node)
   claim @has_found(found, node) == @should_find(found.query, node)
 
   if @names.nodes.position(node) is some(number) and found.route(@network, number) is some(route) {

@@ -209,10 +209,16 @@ pub spec fn Found.is_complete(self, network: Network) -> Bool {
     }
 }
 
+spec fn Query.has_met_goal(self, arrivals: Map<Size, Size>) -> Bool {
+  @goal is not none and arrivals.size > 0
+}
+
+spec fn Found.stopped_at_goal(self) -> Bool { @query.has_met_goal(@arrivals) }
+
 // The search got to as good a place within the length `limit`, unless it had met its goal by then.
 spec fn Found.has_reached(self, place: Place, limit: Int) -> Bool {
   (any visit in @visits { is_as_good(visit.place, place) and visit.length <= limit })
-    or (@stopped_at_goal and limit >= radius(@visits))
+    or (@stopped_at_goal() and limit >= radius(@visits))
 }
 
 spec fn Found.has_followed(self, network: Network, visit: Visit, link: Link) -> Bool {
@@ -257,17 +263,41 @@ proof fn Query.extensions_stay(self, network: Network, before: Search, search: S
   claim @has_dealt_with(network, search, count)
 }
 
+// Only the latest visit can be left to deal with, and a finished search has run out of offers
+// unless it has met its goal.
+spec fn Run.is_at_its_stage(self) -> Bool {
+  visits = @search.visits
+  has_met_goal = @query.has_met_goal(@arrivals)
+  left = if @stage is :pending or has_met_goal { 1 } else { 0 }
+  left <= visits.size
+    and @query.has_dealt_with(@network, @search, visits.size - left)
+    and if @stage is :finished {
+      every offer in @search.offers {
+        has_place(visits, offer.place, offer.length)
+          or (has_met_goal and offer.length >= radius(visits))
+      }
+    } else {
+      not has_met_goal
+    }
+}
+
+// This is why a run ends.
+spec fn Run.steps_left(self) -> Int {
+  if @stage is :finished { return 0 }
+  @query.context_count(@network) * @network.outgoing.size - @search.visits.size + 1
+}
+
 // A search that stops at its goal hasn't extended that visit, but couldn't find anything nearer.
 proof fn Found.search_is_complete(self, network: Network, search: Search) {
   require @visits == search.visits, @query.has_begun(search, @query.starts.size)
   require @query.has_dealt_with(
     network,
     search,
-    @visits.size - if @stopped_at_goal { 1 } else { 0 },
+    @visits.size - if @stopped_at_goal() { 1 } else { 0 },
   )
   require every offer in search.offers {
     has_place(@visits, offer.place, offer.length)
-      or (@stopped_at_goal and offer.length >= radius(@visits))
+      or (@stopped_at_goal() and offer.length >= radius(@visits))
   }
 
   claim @is_complete(network)
@@ -343,7 +373,7 @@ pub proof fn Found.has_route_end(self, network: Network, links: [Link], start: S
   claim if @distance(node) is some(distance) {
     distance <= route_length(links)
   } else {
-    @stopped_at_goal
+    not @query.asks_about(node)
   }
 
   @visits_end(network, links, start, node)
