@@ -29,6 +29,7 @@ None.
 - A jump limit is any Int from 0 up, and a negative one is refused. A path with exactly that many jumps is allowed.
 - Each jump that a path takes counts as one toward the limit, also one from a node to itself, and no other edge counts. In a slice from several nodes, each path has the whole limit.
 - A node that's beyond the limit is just not reached, which is no failure.
+- Where several paths are equally short, a limit that rules out any one of them counts as ruling out a shortest path, and so may be slow. For `path` and `reaches`, only paths to the goal count.
 - A limit can make a witness longer, where the shortest way has too many jumps. Within the limit, a witness has the fewest edges, and not the fewest jumps.
 - Every query's default rule is `:balanced`, slices included. `:partial` stays, for those who ask for it.
 - SPEC.md's "tag of any type" means any type that can be a Map's key and owns its data, and the same goes for nodes. That leaves out floats, Maps, Sets, Deques, Paths, Urls and types with an `equals` of their own.

@@ -3,7 +3,7 @@
 part run, proofs/query
 
 import ./network { Approaches, Link, LinkGroups, Network, Role }
-import ./paths { Jumps, Rule }
+import ./paths { JumpLimit, Jumps, Rule }
 import ./proofs/routes { Turns, is_chain, route_length, turn_of, turns, turns_join }
 import ./search { Length, Place, Search, Step, Visit, capped, has_place, is_nearest_first, radius }
 
@@ -16,7 +16,12 @@ pub data Query {
   jumps: Jumps,
   // If there's a goal, no other node is an answer, and the search stops as soon as it gets there.
   goal: Size? = none,
-}
+  // Whether the search tells places apart by the jumps that it took to get there. `run` decides.
+  counts_jumps: Bool = false,
+} where not counts_jumps or (jumps is :at_most(limit) and limit <= max_list_size)
+
+// A search only counts toward a limit that one of its paths has met, so a context can't overflow.
+const max_list_size = 1 << 48
 
 pub fn Query.asks_about(self, node: Size) -> Bool { @goal is none or @goal == node }
 
@@ -55,10 +60,9 @@ fn phase_of(context: Size) -> Size { context % phase_count }
 
 fn jumps_of(context: Size) -> Size { context / phase_count }
 
-// A search that doesn't count visits each stop at most once in each phase. So its paths can't have
-// more jumps than that, and a higher limit needs no counting.
-fn Query.counts_jumps(self, network: Network) -> Bool {
-  @jumps is :at_most(limit) and limit < phase_count * network.outgoing.size
+// The limit that a search has to watch for, since it doesn't count toward it.
+fn Query.watched_limit(self) -> JumpLimit? {
+  if @jumps is :at_most(limit) and not @counts_jumps { limit } else { none }
 }
 
 fn Query.may_jump(self, context: Size) -> Bool {
@@ -89,15 +93,11 @@ fn Query.needs_jump(self, context: Size) -> Bool {
 }
 
 // Returns the search's context once it has followed a link, or none if it mustn't follow it.
-fn Query.context_after(self, network: Network, context: Size, role: Role) -> Size? {
+fn Query.context_after(self, context: Size, role: Role) -> Size? {
   if role is :level | :summary(_) { return context }
   if role is :jump {
     if not @may_jump(context) { return none }
-    return if @counts_jumps(network) {
-      context_of(climbing, jumps_of(context) + 1)
-    } else {
-      climbing
-    }
+    return if @counts_jumps { context_of(climbing, jumps_of(context) + 1) } else { climbing }
   }
 
   descends = (role is :enter) == (@direction is :forward)
@@ -115,6 +115,7 @@ pub type Found {
   pub readonly query: Query,
   visits: List<Visit>,
   pub readonly arrivals: Map<Size, Size>,
+  jump_counts: ProofOnly<List<Size>>,
   network: ProofOnly<Network>,
 }
   claim @is_sound(@network)
@@ -124,24 +125,27 @@ fn Query.is_answer(self, network: Network, place: Place) -> Bool {
   place.stop < network.node_count and @asks_about(place.stop) and not @needs_jump(place.context)
 }
 
-// Records the latest visit, if it's the first answer at its node.
-fn Query.note_arrival(self, network: Network, edit arrivals: Map<Size, Size>, visits: [Visit]) {
+// Records the latest visit if it's the first answer at its node, and says whether it was.
+fn Query.note_arrival(
+  self,
+  network: Network,
+  edit arrivals: Map<Size, Size>,
+  visits: [Visit],
+) -> Bool {
   proved require visits.size > 0
   claim if @lists_arrivals(network, old arrivals, visits[..visits.size - 1]) {
     @lists_arrivals(network, arrivals, visits)
   }
 
-  claim every node: Size {
-    arrivals.has(node)
-      == ((old arrivals).has(node)
-        or (@is_answer(network, visits[visits.size - 1].place)
-          and node == visits[visits.size - 1].place.stop))
+  claim arrivals.size == (old arrivals).size + if result { 1 } else { 0 }
+  claim every node, at in arrivals {
+    (old arrivals).get(node) == at or (result and at == visits.size - 1)
   }
 
   place = visits[visits.size - 1].place
-  if @is_answer(network, place) and not arrivals.has(place.stop) {
-    arrivals[place.stop] = visits.size - 1
-  }
+  if not @is_answer(network, place) or arrivals.has(place.stop) { return false }
+  arrivals[place.stop] = visits.size - 1
+  true
 }
 
 // For each phase and stop, the fewest jumps of any visit so far.
@@ -161,6 +165,35 @@ fn note_jumps(edit fewest_jumps: FewestJumps, visits: [Visit]) -> Bool {
   if fewest_jumps.get(key) is some(fewest) and fewest <= jumps_of(place.context) { return false }
   fewest_jumps[key] = jumps_of(place.context)
   true
+}
+
+// The links at a stop that are worth following into a context. Where the search will need a jump,
+// it only takes those that lead to one.
+inline fn Query.links_into(self, network: Network, stop: Size, context: Size) -> read LinkGroups? {
+  from network
+  proved require stop < network.outgoing.size
+
+  if @needs_jump(context) { @approaches(network).get(stop) } else { @links_at(network, stop) }
+}
+
+// Counts the links that `extend` would offer from a place, leaving out those that a path with
+// `spare_jumps` could use. If that's negative, it counts them all.
+fn Query.count_links(self, network: Network, place: Place, spare_jumps: Int) -> Size {
+  proved require place.stop < network.outgoing.size
+  claim result <= 4 * max_list_size
+
+  var count = 0
+  for at, role in [Role.level, :enter, :leave, :jump] {
+    invariant 0 <= count <= at * max_list_size
+
+    context = @context_after(place.context, role) else continue
+    needed_jumps = if role is :jump or @needs_jump(context) { 1 } else { 0 }
+    if needed_jumps <= spare_jumps { continue }
+    groups = @links_into(network, place.stop, context) else continue
+    count += groups.group(role).size
+  }
+
+  count
 }
 
 // Offers each link that the query may follow from the latest visit.
@@ -189,15 +222,8 @@ inline fn Query.follow_group(self, network: Network, edit search: Search, visit:
   }
 
   place = search.visits[visit].place
-  context = @context_after(network, place.context, role) else return
-
-  // Where the search will need a jump, it only takes the links that lead to one.
-  groups = if @needs_jump(context) {
-    @approaches(network).get(place.stop) else return
-  } else {
-    @links_at(network, place.stop)
-  }
-
+  context = @context_after(place.context, role) else return
+  groups = @links_into(network, place.stop, context) else return
   positions = groups.group(role)
 
   // Without this step, the next takes a long search.
@@ -239,7 +265,8 @@ pub fn Found.route(self, network: Network, node: Size) -> Route? {
   length = @visits[at].length
   while @visits[at].last is some(step) {
     // The links so far are the rest of a route that obeys the rule.
-    invariant at < @visits.size and @query.leads_on(network, links, @visits[at].place, node)
+    invariant at < @visits.size
+      and @query.leads_on(network, links, @visits[at].place, @jumps_at(at), node)
     invariant length == capped(@visits[at].length + route_length(links))
     invariant links.size + at < @visits.size
     decreases at
@@ -248,8 +275,10 @@ pub fn Found.route(self, network: Network, node: Size) -> Route? {
       network,
       links,
       @visits[step.visit].place,
+      @jumps_at(step.visit),
       network.links[step.link],
       @visits[at].place,
+      @jumps_at(at),
       node,
     )
     links.push(network.links[step.link])

@@ -56,12 +56,8 @@ spec fn Query.is_dead_end(self, network: Network, place: Place) -> Bool {
 }
 
 // Every context that the search uses is less than this.
-spec fn Query.context_count(self, network: Network) -> Size {
-  if @jumps is :at_most(limit) and @counts_jumps(network) {
-    (limit + 1) * phase_count
-  } else {
-    phase_count
-  }
+spec fn Query.context_count(self) -> Size {
+  if @jumps is :at_most(limit) and @counts_jumps { (limit + 1) * phase_count } else { phase_count }
 }
 
 pub spec fn Found.is_about(self, network: Network) -> Bool { identical(@network, network) }
@@ -70,7 +66,8 @@ pub spec fn Found.is_about(self, network: Network) -> Bool { identical(@network,
 spec fn Found.is_sound(self, network: Network) -> Bool {
   (every start in @query.starts { start < network.node_count })
     and is_nearest_first(@visits)
-    and (@query.counts_jumps(network) or @visits.size <= phase_count * network.outgoing.size)
+    and @query.lists_jump_counts(network, @jump_counts, @visits)
+    and @query.keeps_watched_limit(@jump_counts, @arrivals)
     and @query.lists_arrivals(network, @arrivals, @visits)
     and every at, visit in @visits { @query.is_sound_visit(network, visit, @visits, at) }
 }
@@ -83,23 +80,21 @@ spec fn Query.is_sound_visit(
   count: Int,
 ) -> Bool {
   Visit { place, length, last } = visit
-  if place.context >= @context_count(network) or place.stop >= network.outgoing.size {
-    return false
-  }
+  if place.context >= @context_count() or place.stop >= network.outgoing.size { return false }
 
   step =
     last else return @starts.has(place.stop) and place.context == @first_context() and length == 0
   earlier = visits.get(step.visit) else return false
   link = network.links.get(step.link) else return false
   step.visit < count
-    and @is_step(network, earlier.place, link, place)
+    and @is_step(earlier.place, link, place)
     and length == capped(earlier.length + link.length)
 }
 
-spec fn Query.is_step(self, network: Network, from: Place, link: Link, to: Place) -> Bool {
+spec fn Query.is_step(self, from: Place, link: Link, to: Place) -> Bool {
   from.stop == @near_end(link)
     and to.stop == @far_end(link)
-    and @context_after(network, from.context, link.role) == to.context
+    and @context_after(from.context, link.role) == to.context
 }
 
 spec fn Query.is_sound_so_far(self, network: Network, search: Search) -> Bool {
@@ -133,14 +128,50 @@ spec fn Query.lists_arrivals(
     }
 }
 
+// If the query watches a limit, each count is the number of jumps on the way to its visit.
+spec fn Query.lists_jump_counts(self, network: Network, counts: [Size], visits: [Visit]) -> Bool {
+  if @watched_limit() is none { return true }
+  counts.size == visits.size and every at, visit in visits {
+    counts[at] <= at
+      and if visit.last is some(step) {
+        step.visit < at
+          and step.link < network.links.size
+          and counts[at] == counts[step.visit] + turn_of(network.links[step.link]).jump_count
+      }
+  }
+}
+
+spec fn Query.keeps_watched_limit(self, counts: [Size], arrivals: Map<Size, Size>) -> Bool {
+  limit = @watched_limit() else return true
+  every _, at in arrivals { at < counts.size and counts[at] <= limit }
+}
+
+// The number of jumps on the way to a visit, if the query has a limit.
+spec fn Found.jumps_at(self, at: Int) -> Int {
+  require 0 <= at < @visits.size
+
+  if @query.counts_jumps {
+    jumps_of(@visits[at].place.context)
+  } else {
+    @jump_counts.get(at) else 0
+  }
+}
+
 // The length of the way by which the search first got to a node, if it did.
 pub spec fn Found.distance(self, node: Size) -> Length? {
   (try @visits.get(try @arrivals.get(node))).length
 }
 
-// A search could have gone from the place to the node by these links, which are listed from the
-// node's end.
-spec fn Query.leads_on(self, network: Network, links: [Link], place: Place, node: Size) -> Bool {
+// A search that had taken `jumps` could have gone from the place to the node by these links, which
+// are listed from the node's end.
+spec fn Query.leads_on(
+  self,
+  network: Network,
+  links: [Link],
+  place: Place,
+  jumps: Int,
+  node: Size,
+) -> Bool {
   route = if @direction is :forward { links.reversed() } else { links }
   @can_take(network, route, place.stop, node)
     and (phase_of(place.context) == climbing or not @climbs(@near_turn(route)))
@@ -149,8 +180,7 @@ spec fn Query.leads_on(self, network: Network, links: [Link], place: Place, node
     and match @jumps {
       :followed => true
       :left_out => turns(route).jump_count == 0
-      :at_most(limit) =>
-        not @counts_jumps(network) or jumps_of(place.context) + turns(route).jump_count <= limit
+      :at_most(limit) => jumps + turns(route).jump_count <= limit
     }
 }
 
@@ -159,14 +189,17 @@ proof fn Query.step_back(
   network: Network,
   links: [Link],
   from: Place,
+  jumps_before: Int,
   link: Link,
   to: Place,
+  jumps_after: Int,
   node: Size,
 ) {
-  require @leads_on(network, links, to, node),
+  require @jumps is not :at_most(_) or jumps_after == jumps_before + turn_of(link).jump_count
+  require @leads_on(network, links, to, jumps_after, node),
     network.links.has(link),
-    @is_step(network, from, link, to)
-  claim @leads_on(network, links + [link], from, node)
+    @is_step(from, link, to)
+  claim @leads_on(network, links + [link], from, jumps_before, node)
 
   if @direction is :forward {
     prove (links + [link]).reversed() == [link] + links.reversed()
@@ -222,7 +255,7 @@ spec fn Found.has_reached(self, place: Place, limit: Int) -> Bool {
 }
 
 spec fn Found.has_followed(self, network: Network, visit: Visit, link: Link) -> Bool {
-  context = @query.context_after(network, visit.place.context, link.role) else return true
+  context = @query.context_after(visit.place.context, link.role) else return true
   place = Place { context, stop: @query.far_end(link) }
   @query.is_dead_end(network, place) or @has_reached(place, visit.length + link.length)
 }
@@ -253,7 +286,7 @@ spec fn Query.has_followed(
   visit: Visit,
   link: Link,
 ) -> Bool {
-  context = @context_after(network, visit.place.context, link.role) else return true
+  context = @context_after(visit.place.context, link.role) else return true
   place = Place { context, stop: @far_end(link) }
   @is_dead_end(network, place) or search.has_seen(place, visit.length + link.length)
 }
@@ -266,10 +299,12 @@ proof fn Query.extensions_stay(self, network: Network, before: Search, search: S
 // Only the latest visit can be left to deal with, and a finished search has run out of offers
 // unless it has met its goal.
 spec fn Run.is_at_its_stage(self) -> Bool {
+  if @stage is :over_limit { return @query.can_count() }
   visits = @search.visits
   has_met_goal = @query.has_met_goal(@arrivals)
   left = if @stage is :pending or has_met_goal { 1 } else { 0 }
   left <= visits.size
+    and @query.keeps_watched_limit(@jump_counts, @arrivals)
     and @query.has_dealt_with(@network, @search, visits.size - left)
     and if @stage is :finished {
       every offer in @search.offers {
@@ -281,10 +316,25 @@ spec fn Run.is_at_its_stage(self) -> Bool {
     }
 }
 
+spec fn Query.can_count(self) -> Bool { @jumps is :at_most(limit) and limit <= max_list_size }
+
+// The queries are the same, except that one may count jumps.
+pub spec fn Query.asks_the_same(self, other: Query) -> Bool {
+  @starts == other.starts
+    and @direction == other.direction
+    and @rule == other.rule
+    and @jumps == other.jumps
+    and @goal == other.goal
+}
+
+spec fn Run.answers(self, query: Query, network: Network) -> Bool {
+  @query.asks_the_same(query) and identical(@network, network)
+}
+
 // This is why a run ends.
 spec fn Run.steps_left(self) -> Int {
-  if @stage is :finished { return 0 }
-  @query.context_count(@network) * @network.outgoing.size - @search.visits.size + 1
+  if not @is_going() { return 0 }
+  @query.context_count() * @network.outgoing.size - @search.visits.size + 1
 }
 
 // A search that stops at its goal hasn't extended that visit, but couldn't find anything nearer.
@@ -303,18 +353,18 @@ proof fn Found.search_is_complete(self, network: Network, search: Search) {
   claim @is_complete(network)
 }
 
-spec fn Query.context_at_end(self, network: Network, links: [Link]) -> Size {
+spec fn Query.context_at_end(self, links: [Link]) -> Size {
   require @allows_jumps(links)
 
   turn = @far_turn(links)
   if turn is none { return @first_context() }
   phase = if @descends(turn) { descending } else { climbing }
-  context_of(phase, if @counts_jumps(network) { turns(links).jump_count } else { 0 })
+  context_of(phase, if @counts_jumps { turns(links).jump_count } else { 0 })
 }
 
 // This is why the search may skip dead ends.
 proof fn Query.dead_ends_lead_nowhere(self, network: Network, from: Place, link: Link, to: Place) {
-  require network.is_finished, network.links.has(link), @is_step(network, from, link, to)
+  require network.is_finished, network.links.has(link), @is_step(from, link, to)
   claim not @is_dead_end(network, from) or @is_dead_end(network, to)
 }
 
@@ -323,7 +373,7 @@ proof fn Found.visit_goes_on(self, network: Network, at: Int, from: Place, link:
   require @is_complete(network), is_nearest_first(@visits)
   require 0 <= at < @visits.size, is_as_good(@visits[at].place, from)
   require network.links.has(link),
-    @query.is_step(network, from, link, to),
+    @query.is_step(from, link, to),
     not @query.is_dead_end(network, to)
   decreases at
   claim @has_reached(to, @visits[at].length + link.length)
@@ -337,7 +387,7 @@ proof fn Found.visit_goes_on(self, network: Network, at: Int, from: Place, link:
 proof fn Found.visits_end(self, network: Network, links: [Link], start: Size, stop: Size) {
   require @query.allows_jumps(links)
 
-  spec end = Place { context: @query.context_at_end(network, links), stop }
+  spec end = Place { context: @query.context_at_end(links), stop }
 
   require @is_complete(network), is_nearest_first(@visits)
   require network.is_finished, @query.starts.has(start)
@@ -356,7 +406,7 @@ proof fn Found.visits_end(self, network: Network, links: [Link], start: Size, st
       prove turns([link]) == turn_of(link)
     }
 
-    before = Place { context: @query.context_at_end(network, rest), stop: @query.near_end(link) }
+    before = Place { context: @query.context_at_end(rest), stop: @query.near_end(link) }
     @query.dead_ends_lead_nowhere(network, before, link, end)
     @visits_end(network, rest, start, before.stop)
     if @visits.find_where(

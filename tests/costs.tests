@@ -157,3 +157,21 @@ test "a tight limit makes the way through a pipeline longer" {
     expect summaries.forward_slice(["x0"], jumps: :at_most(limit)).nodes().size == 20_000
   }
 }
+
+// From node 0, the second jump is either at node 1 or at the far end of a section that 1 enters.
+test "a query doesn't search what lies beyond its limit, even for a goal that's there" {
+  size = 50_000
+  is_in_section = each(false, true)
+  var graph = Graph<Int, Int>.new()
+  graph.add_jump(0, 1)
+  if is_in_section { graph.add_open(1, 2, 0) } else { graph.add_jump(1, 2) }
+  for at in 2..size { graph.add_plain(at, at + 1) }
+  graph.add_jump(size, -1)
+
+  summaries = graph.summarize()
+  expect summaries.reaches(0, -1, jumps: :at_most(3))
+  for _ in 0..size {
+    expect not summaries.reaches(0, -1, jumps: :at_most(1))
+    expect summaries.forward_slice([0], jumps: :at_most(1)).nodes() == [0, 1]
+  }
+}
