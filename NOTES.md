@@ -33,7 +33,7 @@ None.
 - A limit can make a witness longer, where the shortest way has too many jumps. Within the limit, a witness has the fewest edges, and not the fewest jumps.
 - Every query's default rule is `:balanced`, slices included. `:partial` stays, for those who ask for it.
 - SPEC.md's "tag of any type" means any type that can be a Map's key and owns its data, and the same goes for nodes. That leaves out floats, Maps, Sets, Deques, Paths, Urls and types with an `equals` of their own.
-- Summarizing does all its work up front. The cost that README.md gives for regions tangled by other edges than jumps is accepted.
+- Summarizing does all its work up front. The cost that README.md gives for regions tangled by other edges than jumps is accepted, and so is its cost for calls that pass many values that depend on one another.
 - `witness.edges()` has no limit, however long the path is.
 - `UnknownNode` gives the position of the first unknown node among those that the call was given, counting from 0.
 - `slice.has` and `slice.witness` don't fail on an unknown node. It's just not in the slice.

@@ -102,7 +102,7 @@ Each further trip through shared state is less certain again, so any query can g
 - The limit is a `JumpLimit`, which is any Int from 0 up. A negative literal doesn't compile, and a negative Int panics, so convert one from outside with `JumpLimit.of(n)`, which returns none for it.
 
 ## Costs
-- Summarizing stores a stretch for each entry and each node that the entry reaches by a balanced path. For separate routines, with a tag for each call, that's about the size of the graph, and 200,000 nodes take under a second.
+- Summarizing stores a stretch for each entry and each node that the entry reaches by a balanced path. For separate routines that each have one entry, with a tag for each call, that's about the size of the graph, and 200,000 nodes take under a second. An *entry* is a node that an opening edge leads to, so a routine may have one for each value that it's passed. That costs far more if the values depend on one another (see "Calls that pass many values").
 - If many entries flow into one large region, it's their product: 1,000 entries into 10,000 nodes took 2 seconds and 1 GB. Routines become one region if they all read and write one global node by plain edges, or all call one helper with the same tag. Either way, 3,000 small ones took 5 seconds and 1.3 GB.
 - Jumps are never part of a stretch, so they don't join routines into a region. With jumps, 100,000 small routines around one global were summarized and sliced both ways in about a second. Summarizing also lists the ways to each jump, in time and memory that are linear in the edges and summaries. That added a fifth to the time for those routines, and up to tripled it for a graph with no sections to summarize.
 - If many edges share a few tags, the time can be cubic in the number of nodes, even in a sparse graph. A random one with 5,000 nodes, 10,000 edges and 10 tags took 26 seconds.
@@ -111,6 +111,40 @@ Each further trip through shared state is less certain again, so any query can g
 - A limit that does rule out a shortest path can cost up to about `limit + 1` times as much **time and memory**, even if an equally short path keeps to it. The query then goes on from a node again whenever a longer way gets there with fewer jumps, and keeps each of those visits, though it never goes round a circle to use up its limit. This happens in ordinary programs, such as those whose globals are each shared by a few neighboring routines. One with 200,000 nodes was summarized in 270 MB, and a slice of it took 0.3 seconds with no limit or a limit of 2 or 10,000, but 4 seconds and 600 MB more with a limit of 50. In a pipeline of 5,000 routines that each pass a value both directly and through a global, a limit of 1,000 took 5 seconds and 1.3 GB, and one of 10,000 took 0.02 seconds and 23 MB.
 - `slice.witness` retraces its path, an edge or a summary at a time. So asking for every node's witness is quadratic on a long chain, and took 6 seconds for 40,000 nodes.
 - Even a shortest witness can be exponentially long, as when each routine calls the next one twice. Its `length` is known at once (it's none from 2^63 - 1 edges up), and `iter()` doesn't store the path. `edges()` does, so look at the length first if the graph isn't your own.
+
+## Calls that pass many values
+Say that a call passes W values and gets W back, each by an edge of its own, and each result depends on every argument. Summarizing then stores W² summaries for that call, and follows them all again from each entry of the calling routine that reaches them. So if that routine is passed W values too, **C calls take memory in proportion to C × W², and time to C × W³**, though they have only C × W edges. A query that passes through them takes time in proportion to C × W². Each graph here has about 200,000 edges.
+
+| Calls | Values | Time to summarize | Memory |
+|-|-|-|-|
+| 100,000 | 1 | 0.1 s | 0.2 GB |
+| 10,000 | 10 | 1 s | 0.4 GB |
+| 2,000 | 50 | 10 s | 1.7 GB |
+| 1,000 | 100 | 40 s | 3.2 GB |
+| 500 | 200 | 3 to 4 minutes | 6.5 GB |
+| 500 | 200, bundled as below | 0.1 s | 0.1 GB |
+
+**Bundle the values that depend on one another,** so that a call has one opening edge and one closing edge for them all.
+
+```stet
+import me/matched { Graph }
+
+fn main() {
+  var graph = Graph<Text, Int>.new()
+  for call in 0..500 {
+    graph.add_open("arguments{call}", "body", call)  // "body" is the helper.
+    graph.add_close("body", "results{call}", call)
+    for at in 0..200 {
+      graph.add_plain("v{call}.{at}", "arguments{call}")
+      graph.add_plain("results{call}", "v{call + 1}.{at}")
+    }
+  }
+
+  Console.print("{graph.summarize().reaches("v0.0", "v500.199")}")  // true
+}
+```
+
+Do the same where the calling routine is called, so that it has one entry, with plain edges from there to its values. The same values then reach one another, and witnesses pass through the bundles' nodes. Don't bundle values that are independent, since that would report flow between them, and they're cheap as they are: if each result depends only on its own argument, 500 calls of 200 values take 0.2 seconds. If they fall into groups, give each group a bundle, and W is then the number of bundles that depend on one another.
 
 ## What's proved
 A *path* here is a list of the edges that you added, joined end to end, that obeys the rule. `is_path` in paths.stet is the exact definition. If a query leaves jumps out, its paths are those of the graph with the same nodes and all of the other edges. If it has a jump limit, its paths are those with no more jumps than that (`is_path_within`).
@@ -150,4 +184,4 @@ Your own claims can rely on what's proved of each call. They can't use the laws 
 - That by default the rule is `:balanced` and jumps are followed with no limit, that a negative limit is refused, and how an edge prints.
 - Other types of nodes and tags. tests/types.tests compares a few with a slow model, tests/model.tests, which also checks the proved answers on graphs of up to 48 nodes.
 - That a program that imports the package can be released, which proves many of the claims again (test/importer.sh), also if it says `must terminate` and `must not panic` (test/importer_demands.sh), and can prove claims of its own about the queries (test/importer_claims.sh).
-- The costs are only measured. test/large.stet runs graphs with 200,000 callers or levels of nesting, test/query_cost.stet checks that edges which a query can't take don't slow it down, and test/jump_cost.stet compares jumps with dead ends. It and tests/costs.tests also check that a high jump limit doesn't make a query slow where jumps go round in circles, and test/limit_cost.stet compares the time of every query under a generous limit with its time under none. Memory was measured by hand.
+- The costs are only measured. test/large.stet runs graphs with 200,000 callers or levels of nesting, test/query_cost.stet checks that edges which a query can't take don't slow it down, and test/jump_cost.stet compares jumps with dead ends. It and tests/costs.tests also check that a high jump limit doesn't make a query slow where jumps go round in circles, and test/limit_cost.stet compares the time of every query under a generous limit with its time under none. tests/wide_calls.tests checks that bundling a call's values is quick, and keeps the flow between them. Memory was measured by hand.
