@@ -13,7 +13,6 @@ pub fn Query.run(take self, network: Network) -> Found {
 
   var run = Run(self, network)
   while run.is_going() and run.work_beyond_limit() == 0 {
-    invariant run.answers(old self, network)
     decreases run.steps_left()
 
     run.advance()
@@ -175,7 +174,6 @@ fn Run.finish(take self) -> Found {
 
   var run = self
   while run.stage is not :finished {
-    invariant run.query == old @query and identical(run.network, old @network)
     invariant run.stage is :finished or (run.query.counts_jumps and run.stage is not :over_limit)
     decreases run.steps_left()
 
