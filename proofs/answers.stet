@@ -71,6 +71,11 @@ proof fn Tables.route_explains(self, query: Query, links: [Link], start: Size, n
   to = if query.direction is :forward { node } else { start }
   route_is_path(@network, links, from, to, query.rule)
   @names.paths_alike(@network.edges, route_edges(@network, links), from, to, query.rule)
+
+  // Without these steps, the proof takes a long search.
+  path = @names.all_named(route_edges(@network, links))
+  @usable_paths(path, @names.nodes.key_at(from), @names.nodes.key_at(to), query)
+  prove @joins(query, path, @names.nodes.key_at(start), @names.nodes.key_at(node))
 }
 
 proof fn Tables.path_is_found(
