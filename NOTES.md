@@ -1,7 +1,7 @@
 # Notes
 
 ## Open questions
-None.
+- Should a jump limit also be cheap where it rules out one shortest path to a node, but another that's as short keeps to it? For now, that counts as ruling out a shortest path, so it may be slow.
 
 ## Rules that must always hold
 1. A path never leaves a section by the wrong door: every closing edge on a witness matches the most recent opening that's neither closed nor abandoned, if there is one. Only a jump on the path itself abandons an opening, so a jump somewhere else in the graph never excuses a wrong door.
@@ -18,7 +18,7 @@ None.
 12. No witness has more jumps than its query's limit.
 13. A limit of 0 finds the same nodes, with witnesses of the same lengths, as leaving jumps out.
 14. A query with no limit may take any number of jumps, and neither it nor summarizing pays for counting them.
-15. A program that imports the package can be released, also if it says `must terminate` or `must not panic`. One that doesn't say so isn't held to either.
+15. A program that imports the package can be released, also if it says `must terminate` or, unless its nodes or tags are of a recursive type, `must not panic`. One that doesn't say so isn't held to either.
 16. A jump limit that rules out no shortest path costs about as much time and memory as no limit, for every query and rule, whatever else the graph holds.
 
 ## Other rules
@@ -29,7 +29,6 @@ None.
 - A jump limit is any Int from 0 up, and a negative one is refused. A path with exactly that many jumps is allowed.
 - Each jump that a path takes counts as one toward the limit, also one from a node to itself, and no other edge counts. In a slice from several nodes, each path has the whole limit.
 - A node that's beyond the limit is just not reached, which is no failure.
-- Where several paths are equally short, a limit that rules out any one of them counts as ruling out a shortest path, and so may be slow. For `path` and `reaches`, only paths to the goal count.
 - A limit can make a witness longer, where the shortest way has too many jumps. Within the limit, a witness has the fewest edges, and not the fewest jumps.
 - Every query's default rule is `:balanced`, slices included. `:partial` stays, for those who ask for it.
 - SPEC.md's "tag of any type" means any type that can be a Map's key and owns its data, and the same goes for nodes. That leaves out floats, Maps, Sets, Deques, Paths, Urls and types with an `equals` of their own.

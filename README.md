@@ -107,7 +107,7 @@ Each further trip through shared state is less certain again, so any query can g
 - Jumps are never part of a stretch, so they don't join routines into a region. With jumps, 100,000 small routines around one global were summarized and sliced both ways in about a second. Summarizing also lists the ways to each jump, in time and memory that are linear in the edges and summaries. That added a fifth to the time for those routines, and up to tripled it for a graph with no sections to summarize.
 - If many edges share a few tags, the time can be cubic in the number of nodes, even in a sparse graph. A random one with 5,000 nodes, 10,000 edges and 10 tags took 26 seconds.
 - A query is one shortest-path search, over just the edges and summaries that it can take. If its rule won't let it stop inside a section, it steps over that section, and only goes in along the ways to a jump. So a balanced query never looks at an opening that can't be closed and leads to no jump.
-- A jump limit that rules out no shortest path costs about as much time and memory as no limit, whatever else the graph holds, so it's safe to write a large number for "plenty". For `path` and `reaches`, only the shortest paths to the goal matter. The query searches as if it had no limit, and checks its answers. Wherever that takes it beyond the limit, a second search that keeps to the limit gets an equal turn, so it can cost about three times as much, but it doesn't pay for all that lies beyond.
+- A jump limit that rules out no shortest path costs about as much time and memory as no limit, whatever else the graph holds, so it's safe to write a large number for "plenty". For `path` and `reaches`, only the shortest paths to the goal matter. The query searches as if it had no limit, and checks its answers. Wherever that takes it beyond the limit, a second search that keeps to the limit gets an equal turn, and the first to finish answers. That can take up to about three times as long as the quicker of the two alone, but the query doesn't pay for all that lies beyond its limit.
 - A limit that does rule out a shortest path can cost up to about `limit + 1` times as much **time and memory**, even if an equally short path keeps to it. The query then goes on from a node again whenever a longer way gets there with fewer jumps, and keeps each of those visits, though it never goes round a circle to use up its limit. This happens in ordinary programs, such as those whose globals are each shared by a few neighboring routines. One with 200,000 nodes was summarized in 270 MB, and a slice of it took 0.3 seconds with no limit or a limit of 2 or 10,000, but 4 seconds and 600 MB more with a limit of 50. In a pipeline of 5,000 routines that each pass a value both directly and through a global, a limit of 1,000 took 5 seconds and 1.3 GB, and one of 10,000 took 0.02 seconds and 23 MB.
 - `slice.witness` retraces its path, an edge or a summary at a time. So asking for every node's witness is quadratic on a long chain, and took 6 seconds for 40,000 nodes.
 - Even a shortest witness can be exponentially long, as when each routine calls the next one twice. Its `length` is known at once (it's none from 2^63 - 1 edges up), and `iter()` doesn't store the path. `edges()` does, so look at the length first if the graph isn't your own.
