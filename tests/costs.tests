@@ -1,5 +1,5 @@
 import matched { Graph }
-import ./samples { lengths }
+import ./samples { lengths, lengths_with_ties_sorted }
 
 // If each query went through all the callers, this would exceed a test's limit on steps. Setting a
 // time limit would lift that one.
@@ -102,9 +102,7 @@ test "a balanced query finds the few openings that lead somewhere, without tryin
   summaries = graph.summarize()
   expect summaries.forward_slice(["a"], :unfinished).nodes().size == 100_003
   for _ in 0..10_000 {
-    // The order of equally near nodes isn't specified.
-    found = lengths(summaries.forward_slice(["a"]))
-    expect found.split_text(", ").list().sorted() == ["G [2]", "a [0]", "b [2]"]
+    expect lengths_with_ties_sorted(summaries.forward_slice(["a"])) == "a [0], G [2], b [2]"
     expect lengths(summaries.forward_slice(["a"], jumps: :left_out)) == "a [0], b [2]"
   }
 }

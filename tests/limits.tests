@@ -1,5 +1,5 @@
 import matched { Graph, JumpLimit, Rule, Summaries, UnknownNode }
-import ./samples { lengths, setter_and_getter }
+import ./samples { lengths, lengths_with_ties_sorted, setter_and_getter }
 
 test "a write to a global and a read from it are two jumps" {
   summaries = setter_and_getter()
@@ -46,13 +46,10 @@ test "in a slice from several nodes, each path has the whole limit" {
   for (from, to) in [("a", "G"), ("G", "x"), ("b", "H"), ("H", "y")] { graph.add_jump(from, to) }
   summaries = graph.summarize()
   rule = each(Rule.all)
-
-  // The order of equally near nodes isn't specified.
-  one = lengths(summaries.forward_slice(["a", "b"], rule, :at_most(1)))
-  expect one.split_text(", ").list().sorted() == ["G [1]", "H [1]", "a [0]", "b [0]"]
-  two = lengths(summaries.forward_slice(["a", "b"], rule, :at_most(2)))
-  expect two.split_text(", ").list().sorted()
-    == ["G [1]", "H [1]", "a [0]", "b [0]", "x [2]", "y [2]"]
+  one = summaries.forward_slice(["a", "b"], rule, :at_most(1))
+  expect lengths_with_ties_sorted(one) == "a [0], b [0], G [1], H [1]"
+  two = summaries.forward_slice(["a", "b"], rule, :at_most(2))
+  expect lengths_with_ties_sorted(two) == "a [0], b [0], G [1], H [1], x [2], y [2]"
 }
 
 test "a jump from a node to itself counts" {

@@ -25,8 +25,17 @@ pub fn setter_and_getter() -> Summaries<Text, Int> {
 }
 
 // Lists a slice's nodes in order, each with the length of its witness.
-pub fn lengths(slice: Slice<Text, Int>) -> Text {
-  slice.nodes().map(node => "{node} [{slice.witness(node)?.length else -1}]").join(", ")
+pub fn lengths(slice: Slice<Text, Int>) -> Text { with_lengths(slice, slice.nodes()) }
+
+// The same, but with equally near nodes sorted by name, since their order isn't specified.
+pub fn lengths_with_ties_sorted(slice: Slice<Text, Int>) -> Text {
+  nodes = slice.nodes()
+  ties = nodes.chunks_by(node => slice.witness(node)?.length)
+  with_lengths(slice, ties.flat_map(tied => tied.sorted()))
+}
+
+fn with_lengths(slice: Slice<Text, Int>, nodes: [Text]) -> Text {
+  nodes.map(node => "{node} [{slice.witness(node)?.length else -1}]").join(", ")
 }
 
 // The nodes are the numbers below node_count.
