@@ -1,4 +1,4 @@
-import matched { UnknownNode }
+import matched { Graph, UnknownNode }
 import ./samples { two_callers }
 
 test "a result depends on its own caller and not on the other" {
@@ -19,4 +19,13 @@ test "a backward witness reads forward" {
 
 test "an unknown node is refused" {
   expect two_callers().backward_slice(["typo"]) fails UnknownNode { position: 0 }
+}
+
+test "the failure gives the position of the first unknown node, counting repeated ones" {
+  var graph = Graph<Text, Int>.new()
+  graph.add_plain("a", "b")
+  summaries = graph.summarize()
+  expect summaries.backward_slice(["b", "b", "typo", "other"]) fails UnknownNode { position: 2 }
+  failure = UnknownNode { position: 2 }
+  expect "{failure}" == "the query's node at position 2 isn't in the graph"
 }

@@ -1,4 +1,4 @@
-import matched { Graph, JumpLimit, Rule, Summaries, UnknownNode }
+import matched { Edge, Graph, JumpLimit, Rule, Summaries, UnknownNode }
 import ./samples { lengths, lengths_with_ties_sorted, setter_and_getter }
 
 test "a write to a global and a read from it are two jumps" {
@@ -90,6 +90,57 @@ test "a path takes the long way to a node if it needs its jump later" {
   expect (try slice.witness("z")).edges().map(edge => edge.to) == ["detour", "m", "z"]
   expect (try summaries.backward_slice(["z"], rule, :at_most(1)).witness("a")).length == 3
   expect (try summaries.path("a", "z", rule, :at_most(2))).length == 2
+}
+
+test "of two equally short ways, a witness takes the one that keeps to the limit" {
+  edges: List<Edge<Text, Int>> = [
+    Edge { from: "a", to: "m", kind: :jump },
+    Edge { from: "m", to: "z", kind: :jump },
+    Edge { from: "a", to: "p", kind: :plain },
+    Edge { from: "p", to: "z", kind: :jump },
+  ]
+  var graph = Graph<Text, Int>.new()
+  for edge in each(edges, edges.reversed()) { graph.add(edge) }
+  summaries = graph.summarize()
+  rule = each(Rule.all)
+  for witness in [
+    summaries.path("a", "z", rule, :at_most(1)),
+    summaries.forward_slice(["a"], rule, :at_most(1)).witness("z"),
+    summaries.backward_slice(["z"], rule, :at_most(1)).witness("a"),
+  ] {
+    expect (try witness).edges().map(edge => "{edge}") == ["a -> p", "p -> z (jump)"]
+  }
+
+  expect summaries.path("a", "z", rule, :at_most(0)) is none
+}
+
+test "the jumps that cross a section count toward the limit" {
+  var graph = Graph<Text, Int>.new()
+  graph.add_open("a", "in", 1)
+  graph.add_jump("in", "G")
+  graph.add_jump("G", "out")
+  graph.add_close("out", "b", 1)
+  graph.add_close("out", "c", 2)
+  summaries = graph.summarize()
+  expect lengths_with_ties_sorted(summaries.forward_slice(["a"]))
+    == "a [0], G [2], out [3], b [4], c [4]"
+  expect lengths(summaries.forward_slice(["a"], jumps: :at_most(1))) == "a [0], G [2]"
+  expect lengths(summaries.forward_slice(["a"], jumps: :left_out)) == "a [0]"
+  expect lengths(summaries.forward_slice(["a"], :unfinished, :left_out)) == "a [0], in [1]"
+}
+
+test "repeating an edge or a start changes nothing under a limit" {
+  var graph = Graph<Text, Int>.new()
+  for _ in 0..3 {
+    graph.add_open("a", "in", 1)
+    graph.add_plain("in", "out")
+    graph.add_close("out", "b", 1)
+    graph.add_jump("b", "G")
+  }
+
+  summaries = graph.summarize()
+  expect lengths(summaries.forward_slice(["a", "a"], jumps: :at_most(1))) == "a [0], b [3], G [4]"
+  expect lengths(summaries.backward_slice(["G", "G"], jumps: :at_most(1))) == "G [0], b [1], a [4]"
 }
 
 expect JumpLimit.of(-1) is none and JumpLimit.of(0) == 0

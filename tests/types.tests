@@ -2,7 +2,8 @@
 // another, and the two tags are among them.
 
 import matched { Graph, UnknownNode }
-import ./model { expect_agreement_as, sparse_edges, with_jumps }
+import ./comparison { expect_agreement_as }
+import ./generators { sparse_edges, with_jumps }
 
 fn expect_agreement_for<Name: Key + Copy + Owned>(names: [Name], seed: u64) {
   first = Int(seed % 9)

@@ -1,4 +1,4 @@
-import matched { Edge, Graph }
+import matched { Edge, Graph, Jumps, Witness }
 import ./samples { two_callers }
 
 test "a witness spells out the edges inside a section" {
@@ -92,4 +92,39 @@ test "a few plain edges beat one long summary" {
   }
 
   expect (try graph.summarize().path("in 200", "out 200")).length == 5
+}
+
+test "a jump beats a path that's too long to count, if the query may take it" {
+  var graph = doubling(61)
+  graph.add_jump("in 61", "out 61")
+  summaries = graph.summarize()
+  for jumps in [Jumps.followed, :at_most(1)] {
+    expect (try summaries.path("in 61", "out 61", :balanced, jumps)).length == 1
+  }
+
+  for jumps in [Jumps.left_out, :at_most(0)] {
+    expect (try summaries.path("in 61", "out 61", :balanced, jumps)).length is none
+  }
+}
+
+fn witness_alone() -> Witness<Text, Int>? {
+  var graph = Graph<Text, Int>.new()
+  graph.add_open("a", "in", 1)
+  graph.add_plain("in", "out")
+  graph.add_close("out", "b", 1)
+  graph.summarize().path("a", "b")
+}
+
+test "a witness outlives its summaries, and a copy of its iterator goes on by itself" {
+  witness = try witness_alone()
+  var edges = witness.iter()
+  expect "{try edges.next()}" == "a -> in (open 1)"
+  var other = copy edges
+  for expected in ["in -> out", "out -> b (close 1)"] {
+    expect "{try edges.next()}" == expected and "{try other.next()}" == expected
+  }
+
+  expect edges.next() is none and other.next() is none
+  expect witness.edges().map(edge => "{edge}")
+    == ["a -> in (open 1)", "in -> out", "out -> b (close 1)"]
 }
