@@ -3,13 +3,8 @@
 # package's claims again, so a proof that only just passes here could refuse every user's release.
 set -eu
 
-package=$PWD
-project=$(mktemp -d)
-trap 'rm -rf "$project"' EXIT
-cd "$project"
+. test/new_importer.sh
 
-stet new . tool empty
-stet add "$package" me/matched
 cat > src/main.stet <<'END'
 import me/matched { Graph }
 

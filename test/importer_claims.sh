@@ -3,13 +3,7 @@
 # The prover won't confirm a `proved require` that only such claims lead to, and then refuses them.
 set -eu
 
-package=$PWD
-project=$(mktemp -d)
-trap 'rm -rf "$project"' EXIT
-cd "$project"
-
-stet new . tool empty
-stet add "$package" me/matched
+. test/new_importer.sh
 
 prove_with_body() {
   cat > src/main.stet <<END

@@ -2,13 +2,7 @@
 # Releases programs that import the package and demand proof that they finish, or can't panic.
 set -eu
 
-package=$PWD
-project=$(mktemp -d)
-trap 'rm -rf "$project"' EXIT
-cd "$project"
-
-stet new . tool empty
-stet add "$package" me/matched
+. test/new_importer.sh
 
 for demand in 'must terminate' 'must not panic'; do
   cat > src/main.stet <<END

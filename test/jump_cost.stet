@@ -2,15 +2,12 @@
 // that queries through a much-shared global are right and quick, whatever their jump limit.
 
 import matched { Graph }
+import ./helpers { best_time_with, check }
 
 type Node = global | call(Int) | entry(Int) | middle(Int) | exit(Int) | resume(Int) | dead_end(Int)
 
 // Following the jumps while summarizing would be thousands of times slower.
 const allowed_slowdown = 4
-
-fn check(is_right: Bool, what: Str) {
-  if not is_right { panic("wrong {what}") }
-}
 
 // Every routine reads and writes one global, or else has dead ends in place of those jumps.
 fn routines(count: Int, has_jumps: Bool) -> Graph<Node, Int> {
@@ -66,17 +63,8 @@ fn check_limits(count: Int) {
   }
 }
 
-// Takes the best of several tries, so that a busy machine doesn't matter.
 fn time_to_summarize(has_jumps: Bool) -> Duration {
-  var best = 1h
-  for _ in 0..5 {
-    graph = routines(50_000, has_jumps)
-    start = Clock.monotonic()
-    _ = graph.summarize()
-    best = min(best, Clock.monotonic() - start)
-  }
-
-  best
+  best_time_with(5, () => routines(50_000, has_jumps), graph => { _ = graph.summarize() })
 }
 
 fn main() {

@@ -3,12 +3,9 @@
 
 import matched { Graph, Summaries }
 import random
+import ./helpers { best_time, check }
 
 const size = 200_000
-
-fn check(is_right: Bool) {
-  if not is_right { panic("wrong answer") }
-}
 
 fn length(summaries: Summaries<Int, Int>, from: Int, to: Int) -> Int? {
   (try summaries.path(from, to)).iter().count()
@@ -76,11 +73,7 @@ fn program() {
   for entry in 0..size by 20 { check(length(summaries, entry, entry + 19) == 19) }
 }
 
-fn timed<E>(name: Str, run: fn() fails E) fails E {
-  start = Clock.monotonic()
-  run()
-  Log.line("{name}: {Clock.monotonic() - start}")
-}
+fn timed<E>(name: Str, run: fn() fails E) fails E { Log.line("{name}: {best_time(1, run)}") }
 
 fn main() {
   timed("deep nesting", () => deep_nesting())

@@ -3,6 +3,7 @@
 
 import matched { Graph, JumpLimit, Jumps, Rule, Summaries }
 import random
+import ./helpers { best_time, check }
 
 const size = 3_000
 
@@ -71,16 +72,8 @@ fn Question.generous_limit(self, unlimited: Answer) -> JumpLimit {
   if @ask == :path(far) or @ask == :path(lone) { size / 10 } else { unlimited.length }
 }
 
-// Takes the best of several tries, so that a busy machine doesn't matter.
 fn Question.time(self, summaries: Summaries<Int, Int>, jumps: Jumps) -> Duration {
-  var best = 1h
-  for _ in 0..10 {
-    start = Clock.monotonic()
-    _ = @answer(summaries, jumps)
-    best = min(best, Clock.monotonic() - start)
-  }
-
-  best
+  best_time(10, () => { _ = @answer(summaries, jumps) })
 }
 
 fn main() -> u8 {
@@ -92,7 +85,7 @@ fn main() -> u8 {
         question = Question { ask, rule }
         unlimited = question.answer(summaries, :followed)
         limited = Jumps.at_most(question.generous_limit(unlimited))
-        if question.answer(summaries, limited) != unlimited { panic("wrong answer to {question}") }
+        check(question.answer(summaries, limited) == unlimited, "answer to {question}")
         before = question.time(summaries, :followed)
         after = question.time(summaries, limited)
         if after > before * allowed_slowdown {

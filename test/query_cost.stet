@@ -3,6 +3,7 @@
 // rule, in both directions, and with jumps, without them or with a limit.
 
 import matched { Edge, Graph, Jumps, Kind, Rule, Summaries }
+import ./helpers { best_time }
 
 const hub = 0
 const kinds: List<Kind<Int>> = [:plain, :open(0), :close(0), :jump]
@@ -59,16 +60,10 @@ fn Question.slice_size(self, summaries: Summaries<Int, Int>) -> Size {
   slice.nodes().size
 }
 
-// Takes the best of several tries, so that a busy machine doesn't matter.
 fn Question.time(self, summaries: Summaries<Int, Int>) -> Duration {
-  var best = 1h
-  for _ in 0..10 {
-    start = Clock.monotonic()
+  best_time(10, () => {
     for _ in 0..200 { _ = @slice_size(summaries) }
-    best = min(best, Clock.monotonic() - start)
-  }
-
-  best
+  })
 }
 
 fn questions() -> List<Question> {
