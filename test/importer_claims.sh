@@ -65,3 +65,33 @@ prove_with_body 'summaries.forward_slice([from]).has(to)' \
 prove_with_body 'summaries.backward_slice([to]).has(from)' \
   'summaries.backward_slice([to], jumps: :left_out).has(from)' \
   'summaries.backward_slice([to], jumps: :at_most(limit)).has(from)'
+
+# The package's own claims needn't use all of the spec functions that it offers its importers.
+cat > src/main.stet <<'END'
+import me/matched { Graph, Jumps, Summaries, Witness }
+
+fn evidence(summaries: Summaries<Int, Int>, jumps: Jumps) -> Witness<Int, Int>? {
+  claim if succeeds and result is some(witness) {
+    witness.is_unbeaten_within(summaries.edges_for(jumps), 1, 2, :balanced, jumps)
+      and every edge in witness.edge_list() { summaries.edges_for(jumps).has(edge) }
+  }
+
+  summaries.path(1, 2, :balanced, jumps)
+}
+
+fn direct_evidence(summaries: Summaries<Int, Int>) -> Witness<Int, Int>? {
+  claim if succeeds and result is some(witness) {
+    witness.is_unbeaten(summaries.edges_for(:left_out), 1, 2, :balanced)
+  }
+
+  summaries.forward_slice([1], jumps: :left_out).witness(2)
+}
+
+fn main() {
+  var graph = Graph<Int, Int>.new()
+  graph.add_plain(1, 2)
+  _ = evidence(graph.summarize(), :followed)
+  _ = direct_evidence(graph.summarize())
+}
+END
+stet prove
