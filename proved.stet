@@ -44,15 +44,15 @@ pub proof fn plain_paths_are_ordinary(
   walks_are_joined(path, from, to, rule is :partial)
 }
 
-proof fn walks_are_joined(path: [NumberedEdge], from: Size, to: Size, lenient: Bool) {
-  spec end = after_path(NumberedPosition { node: from }, path, lenient)
+proof fn walks_are_joined(path: [NumberedEdge], from: Size, to: Size, may_begin_inside: Bool) {
+  spec end = after_path(NumberedPosition { node: from }, path, may_begin_inside)
   claim if end is some(at) and at.node == to { is_joined(path, from, to) }
   claim if is_joined(path, from, to) and every edge in path { edge.kind is :plain } {
     end == some(NumberedPosition { node: to })
   }
 
   if path.last() is some(edge) {
-    walks_are_joined(path[..path.size - 1], from, edge.from, lenient)
+    walks_are_joined(path[..path.size - 1], from, edge.from, may_begin_inside)
   }
 }
 
@@ -154,31 +154,38 @@ pub proof fn no_wrong_door(
   }
 }
 
-proof fn beginnings_are_walked(path: [NumberedEdge], from: Size, lenient: Bool, size: Int) {
+proof fn beginnings_are_walked(
+  path: [NumberedEdge],
+  from: Size,
+  may_begin_inside: Bool,
+  size: Int,
+) {
   require 0 <= size <= path.size,
-    after_path(NumberedPosition { node: from }, path, lenient) is not none
-  claim after_path(NumberedPosition { node: from }, path[..size], lenient) is not none
+    after_path(NumberedPosition { node: from }, path, may_begin_inside) is not none
+  claim after_path(NumberedPosition { node: from }, path[..size], may_begin_inside) is not none
 
   if size < path.size {
-    beginnings_are_walked(path[..path.size - 1], from, lenient, size)
+    beginnings_are_walked(path[..path.size - 1], from, may_begin_inside, size)
   }
 }
 
 proof fn tag_stays_open(
   path: [NumberedEdge],
   from: Size,
-  lenient: Bool,
+  may_begin_inside: Bool,
   entry: Int,
   exit: Int,
   tag: Size,
 ) {
   require stays_inside(path, entry, exit), path[entry].kind == :open(tag)
   decreases exit
-  claim if after_path(NumberedPosition { node: from }, path[..exit], lenient) is some(at) {
+  claim if after_path(NumberedPosition { node: from }, path[..exit], may_begin_inside) is some(at) {
     at.unclosed.get(at.unclosed.size - 1 - (depth(path[..exit]) - depth(path[..entry + 1]))) == tag
   }
 
-  if exit > entry + 1 { tag_stays_open(path, from, lenient, entry, exit - 1, tag) }
+  if exit > entry + 1 {
+    tag_stays_open(path, from, may_begin_inside, entry, exit - 1, tag)
+  }
 }
 
 // The laws above are all that's asked of a path. Whatever keeps them is allowed.
@@ -211,19 +218,19 @@ proof fn well_matched_is_walked(
   path: [NumberedEdge],
   from: Size,
   to: Size,
-  lenient: Bool,
+  may_begin_inside: Bool,
   size: Int,
 ) {
   require 0 <= size <= path.size, is_joined(path, from, to), pairs_agree(path)
-  require lenient or closes_only_what_is_open(path)
+  require may_begin_inside or closes_only_what_is_open(path)
   decreases size
-  claim after_path(NumberedPosition { node: from }, path[..size], lenient) is some(at)
+  claim after_path(NumberedPosition { node: from }, path[..size], may_begin_inside) is some(at)
     and at.node == if size == 0 { from } else { path[size - 1].to }
 
   if size > 0 {
-    well_matched_is_walked(path, from, to, lenient, size - 1)
+    well_matched_is_walked(path, from, to, may_begin_inside, size - 1)
     depth_is_unclosed(path[..size - 1], from)
-    open_tag_has_entry(path, from, lenient, size - 1, 0)
+    open_tag_has_entry(path, from, may_begin_inside, size - 1, 0)
   }
 }
 
@@ -232,13 +239,13 @@ proof fn well_matched_is_walked(
 proof fn open_tag_has_entry(
   path: [NumberedEdge],
   from: Size,
-  lenient: Bool,
+  may_begin_inside: Bool,
   exit: Int,
   below: Int,
 ) {
   require 0 <= exit <= path.size, below >= 0
   decreases exit
-  claim if after_path(NumberedPosition { node: from }, path[..exit], lenient) is some(at)
+  claim if after_path(NumberedPosition { node: from }, path[..exit], may_begin_inside) is some(at)
       and at.unclosed.get(at.unclosed.size - 1 - below) is some(tag) {
     any entry in 0..exit {
       path[entry].kind == :open(tag)
@@ -255,7 +262,9 @@ proof fn open_tag_has_entry(
       :jump => -1
     }
 
-    if earlier >= 0 { open_tag_has_entry(path, from, lenient, exit - 1, earlier) }
+    if earlier >= 0 {
+      open_tag_has_entry(path, from, may_begin_inside, exit - 1, earlier)
+    }
   }
 }
 

@@ -133,9 +133,9 @@ fn is_shorter(a: Visit, b: Visit) -> Bool { a.length < b.length }
 
 // The claims above are written in terms of these definitions.
 
-// Whether one of the visits gets to the place, by a way that's no longer than the limit.
-pub spec fn has_place(visits: [Visit], place: Place, limit: Int) -> Bool {
-  any visit in visits { visit.place == place and visit.length <= limit }
+// Whether one of the visits gets to the place, by a way that's no longer than `max_length`.
+pub spec fn has_place(visits: [Visit], place: Place, max_length: Int) -> Bool {
+  any visit in visits { visit.place == place and visit.length <= max_length }
 }
 
 pub spec fn is_nearest_first(visits: [Visit]) -> Bool {
@@ -154,9 +154,9 @@ pub spec fn comes_before(visit: Visit, count: Int) -> Bool {
   if visit.last is some(step) { step.visit < count } else { true }
 }
 
-// Whether the place has been offered, by a way that's no longer than the limit.
-pub spec fn Search.has_seen(self, place: Place, limit: Int) -> Bool {
-  has_place(@offers, place, limit)
+// Whether the place has been offered, by a way that's no longer than `max_length`.
+pub spec fn Search.has_seen(self, place: Place, max_length: Int) -> Bool {
+  has_place(@offers, place, max_length)
 }
 
 pub spec fn Search.has_added(self, before: Search, offer: Visit) -> Bool {

@@ -55,32 +55,36 @@ proof fn Names.steps_alike(
   numbered: NumberedPosition,
   named: Position<Node, Tag>,
   edge: NumberedEdge,
-  lenient: Bool,
+  may_begin_inside: Bool,
 ) {
   require @covers(edge), @are_alike(numbered, named)
   claim @are_alike(
-    after_edge(numbered, edge, lenient),
-    after_edge(named, @with_names(edge), lenient),
+    after_edge(numbered, edge, may_begin_inside),
+    after_edge(named, @with_names(edge), may_begin_inside),
   )
 }
 
-proof fn Names.walks_alike(self, from: Size, path: [NumberedEdge], lenient: Bool) {
+proof fn Names.walks_alike(self, from: Size, path: [NumberedEdge], may_begin_inside: Bool) {
   require @covers_all(path), from < @nodes.size
   claim @are_alike(
-    after_path(NumberedPosition { node: from }, path, lenient),
-    after_path(Position<Node, Tag> { node: @nodes.key_at(from) }, @all_named(path), lenient),
+    after_path(NumberedPosition { node: from }, path, may_begin_inside),
+    after_path(
+      Position<Node, Tag> { node: @nodes.key_at(from) },
+      @all_named(path),
+      may_begin_inside,
+    ),
   )
 
   if path.last() is some(edge) {
     before = path[..path.size - 1]
-    @walks_alike(from, before, lenient)
-    if after_path(NumberedPosition { node: from }, before, lenient) is some(numbered)
+    @walks_alike(from, before, may_begin_inside)
+    if after_path(NumberedPosition { node: from }, before, may_begin_inside) is some(numbered)
         and after_path(
           Position<Node, Tag> { node: @nodes.key_at(from) },
           @all_named(before),
-          lenient,
+          may_begin_inside,
         ) is some(named) {
-      @steps_alike(numbered, named, edge, lenient)
+      @steps_alike(numbered, named, edge, may_begin_inside)
     }
   }
 }
@@ -133,14 +137,14 @@ pub proof fn Names.paths_stay_inside(
   graph: [NumberedEdge],
   path: [Edge<Node, Tag>],
   from: Node,
-  lenient: Bool,
+  may_begin_inside: Bool,
 ) {
   require @covers_all(graph), every edge in path { @all_named(graph).has(edge) }
-  claim if after_path(Position<Node, Tag> { node: from }, path, lenient) is some(end) {
+  claim if after_path(Position<Node, Tag> { node: from }, path, may_begin_inside) is some(end) {
     @nodes.has(from) == @nodes.has(end.node)
   }
 
   if path.size > 0 {
-    @paths_stay_inside(graph, path[..path.size - 1], from, lenient)
+    @paths_stay_inside(graph, path[..path.size - 1], from, may_begin_inside)
   }
 }

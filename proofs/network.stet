@@ -108,8 +108,10 @@ pub spec fn Network.is_summarized(self, stretch: Visit) -> Bool {
   }
 }
 
-pub spec fn Network.has_link(self, from: Int, to: Int, limit: Int) -> Bool {
-  any link in @links { link.from == from and link.to == to and link.length <= limit }
+pub spec fn Network.has_link(self, from: Int, to: Int, max_length: Int) -> Bool {
+  any link in @links {
+    link.from == from and link.to == to and link.length <= max_length
+  }
 }
 
 // The search has been offered each link that leaves this stretch's end.

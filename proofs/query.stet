@@ -248,10 +248,11 @@ spec fn Query.has_met_goal(self, arrivals: Map<Size, Size>) -> Bool {
 
 spec fn Found.stopped_at_goal(self) -> Bool { @query.has_met_goal(@arrivals) }
 
-// The search got to as good a place within the length `limit`, unless it had met its goal by then.
-spec fn Found.has_reached(self, place: Place, limit: Int) -> Bool {
-  (any visit in @visits { is_as_good(visit.place, place) and visit.length <= limit })
-    or (@stopped_at_goal() and limit >= radius(@visits))
+// The search got to as good a place within `max_length`, unless it had met its goal by then.
+spec fn Found.has_reached(self, place: Place, max_length: Int) -> Bool {
+  (any visit in @visits {
+    is_as_good(visit.place, place) and visit.length <= max_length
+  }) or (@stopped_at_goal() and max_length >= radius(@visits))
 }
 
 spec fn Found.has_followed(self, network: Network, visit: Visit, link: Link) -> Bool {

@@ -140,7 +140,7 @@ proof fn level_link_is_walked(
   link: Link,
   outer: [Size],
   has_jumped: Bool,
-  lenient: Bool,
+  may_begin_inside: Bool,
 ) {
   require network.is_sound(), network.links.has(link)
   require link.role is :level or (link.role is :summary(inner) and is_balanced(network, inner))
@@ -148,14 +148,14 @@ proof fn level_link_is_walked(
   claim after_path(
     position(network, link.from, outer, has_jumped),
     link_edges(network, link),
-    lenient,
+    may_begin_inside,
   ) == some(position(network, link.to, outer, has_jumped))
 
   if link.role is :summary(inner) {
     walks_inside(
       position(network, link.from, outer, has_jumped),
       stretch_edges(network, inner),
-      lenient,
+      may_begin_inside,
     )
   }
 }
