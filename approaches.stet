@@ -8,54 +8,59 @@ part of network
 pub type Approaches = Map<Size, LinkGroups>
 
 // Works back from all the jumps at once, and looks at each link at most once.
-fn Network.find_approaches(self, is_forward: Bool) -> Approaches {
+fn Network.find_approaches(self, direction: Direction) -> Approaches {
   proved require not @is_finished
-  claim @are_approaches(result, is_forward)
+  claim @are_approaches(result, direction)
 
   var approaches = Approaches(), done = 0
   for at, link in @links {
-    invariant @are_sound_approaches(approaches, is_forward)
+    invariant @are_sound_approaches(approaches, direction)
     invariant every earlier in 0..at {
       @links[earlier].role is not :jump
-        or lists_approach(approaches, earlier, @links[earlier], is_forward)
+        or lists_approach(approaches, earlier, @links[earlier], direction)
     }
 
-    if link.role is :jump { @add_approaches(edit approaches, [at], is_forward) }
+    if link.role is :jump { @add_approaches(edit approaches, [at], direction) }
   }
 
   while done < approaches.size {
-    invariant 0 <= done <= approaches.size and @are_sound_approaches(approaches, is_forward)
-    invariant @has_approaches_to(approaches, done, is_forward)
+    invariant 0 <= done <= approaches.size and @are_sound_approaches(approaches, direction)
+    invariant @has_approaches_to(approaches, done, direction)
     decreases @outgoing.size - done
 
     proof pigeonhole_in_range(approaches.keys(), stop => stop, 0, @outgoing.size)
     stop = approaches.key_at(done)
-    arriving = if is_forward { @incoming[stop] } else { @outgoing[stop] }
-    descending = if is_forward { arriving.entering } else { arriving.leaving }
-    @add_approaches(edit approaches, arriving.matched, is_forward)
-    @add_approaches(edit approaches, descending, is_forward)
+    arriving = if direction is :forward { @incoming[stop] } else { @outgoing[stop] }
+    descending = if direction is :forward { arriving.entering } else { arriving.leaving }
+    @add_approaches(edit approaches, arriving.matched, direction)
+    @add_approaches(edit approaches, descending, direction)
     done += 1
   }
 
   approaches
 }
 
-fn Network.add_approaches(self, edit approaches: Approaches, positions: [Size], is_forward: Bool) {
-  proved require @are_sound_approaches(approaches, is_forward)
+fn Network.add_approaches(
+  self,
+  edit approaches: Approaches,
+  positions: [Size],
+  direction: Direction,
+) {
+  proved require @are_sound_approaches(approaches, direction)
   proved require every at in positions { at < @links.size }
-  claim @are_sound_approaches(approaches, is_forward)
-  claim @keeps_approaches(old approaches, approaches, is_forward)
-  claim every at in positions { lists_approach(approaches, at, @links[at], is_forward) }
+  claim @are_sound_approaches(approaches, direction)
+  claim @keeps_approaches(old approaches, approaches, direction)
+  claim every at in positions { lists_approach(approaches, at, @links[at], direction) }
 
   for index, at in positions {
-    invariant @are_sound_approaches(approaches, is_forward)
-    invariant @keeps_approaches(old approaches, approaches, is_forward)
+    invariant @are_sound_approaches(approaches, direction)
+    invariant @keeps_approaches(old approaches, approaches, direction)
     invariant every done in positions[..index] {
-      lists_approach(approaches, done, @links[done], is_forward)
+      lists_approach(approaches, done, @links[done], direction)
     }
 
     link = @links[at]
-    stop = if is_forward { link.from } else { link.to }
+    stop = if direction is :forward { link.from } else { link.to }
     approaches.get_or_insert(stop, LinkGroups {}).group(link.role).push(at)
   }
 }

@@ -10,12 +10,12 @@ part witness, proofs/answers
 must terminate
 
 import ./names { Names }
-import ./network { Link, Network }
+import ./network { Direction, Link, Network }
 import ./paths {
   NumberedEdge, Path, is_connected, is_path, is_path_within, jump_count, usable_edges,
 }
 import ./proofs/routes { path_has_route, route_edges, route_for, route_is_measured, route_is_path }
-import ./query { Direction, Found, Query }
+import ./query { Found, Query }
 import ./search { Length, capped, too_long }
 import ./unfolding { Unfolding }
 

@@ -21,6 +21,9 @@ pub type Role = level | summary(Size) | enter | leave | jump
 // `edge` is the position of the last edge that the link stands for.
 pub data Link { from: Size, to: Size, edge: Size, role: Role, length: Length = 1 }
 
+// Whether a search follows the links, or goes against them.
+pub type Direction = forward | backward
+
 pub data Door { entry: Size, tag: Size }
 
 // The positions of some links, grouped so that a query can follow or skip each group as a whole. A
@@ -61,7 +64,7 @@ pub type Network {
 }
   claim every edge in @edges { edge.from < @node_count and edge.to < @node_count }
   claim @outgoing.size == @node_count + @doors.size and @incoming.size == @outgoing.size
-  claim @is_index(@outgoing, true) and @is_index(@incoming, false)
+  claim @is_index(@outgoing, :forward) and @is_index(@incoming, :backward)
   claim if @is_finished { @has_approaches() }
 
 // For one node, the stop of the door that each tag has there.
@@ -77,8 +80,8 @@ pub fn Network.new(node_count: Size, take edges: List<NumberedEdge>) -> Network 
   doors = network.add_level_links()
   network.add_summaries(doors, closings_by_node(node_count, network.edges))
   network.add_unmatched_links()
-  network.forward_approaches = network.find_approaches(true)
-  network.backward_approaches = network.find_approaches(false)
+  network.forward_approaches = network.find_approaches(:forward)
+  network.backward_approaches = network.find_approaches(:backward)
   network.is_finished = proof_only(true)
   network.hide_blind_doors()
   network

@@ -2,12 +2,10 @@
 
 part run, proofs/query
 
-import ./network { Approaches, Link, LinkGroups, Network, Role }
+import ./network { Approaches, Direction, Link, LinkGroups, Network, Role, climbs, descends }
 import ./paths { JumpLimit, Jumps, Rule }
 import ./proofs/routes { Turns, is_chain, route_length, turn_of, turns, turns_join }
 import ./search { Length, Place, Search, Step, Visit, capped, has_place, is_nearest_first, radius }
-
-pub type Direction = forward | backward
 
 pub data Query {
   starts: List<Size>,
@@ -36,10 +34,6 @@ fn Query.approaches(self, network: Network) -> read Approaches {
   from network
 
   if @direction is :forward { network.forward_approaches } else { network.backward_approaches }
-}
-
-fn Query.far_end(self, link: Link) -> Size {
-  if @direction is :forward { link.to } else { link.from }
 }
 
 // Between one jump and the next, a path has all its unopened closings before all its unclosed
@@ -227,9 +221,10 @@ inline fn Query.follow_group(self, network: Network, edit search: Search, visit:
   positions = groups.group(role)
 
   // Without this step, the next takes a long search.
-  prove network.are_approaches(@approaches(network), @direction is :forward)
+  prove network.are_approaches(@approaches(network), @direction)
   prove every at in @links_at(network, place.stop).group(role) {
-    positions.has(at) or @is_dead_end(network, Place { context, stop: @far_end(network.links[at]) })
+    positions.has(at)
+      or @is_dead_end(network, Place { context, stop: network.links[at].far_end(@direction) })
   }
 
   // Without this step, an importer's claims can't name a query that its code doesn't make.
@@ -241,7 +236,8 @@ inline fn Query.follow_group(self, network: Network, edit search: Search, visit:
     }
 
     link = network.links[at]
-    search.follow(Step { visit, link: at }, link.length, Place { context, stop: @far_end(link) })
+    stop = if @direction is :forward { link.to } else { link.from }
+    search.follow(Step { visit, link: at }, link.length, Place { context, stop })
   }
 }
 

@@ -2,6 +2,26 @@
 
 part of network
 
+// A search takes a link from its near end to its far end.
+
+pub spec fn Link.near_end(self, direction: Direction) -> Size {
+  if direction is :forward { @from } else { @to }
+}
+
+pub spec fn Link.far_end(self, direction: Direction) -> Size {
+  if direction is :forward { @to } else { @from }
+}
+
+// Whether a link with this role takes a search out of a section, or into one.
+
+pub spec fn climbs(role: Role?, direction: Direction) -> Bool {
+  if direction is :forward { role is some(:leave) } else { role is some(:enter) }
+}
+
+pub spec fn descends(role: Role?, direction: Direction) -> Bool {
+  if direction is :forward { role is some(:enter) } else { role is some(:leave) }
+}
+
 // Each link and each stretch follows from the graph's edges and from earlier ones.
 pub spec fn Network.is_sound(self) -> Bool {
   (every link in @links { @is_sound_link(link, @stretches) }) and @are_sound_stretches(@stretches)
@@ -156,12 +176,12 @@ spec fn Network.has_same_graph(self, other: Network) -> Bool {
 
 // The lookup tables hold what their names say.
 
-spec fn Network.is_index(self, index: [LinkGroups], is_by_start: Bool) -> Bool {
-  (every stop, groups in index { groups.are_at(stop, @links, is_by_start) })
+spec fn Network.is_index(self, index: [LinkGroups], direction: Direction) -> Bool {
+  (every stop, groups in index { groups.are_at(stop, @links, direction) })
     and every at, link in @links {
-      index.get(if is_by_start { link.from } else { link.to }) is some(groups)
+      index.get(link.near_end(direction)) is some(groups)
         and ((any other in groups.group(link.role) { other == at })
-          or (is_by_start and @is_finished and @is_blind_door(link.to)))
+          or (direction is :forward and @is_finished and @is_blind_door(link.to)))
     }
 }
 
@@ -171,20 +191,20 @@ pub spec fn Network.is_blind_door(self, stop: Int) -> Bool {
 }
 
 // Each position is that of a link at the stop, and is in its role's group.
-pub spec fn LinkGroups.are_at(self, stop: Int, links: [Link], is_by_start: Bool) -> Bool {
+pub spec fn LinkGroups.are_at(self, stop: Int, links: [Link], direction: Direction) -> Bool {
   (every at in @matched {
     at < links.size
-      and links[at].near_end(is_by_start) == stop
+      and links[at].near_end(direction) == stop
       and links[at].role is :level | :summary(_)
   })
     and (every at in @entering {
-      at < links.size and links[at].near_end(is_by_start) == stop and links[at].role is :enter
+      at < links.size and links[at].near_end(direction) == stop and links[at].role is :enter
     })
     and (every at in @leaving {
-      at < links.size and links[at].near_end(is_by_start) == stop and links[at].role is :leave
+      at < links.size and links[at].near_end(direction) == stop and links[at].role is :leave
     })
     and every at in @jumping {
-      at < links.size and links[at].near_end(is_by_start) == stop and links[at].role is :jump
+      at < links.size and links[at].near_end(direction) == stop and links[at].role is :jump
     }
 }
 

@@ -25,10 +25,6 @@ spec fn Query.can_take(self, network: Network, links: [Link], start: Int, stop: 
   }) and turns(links).is_in_order
 }
 
-spec fn Query.near_end(self, link: Link) -> Size {
-  if @direction is :forward { link.from } else { link.to }
-}
-
 // The first and the last turn that the search takes.
 
 spec fn Query.near_turn(self, links: [Link]) -> Role? {
@@ -37,14 +33,6 @@ spec fn Query.near_turn(self, links: [Link]) -> Role? {
 
 spec fn Query.far_turn(self, links: [Link]) -> Role? {
   if @direction is :forward { turns(links).last } else { turns(links).first }
-}
-
-spec fn Query.climbs(self, turn: Role?) -> Bool {
-  if @direction is :forward { turn is some(:leave) } else { turn is some(:enter) }
-}
-
-spec fn Query.descends(self, turn: Role?) -> Bool {
-  if @direction is :forward { turn is some(:enter) } else { turn is some(:leave) }
 }
 
 // The place is a door that nothing leaves. Or the search would need a jump to get from there to an
@@ -92,8 +80,8 @@ spec fn Query.is_sound_visit(
 }
 
 spec fn Query.is_step(self, from: Place, link: Link, to: Place) -> Bool {
-  from.stop == @near_end(link)
-    and to.stop == @far_end(link)
+  from.stop == link.near_end(@direction)
+    and to.stop == link.far_end(@direction)
     and @context_after(from.context, link.role) == to.context
 }
 
@@ -174,8 +162,8 @@ spec fn Query.leads_on(
 ) -> Bool {
   route = if @direction is :forward { links.reversed() } else { links }
   @can_take(network, route, place.stop, node)
-    and (phase_of(place.context) == climbing or not @climbs(@near_turn(route)))
-    and (@may_end_descending() or not @descends(@far_turn(route)))
+    and (phase_of(place.context) == climbing or not climbs(@near_turn(route), @direction))
+    and (@may_end_descending() or not descends(@far_turn(route), @direction))
     and (@far_turn(route) is not none or not @needs_jump(place.context))
     and match @jumps {
       :followed => true
@@ -237,7 +225,7 @@ pub spec fn Found.is_complete(self, network: Network) -> Bool {
   })
     and every at, visit in @visits {
       is_outdone(@visits, at) or every link in network.links {
-        @query.near_end(link) != visit.place.stop or @has_followed(network, visit, link)
+        link.near_end(@query.direction) != visit.place.stop or @has_followed(network, visit, link)
       }
     }
 }
@@ -257,7 +245,7 @@ spec fn Found.has_reached(self, place: Place, max_length: Int) -> Bool {
 
 spec fn Found.has_followed(self, network: Network, visit: Visit, link: Link) -> Bool {
   context = @query.context_after(visit.place.context, link.role) else return true
-  place = Place { context, stop: @query.far_end(link) }
+  place = Place { context, stop: link.far_end(@query.direction) }
   @query.is_dead_end(network, place) or @has_reached(place, visit.length + link.length)
 }
 
@@ -276,7 +264,7 @@ spec fn Query.has_dealt_with(self, network: Network, search: Search, count: Int)
 
 spec fn Query.is_extended(self, network: Network, search: Search, visit: Visit) -> Bool {
   every link in network.links {
-    @near_end(link) != visit.place.stop or @has_followed(network, search, visit, link)
+    link.near_end(@direction) != visit.place.stop or @has_followed(network, search, visit, link)
   }
 }
 
@@ -288,7 +276,7 @@ spec fn Query.has_followed(
   link: Link,
 ) -> Bool {
   context = @context_after(visit.place.context, link.role) else return true
-  place = Place { context, stop: @far_end(link) }
+  place = Place { context, stop: link.far_end(@direction) }
   @is_dead_end(network, place) or search.has_seen(place, visit.length + link.length)
 }
 
@@ -359,7 +347,7 @@ spec fn Query.context_at_end(self, links: [Link]) -> Size {
 
   turn = @far_turn(links)
   if turn is none { return @first_context() }
-  phase = if @descends(turn) { descending } else { climbing }
+  phase = if descends(turn, @direction) { descending } else { climbing }
   context_of(phase, if @counts_jumps { turns(links).jump_count } else { 0 })
 }
 
@@ -393,7 +381,7 @@ proof fn Found.visits_end(self, network: Network, links: [Link], start: Size, st
   require @is_complete(network), is_nearest_first(@visits)
   require network.is_finished, @query.starts.has(start)
   require @query.can_take(network, links, start, stop), not @query.is_dead_end(network, end)
-  require @query.may_begin_climbing() or not @query.climbs(@query.near_turn(links))
+  require @query.may_begin_climbing() or not climbs(@query.near_turn(links), @query.direction)
   decreases links.size
 
   claim @has_reached(end, route_length(links))
@@ -407,7 +395,7 @@ proof fn Found.visits_end(self, network: Network, links: [Link], start: Size, st
       prove turns([link]) == turn_of(link)
     }
 
-    before = Place { context: @query.context_at_end(rest), stop: @query.near_end(link) }
+    before = Place { context: @query.context_at_end(rest), stop: link.near_end(@query.direction) }
     @query.dead_ends_lead_nowhere(network, before, link, end)
     @visits_end(network, rest, start, before.stop)
     if @visits.find_where(
