@@ -147,7 +147,7 @@ fn main() {
 Do the same where the calling routine is called, so that it has one entry, with plain edges from there to its values. The same values then reach one another, and witnesses pass through the bundles' nodes. Don't bundle values that are independent, since that would report flow between them, and they're cheap as they are: if each result depends only on its own argument, 500 calls of 200 values take 0.2 seconds. If they fall into groups, give each group a bundle, and W is then the number of bundles that depend on one another.
 
 ## What's proved
-A *path* here is a list of the edges that you added, joined end to end, that obeys the rule. `is_path` in paths.stet is the exact definition. If a query leaves jumps out, its paths are those of the graph with the same nodes and all of the other edges. If it has a jump limit, its paths are those with no more jumps than that (`is_path_within`).
+A *path* here is a list of the edges that you added, joined end to end, that obeys the rule. It has no jumps if the query leaves them out, and no more than its limit if it has one. `is_allowed_path` in paths.stet is the exact definition.
 
 - `reaches` is true exactly when there's a path, of any length or depth, and `path` returns a witness exactly then.
 - A forward slice has exactly the nodes that a path leads to from one of the given nodes, and a backward slice exactly those that a path leads from. Each of those nodes has a witness, and no other node has.

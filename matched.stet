@@ -11,9 +11,7 @@ must terminate
 
 import ./names { Names }
 import ./network { Direction, Link, Network }
-import ./paths {
-  NumberedEdge, Path, is_connected, is_path, is_path_within, jump_count, usable_edges,
-}
+import ./paths { NumberedEdge, Path, is_allowed_path, is_connected, jump_count }
 import ./proofs/routes { path_has_route, route_edges, route_for, route_is_measured, route_is_path }
 import ./query { Found, Query }
 import ./search { Length, capped, too_long }
@@ -128,9 +126,7 @@ pub fn Summaries.reaches(
 ) -> Bool fails UnknownNode {
   claim succeeds == @has_nodes([from, to])
   claim if fails UnknownNode { position } { @is_first_unknown([from, to], position) }
-  claim if succeeds {
-    result == is_connected(@edges_for(jumps), from, to, rule, jumps)
-  }
+  claim if succeeds { result == is_connected(@edge_list(), from, to, rule, jumps) }
 
   @path(from, to, rule, jumps) is not none
 }
@@ -146,12 +142,12 @@ pub fn Summaries.path(
   claim succeeds == @has_nodes([from, to])
   claim if fails UnknownNode { position } { @is_first_unknown([from, to], position) }
   claim if succeeds {
-    (result is not none) == is_connected(@edges_for(jumps), from, to, rule, jumps)
+    (result is not none) == is_connected(@edge_list(), from, to, rule, jumps)
   }
 
   claim if succeeds and result is some(witness) {
-    is_path_within(@edges_for(jumps), witness.edge_list(), from, to, rule, jumps)
-      and witness.is_unbeaten_within(@edges_for(jumps), from, to, rule, jumps)
+    is_allowed_path(@edge_list(), witness.edge_list(), from, to, rule, jumps)
+      and witness.is_shortest(@edge_list(), from, to, rule, jumps)
   }
 
   start = @tables.number(from, 0)
@@ -172,8 +168,7 @@ pub fn Summaries.forward_slice(
   claim if fails UnknownNode { position } { @is_first_unknown(from, position) }
   claim if succeeds {
     every node: Node {
-      result.has(node)
-        == any start in from { is_connected(@edges_for(jumps), start, node, rule, jumps) }
+      result.has(node) == any start in from { is_connected(@edge_list(), start, node, rule, jumps) }
     }
   }
 
@@ -181,7 +176,7 @@ pub fn Summaries.forward_slice(
     every node: Node {
       if result.witness(node) is some(witness) {
         any start in from {
-          is_path_within(@edges_for(jumps), witness.edge_list(), start, node, rule, jumps)
+          is_allowed_path(@edge_list(), witness.edge_list(), start, node, rule, jumps)
         }
       }
     }
@@ -190,9 +185,7 @@ pub fn Summaries.forward_slice(
   claim if succeeds {
     every node: Node {
       if result.witness(node) is some(witness) {
-        every start in from {
-          witness.is_unbeaten_within(@edges_for(jumps), start, node, rule, jumps)
-        }
+        every start in from { witness.is_shortest(@edge_list(), start, node, rule, jumps) }
       }
     }
   }
@@ -211,7 +204,7 @@ pub fn Summaries.backward_slice(
   claim if fails UnknownNode { position } { @is_first_unknown(to, position) }
   claim if succeeds {
     every node: Node {
-      result.has(node) == any end in to { is_connected(@edges_for(jumps), node, end, rule, jumps) }
+      result.has(node) == any end in to { is_connected(@edge_list(), node, end, rule, jumps) }
     }
   }
 
@@ -219,7 +212,7 @@ pub fn Summaries.backward_slice(
     every node: Node {
       if result.witness(node) is some(witness) {
         any end in to {
-          is_path_within(@edges_for(jumps), witness.edge_list(), node, end, rule, jumps)
+          is_allowed_path(@edge_list(), witness.edge_list(), node, end, rule, jumps)
         }
       }
     }
@@ -228,9 +221,7 @@ pub fn Summaries.backward_slice(
   claim if succeeds {
     every node: Node {
       if result.witness(node) is some(witness) {
-        every end in to {
-          witness.is_unbeaten_within(@edges_for(jumps), node, end, rule, jumps)
-        }
+        every end in to { witness.is_shortest(@edge_list(), node, end, rule, jumps) }
       }
     }
   }
@@ -332,9 +323,22 @@ pub spec fn Graph.has_added(self, before: Graph<Node, Tag>, edge: Edge<Node, Tag
 
 pub spec fn Summaries.edge_list(self) -> [Edge<Node, Tag>] { @tables.edge_list() }
 
-// All of the edges, or all but the jumps.
+// All of the edges, or all but the jumps. This is for importers' claims, which can pass it to
+// `Witness.is_unbeaten` and `is_unbeaten_within`.
 pub spec fn Summaries.edges_for(self, jumps: Jumps) -> [Edge<Node, Tag>] {
-  usable_edges(@edge_list(), jumps)
+  // Without this, an importer's claim that a slice's witness is unbeaten among these is refused.
+  claim every path: Path<Node, Tag> {
+    if every edge in path.edges { result.has(edge) } {
+      (every edge in path.edges { @edge_list().has(edge) })
+        and (jumps is not :left_out or jump_count(path.edges) == 0)
+    }
+  }
+
+  if jumps is :left_out {
+    @edge_list().filter(edge => edge.kind is not :jump)
+  } else {
+    @edge_list()
+  }
 }
 
 pub spec fn Summaries.node_set(self) -> Set<Node> { @tables.names.nodes }

@@ -102,20 +102,21 @@ pub spec fn has_jump<Node: Equal, Tag: Equal>(path: [Edge<Node, Tag>]) -> Bool {
   any edge in path { edge.kind is :jump }
 }
 
-// The graph that a query's answers are right for.
-pub spec fn usable_edges<Node: Equal, Tag: Equal>(
-  graph: [Edge<Node, Tag>],
-  jumps: Jumps,
-) -> [Edge<Node, Tag>] {
-  if jumps is :left_out { graph.filter(edge => edge.kind is not :jump) } else { graph }
-}
-
 pub spec fn jump_count<Node: Equal, Tag: Equal>(path: [Edge<Node, Tag>]) -> Int {
   path.count(edge => edge.kind is :jump)
 }
 
-// It's a path, and has no more jumps than the limit, if there is one.
-pub spec fn is_path_within<Node: Equal, Tag: Equal>(
+// Whether a query's choice of jumps lets a path take this many.
+pub spec fn allows_jumps(jumps: Jumps, count: Int) -> Bool {
+  match jumps {
+    :followed => true
+    :left_out => count == 0
+    :at_most(limit) => count <= limit
+  }
+}
+
+// The paths that a query allows. Every query's claims are about these.
+pub spec fn is_allowed_path<Node: Equal, Tag: Equal>(
   graph: [Edge<Node, Tag>],
   path: [Edge<Node, Tag>],
   from: Node,
@@ -123,7 +124,7 @@ pub spec fn is_path_within<Node: Equal, Tag: Equal>(
   rule: Rule,
   jumps: Jumps,
 ) -> Bool {
-  is_path(graph, path, from, to, rule) and if jumps is :at_most(limit) { jump_count(path) <= limit }
+  is_path(graph, path, from, to, rule) and allows_jumps(jumps, jump_count(path))
 }
 
 // Unlike a List, this can be any length.
@@ -136,5 +137,5 @@ pub spec fn is_connected<Node: Equal, Tag: Equal>(
   rule: Rule,
   jumps: Jumps,
 ) -> Bool {
-  any path: Path<Node, Tag> { is_path_within(graph, path.edges, from, to, rule, jumps) }
+  any path: Path<Node, Tag> { is_allowed_path(graph, path.edges, from, to, rule, jumps) }
 }

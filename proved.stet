@@ -7,7 +7,7 @@ must not panic
 
 import ./matched { Graph, JumpLimit, Summaries, Witness }
 import ./paths {
-  NumberedEdge, NumberedPosition, Path, Rule, after_path, has_jump, is_path, is_path_within,
+  NumberedEdge, NumberedPosition, Path, Rule, after_path, has_jump, is_allowed_path, is_path,
   jumps_are_remembered, walks_inside, walks_join,
 }
 
@@ -331,8 +331,6 @@ pub proof fn zero_is_left_out_in_paths(
     summaries.path(from, to, rule, :at_most(0)),
     summaries.path(from, to, rule, :left_out),
   )
-
-  zero_allows_the_same_paths(summaries, rule)
 }
 
 pub proof fn zero_is_left_out_forward(
@@ -347,7 +345,6 @@ pub proof fn zero_is_left_out_forward(
     summaries.forward_slice(nodes, rule, :left_out).witness(node),
   )
 
-  zero_allows_the_same_paths(summaries, rule)
   zero = summaries.forward_slice(nodes, rule, :at_most(0))
   left_out = summaries.forward_slice(nodes, rule, :left_out)
   if zero.witness(node) is some(one) and left_out.witness(node) is some(other) {
@@ -368,7 +365,6 @@ pub proof fn zero_is_left_out_backward(
     summaries.backward_slice(nodes, rule, :left_out).witness(node),
   )
 
-  zero_allows_the_same_paths(summaries, rule)
   zero = summaries.backward_slice(nodes, rule, :at_most(0))
   left_out = summaries.backward_slice(nodes, rule, :left_out)
   if zero.witness(node) is some(one) and left_out.witness(node) is some(other) {
@@ -377,15 +373,16 @@ pub proof fn zero_is_left_out_backward(
   }
 }
 
-proof fn zero_allows_the_same_paths(summaries: Summaries<Int, Int>, rule: Rule) {
-  claim every path: Path<Int, Int> {
-    every from: Int {
-      every to: Int {
-        is_path_within(summaries.edges_for(:at_most(0)), path.edges, from, to, rule, :at_most(0))
-          == is_path_within(summaries.edges_for(:left_out), path.edges, from, to, rule, :left_out)
-      }
-    }
-  }
+// Leaving jumps out allows just the paths of the graph that has all of the other edges.
+pub proof fn left_out_is_never_added(
+  summaries: Summaries<Int, Int>,
+  path: Path<Int, Int>,
+  from: Int,
+  to: Int,
+  rule: Rule,
+) {
+  claim is_allowed_path(summaries.edge_list(), path.edges, from, to, rule, :left_out)
+    == is_path(summaries.edges_for(:left_out), path.edges, from, to, rule)
 }
 
 // A leak that's been reported never goes away when the limit is raised or dropped.

@@ -3,7 +3,7 @@
 part run, proofs/query
 
 import ./network { Approaches, Direction, Link, LinkGroups, Network, Role, climbs, descends }
-import ./paths { JumpLimit, Jumps, Rule }
+import ./paths { JumpLimit, Jumps, Rule, allows_jumps }
 import ./proofs/routes { Turns, is_chain, route_length, turn_of, turns, turns_join }
 import ./search { Length, Place, Search, Step, Visit, capped, has_place, is_nearest_first, radius }
 

@@ -89,19 +89,8 @@ pub spec fn Witness.is_no_longer_than(self, path: [Edge<Node, Tag>]) -> Bool {
   @edge_list().size <= path.size or path.size >= Int.max_value()
 }
 
-// No path between the two nodes is shorter than the witness.
-pub spec fn Witness.is_unbeaten(
-  self,
-  graph: [Edge<Node, Tag>],
-  from: Node,
-  to: Node,
-  rule: Rule,
-) -> Bool {
-  @is_unbeaten_within(graph, from, to, rule, :followed)
-}
-
-// The same, among the paths that keep to the jump limit.
-pub spec fn Witness.is_unbeaten_within(
+// No path between the two nodes that the query allows is shorter than the witness.
+pub spec fn Witness.is_shortest(
   self,
   graph: [Edge<Node, Tag>],
   from: Node,
@@ -110,10 +99,40 @@ pub spec fn Witness.is_unbeaten_within(
   jumps: Jumps,
 ) -> Bool {
   every path: Path<Node, Tag> {
-    if is_path_within(graph, path.edges, from, to, rule, jumps) { @is_no_longer_than(path.edges) }
+    if is_allowed_path(graph, path.edges, from, to, rule, jumps) { @is_no_longer_than(path.edges) }
   }
 }
 
 pub spec fn Edges.remaining(self) -> [Edge<Node, Tag>] {
   @tables.names.all_named(@unfolding.remaining(@tables.network))
+}
+
+// The package doesn't use the last two definitions. They're here for importers' claims, so they
+// have to keep their meanings. To leave jumps out, give them a graph from `Summaries.edges_for`.
+
+// No path between the two nodes is shorter than the witness.
+pub spec fn Witness.is_unbeaten(
+  self,
+  graph: [Edge<Node, Tag>],
+  from: Node,
+  to: Node,
+  rule: Rule,
+) -> Bool {
+  @is_shortest(graph, from, to, rule, :followed)
+}
+
+// The same, among the paths that keep to the jump limit, if there is one.
+pub spec fn Witness.is_unbeaten_within(
+  self,
+  graph: [Edge<Node, Tag>],
+  from: Node,
+  to: Node,
+  rule: Rule,
+  jumps: Jumps,
+) -> Bool {
+  if jumps is :at_most(_) {
+    @is_shortest(graph, from, to, rule, jumps)
+  } else {
+    @is_unbeaten(graph, from, to, rule)
+  }
 }

@@ -30,11 +30,10 @@ spec fn Tables.explains(self, query: Query, path: [Edge<Node, Tag>], node: Node)
 }
 
 spec fn Tables.joins(self, query: Query, path: [Edge<Node, Tag>], start: Node, node: Node) -> Bool {
-  graph = usable_edges(@edge_list(), query.jumps)
   if query.direction is :forward {
-    is_path_within(graph, path, start, node, query.rule, query.jumps)
+    is_allowed_path(@edge_list(), path, start, node, query.rule, query.jumps)
   } else {
-    is_path_within(graph, path, node, start, query.rule, query.jumps)
+    is_allowed_path(@edge_list(), path, node, start, query.rule, query.jumps)
   }
 }
 
@@ -54,12 +53,6 @@ spec fn Tables.distance(self, found: Found, node: Node) -> Length? {
   found.distance(try @names.nodes.position(node))
 }
 
-proof fn Tables.usable_paths(self, path: [Edge<Node, Tag>], from: Node, to: Node, query: Query) {
-  claim is_path(usable_edges(@edge_list(), query.jumps), path, from, to, query.rule)
-    == (is_path(@edge_list(), path, from, to, query.rule)
-      and (query.jumps is not :left_out or jump_count(path) == 0))
-}
-
 proof fn Tables.route_explains(self, query: Query, links: [Link], start: Size, node: Size) {
   require start < @names.nodes.size, node < @names.nodes.size, query.starts.has(start)
   require query.connects(@network, links, start, node)
@@ -74,7 +67,6 @@ proof fn Tables.route_explains(self, query: Query, links: [Link], start: Size, n
 
   // Without these steps, the proof takes a long search.
   path = @names.all_named(route_edges(@network, links))
-  @usable_paths(path, @names.nodes.key_at(from), @names.nodes.key_at(to), query)
   prove @joins(query, path, @names.nodes.key_at(start), @names.nodes.key_at(node))
 }
 
@@ -93,24 +85,18 @@ proof fn Tables.path_is_found(
     not @asks_about(found.query, node)
   }
 
-  is_forward = found.query.direction is :forward
+  direction = found.query.direction
   rule = found.query.rule
   named_start = @names.nodes.key_at(start)
-  @usable_paths(
-    path,
-    if is_forward { named_start } else { node },
-    if is_forward { node } else { named_start },
-    found.query,
-  )
   @names.paths_stay_inside(
     @network.edges,
     path,
-    if is_forward { named_start } else { node },
+    if direction is :forward { named_start } else { node },
     rule is :partial,
   )
   if @names.nodes.position(node) is some(number) {
-    from = if is_forward { start } else { number }
-    to = if is_forward { number } else { start }
+    from = if direction is :forward { start } else { number }
+    to = if direction is :forward { number } else { start }
     numbered = @names.all_numbered(@network.edges, path)
     @names.paths_alike(@network.edges, numbered, from, to, rule)
     path_has_route(@network, numbered, from, to, rule)

@@ -5,15 +5,9 @@ part of query
 
 // The links are a route from the start to the stop, or the other way if the query goes backward.
 pub spec fn Query.connects(self, network: Network, links: [Link], start: Int, stop: Int) -> Bool {
-  @can_take(network, links, start, stop) and turns(links).obeys(@rule) and @allows_jumps(links)
-}
-
-spec fn Query.allows_jumps(self, links: [Link]) -> Bool {
-  match @jumps {
-    :followed => true
-    :left_out => turns(links).jump_count == 0
-    :at_most(limit) => turns(links).jump_count <= limit
-  }
+  @can_take(network, links, start, stop)
+    and turns(links).obeys(@rule)
+    and allows_jumps(@jumps, turns(links).jump_count)
 }
 
 // Like `connects`, but with any number of jumps, and the rule may not allow the first or last turn.
@@ -165,11 +159,10 @@ spec fn Query.leads_on(
     and (phase_of(place.context) == climbing or not climbs(@near_turn(route), @direction))
     and (@may_end_descending() or not descends(@far_turn(route), @direction))
     and (@far_turn(route) is not none or not @needs_jump(place.context))
-    and match @jumps {
-      :followed => true
-      :left_out => turns(route).jump_count == 0
-      :at_most(limit) => jumps + turns(route).jump_count <= limit
-    }
+    and allows_jumps(
+      @jumps,
+      turns(route).jump_count + if @jumps is :at_most(_) { jumps } else { 0 },
+    )
 }
 
 proof fn Query.step_back(
@@ -343,7 +336,7 @@ proof fn Found.search_is_complete(self, network: Network, search: Search) {
 }
 
 spec fn Query.context_at_end(self, links: [Link]) -> Size {
-  require @allows_jumps(links)
+  require allows_jumps(@jumps, turns(links).jump_count)
 
   turn = @far_turn(links)
   if turn is none { return @first_context() }
@@ -374,7 +367,7 @@ proof fn Found.visit_goes_on(self, network: Network, at: Int, from: Place, link:
 }
 
 proof fn Found.visits_end(self, network: Network, links: [Link], start: Size, stop: Size) {
-  require @query.allows_jumps(links)
+  require allows_jumps(@query.jumps, turns(links).jump_count)
 
   spec end = Place { context: @query.context_at_end(links), stop }
 
