@@ -1,6 +1,6 @@
 // Searches a network from some of its nodes.
 
-part run, proofs/query
+part run, limits, proofs/query, proofs/limits
 
 import ./network { Approaches, Direction, Link, LinkGroups, Network, Role, climbs, descends }
 import ./paths { JumpLimit, Jumps, Rule, allows_jumps }
@@ -14,12 +14,7 @@ pub data Query {
   jumps: Jumps,
   // If there's a goal, no other node is an answer, and the search stops as soon as it gets there.
   goal: Size? = none,
-  // Whether the search tells places apart by the jumps that it took to get there. `run` decides.
-  counts_jumps: Bool = false,
-} where not counts_jumps or (jumps is :at_most(limit) and limit <= max_list_size)
-
-// A search only counts toward a limit that one of its paths has met, so a context can't overflow.
-const max_list_size = 1 << 48
+}
 
 pub fn Query.asks_about(self, node: Size) -> Bool { @goal is none or @goal == node }
 
@@ -54,11 +49,6 @@ fn phase_of(context: Size) -> Size { context % phase_count }
 
 fn jumps_of(context: Size) -> Size { context / phase_count }
 
-// The limit that a search has to watch for, since it doesn't count toward it.
-fn Query.watched_limit(self) -> JumpLimit? {
-  if @jumps is :at_most(limit) and not @counts_jumps { limit } else { none }
-}
-
 fn Query.may_jump(self, context: Size) -> Bool {
   match @jumps {
     :followed => true
@@ -91,7 +81,11 @@ fn Query.context_after(self, context: Size, role: Role) -> Size? {
   if role is :level | :summary(_) { return context }
   if role is :jump {
     if not @may_jump(context) { return none }
-    return if @counts_jumps { context_of(climbing, jumps_of(context) + 1) } else { climbing }
+    return if @jumps is :at_most(_) {
+      context_of(climbing, jumps_of(context) + 1)
+    } else {
+      climbing
+    }
   }
 
   descends = (role is :enter) == (@direction is :forward)
@@ -109,8 +103,9 @@ pub type Found {
   pub readonly query: Query,
   visits: List<Visit>,
   pub readonly arrivals: Map<Size, Size>,
-  jump_counts: ProofOnly<List<Size>>,
   network: ProofOnly<Network>,
+  // The jumps on the way to each visit, if the search only watched the query's limit.
+  watched_jumps: ProofOnly<List<Size>?> = proof_only(none),
 }
   claim @is_sound(@network)
 
@@ -142,25 +137,6 @@ fn Query.note_arrival(
   true
 }
 
-// For each phase and stop, the fewest jumps of any visit so far.
-type FewestJumps = Map<(Size, Size), Size>
-
-// Records the latest visit's jumps, and says whether it's worth going on from there. It isn't if an
-// earlier visit had no more jumps, since that one is as near and can go wherever this one can.
-// Otherwise a search would go round a circle of jumps until it had used up its limit.
-fn note_jumps(edit fewest_jumps: FewestJumps, visits: [Visit]) -> Bool {
-  proved require visits.size > 0
-  claim if lists_jumps(old fewest_jumps, visits[..visits.size - 1]) {
-    lists_jumps(fewest_jumps, visits) and (result or is_outdone(visits, visits.size - 1))
-  }
-
-  place = visits[visits.size - 1].place
-  key = (phase_of(place.context), place.stop)
-  if fewest_jumps.get(key) is some(fewest) and fewest <= jumps_of(place.context) { return false }
-  fewest_jumps[key] = jumps_of(place.context)
-  true
-}
-
 // The links at a stop that are worth following into a context. Where the search will need a jump,
 // it only takes those that lead to one.
 inline fn Query.links_into(self, network: Network, stop: Size, context: Size) -> read LinkGroups? {
@@ -170,31 +146,12 @@ inline fn Query.links_into(self, network: Network, stop: Size, context: Size) ->
   if @needs_jump(context) { @approaches(network).get(stop) } else { @links_at(network, stop) }
 }
 
-// Counts the links that `extend` would offer from a place, leaving out those that a path with
-// `spare_jumps` could use. If that's negative, it counts them all.
-fn Query.count_links(self, network: Network, place: Place, spare_jumps: Int) -> Size {
-  proved require place.stop < network.outgoing.size
-  claim result <= 4 * max_list_size
-
-  var count = 0
-  for at, role in [Role.level, :enter, :leave, :jump] {
-    invariant 0 <= count <= at * max_list_size
-
-    context = @context_after(place.context, role) else continue
-    needed_jumps = if role is :jump or @needs_jump(context) { 1 } else { 0 }
-    if needed_jumps <= spare_jumps { continue }
-    groups = @links_into(network, place.stop, context) else continue
-    count += groups.group(role).size
-  }
-
-  count
-}
-
 // Offers each link that the query may follow from the latest visit.
 fn Query.extend(self, network: Network, edit search: Search, visit: Size) {
   proved require network.is_finished
   proved require visit == search.visits.size - 1
     and search.visits[visit].place.stop < network.outgoing.size
+    and has_counted_at_most(search.visits[visit].place, visit)
   claim @grows_soundly(network, old search, search)
   claim @is_extended(network, search, search.visits[visit])
 
@@ -210,6 +167,7 @@ inline fn Query.follow_group(self, network: Network, edit search: Search, visit:
   proved require network.is_finished
   proved require visit == search.visits.size - 1
     and search.visits[visit].place.stop < network.outgoing.size
+    and has_counted_at_most(search.visits[visit].place, visit)
   claim @grows_soundly(network, old search, search)
   claim every at in @links_at(network, search.visits[visit].place.stop).group(role) {
     @has_followed(network, search, search.visits[visit], network.links[at])
@@ -261,20 +219,21 @@ pub fn Found.route(self, network: Network, node: Size) -> Route? {
   length = @visits[at].length
   while @visits[at].last is some(step) {
     // The links so far are the rest of a route that obeys the rule.
-    invariant at < @visits.size
-      and @query.leads_on(network, links, @visits[at].place, @jumps_at(at), node)
+    invariant at < @visits.size and @searched().leads_on(network, links, @visits[at].place, node)
+    invariant if @watched_jumps is some(counts) {
+      allows_jumps(@query.jumps, counts[at] + turns(@query.in_order(links)).jump_count)
+    }
+
     invariant length == capped(@visits[at].length + route_length(links))
     invariant links.size + at < @visits.size
     decreases at
 
-    proof @query.step_back(
+    proof @searched().step_back(
       network,
       links,
       @visits[step.visit].place,
-      @jumps_at(step.visit),
       network.links[step.link],
       @visits[at].place,
-      @jumps_at(at),
       node,
     )
     links.push(network.links[step.link])

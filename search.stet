@@ -169,7 +169,8 @@ pub spec fn Search.has_grown(self, before: Search) -> Bool {
 }
 
 // This is why a search ends: it runs out of places.
-pub proof fn Search.visits_are_bounded(self, context_count: Size, stop_count: Size) {
+pub proof fn Search.visits_are_bounded(self, context_count: Int, stop_count: Size) {
+  require context_count >= 0
   require every visit in @visits {
     visit.place.context < context_count and visit.place.stop < stop_count
   }

@@ -38,20 +38,41 @@ spec fn Query.is_dead_end(self, network: Network, place: Place) -> Bool {
 }
 
 // Every context that the search uses is less than this.
-spec fn Query.context_count(self) -> Size {
-  if @jumps is :at_most(limit) and @counts_jumps { (limit + 1) * phase_count } else { phase_count }
+spec fn Query.context_count(self) -> Int {
+  if @jumps is :at_most(limit) { (limit + 1) * phase_count } else { phase_count }
+}
+
+// Each jump takes a visit, so a context can't overflow, however high the limit is.
+spec fn has_counted_at_most(place: Place, jumps: Int) -> Bool {
+  place.context < (jumps + 1) * phase_count
+}
+
+pub spec fn Query.can_search(self, network: Network) -> Bool {
+  network.is_finished and every start in @starts { start < network.node_count }
 }
 
 pub spec fn Found.is_about(self, network: Network) -> Bool { identical(@network, network) }
+
+pub spec fn Found.answers(self, query: Query, network: Network) -> Bool {
+  @query == query and @is_about(network) and @is_complete(network)
+}
+
+// The query that the search ran, which has no limit if it only watched one.
+spec fn Found.searched(self) -> Query {
+  Query { ..@query, jumps: if @watched_jumps is none { @query.jumps } else { :followed } }
+}
 
 // Each visit is to a start, or follows an allowed link from an earlier visit.
 spec fn Found.is_sound(self, network: Network) -> Bool {
   (every start in @query.starts { start < network.node_count })
     and is_nearest_first(@visits)
-    and @query.lists_jump_counts(network, @jump_counts, @visits)
-    and @query.keeps_watched_limit(@jump_counts, @arrivals)
+    and (if @watched_jumps is some(counts) {
+      lists_jump_counts(network, counts, @visits)
+        and @query.jumps is :at_most(limit)
+        and are_within(limit, counts, @arrivals)
+    })
     and @query.lists_arrivals(network, @arrivals, @visits)
-    and every at, visit in @visits { @query.is_sound_visit(network, visit, @visits, at) }
+    and every at, visit in @visits { @searched().is_sound_visit(network, visit, @visits, at) }
 }
 
 spec fn Query.is_sound_visit(
@@ -63,6 +84,7 @@ spec fn Query.is_sound_visit(
 ) -> Bool {
   Visit { place, length, last } = visit
   if place.context >= @context_count() or place.stop >= network.outgoing.size { return false }
+  if not has_counted_at_most(place, count) { return false }
 
   step =
     last else return @starts.has(place.stop) and place.context == @first_context() and length == 0
@@ -110,59 +132,25 @@ spec fn Query.lists_arrivals(
     }
 }
 
-// If the query watches a limit, each count is the number of jumps on the way to its visit.
-spec fn Query.lists_jump_counts(self, network: Network, counts: [Size], visits: [Visit]) -> Bool {
-  if @watched_limit() is none { return true }
-  counts.size == visits.size and every at, visit in visits {
-    counts[at] <= at
-      and if visit.last is some(step) {
-        step.visit < at
-          and step.link < network.links.size
-          and counts[at] == counts[step.visit] + turn_of(network.links[step.link]).jump_count
-      }
-  }
-}
-
-spec fn Query.keeps_watched_limit(self, counts: [Size], arrivals: Map<Size, Size>) -> Bool {
-  limit = @watched_limit() else return true
-  every _, at in arrivals { at < counts.size and counts[at] <= limit }
-}
-
-// The number of jumps on the way to a visit, if the query has a limit.
-spec fn Found.jumps_at(self, at: Int) -> Int {
-  require 0 <= at < @visits.size
-
-  if @query.counts_jumps {
-    jumps_of(@visits[at].place.context)
-  } else {
-    @jump_counts.get(at) else 0
-  }
-}
-
 // The length of the way by which the search first got to a node, if it did.
 pub spec fn Found.distance(self, node: Size) -> Length? {
   (try @visits.get(try @arrivals.get(node))).length
 }
 
-// A search that had taken `jumps` could have gone from the place to the node by these links, which
-// are listed from the node's end.
-spec fn Query.leads_on(
-  self,
-  network: Network,
-  links: [Link],
-  place: Place,
-  jumps: Int,
-  node: Size,
-) -> Bool {
-  route = if @direction is :forward { links.reversed() } else { links }
+// Takes links that are listed from the search's far end, and puts them in the edges' own order.
+spec fn Query.in_order(self, links: [Link]) -> [Link] {
+  if @direction is :forward { links.reversed() } else { links }
+}
+
+// The search could have gone from the place to the node by these links, which are listed from the
+// node's end.
+spec fn Query.leads_on(self, network: Network, links: [Link], place: Place, node: Size) -> Bool {
+  route = @in_order(links)
   @can_take(network, route, place.stop, node)
     and (phase_of(place.context) == climbing or not climbs(@near_turn(route), @direction))
     and (@may_end_descending() or not descends(@far_turn(route), @direction))
     and (@far_turn(route) is not none or not @needs_jump(place.context))
-    and allows_jumps(
-      @jumps,
-      turns(route).jump_count + if @jumps is :at_most(_) { jumps } else { 0 },
-    )
+    and allows_jumps(@jumps, jumps_of(place.context) + turns(route).jump_count)
 }
 
 proof fn Query.step_back(
@@ -170,17 +158,14 @@ proof fn Query.step_back(
   network: Network,
   links: [Link],
   from: Place,
-  jumps_before: Int,
   link: Link,
   to: Place,
-  jumps_after: Int,
   node: Size,
 ) {
-  require @jumps is not :at_most(_) or jumps_after == jumps_before + turn_of(link).jump_count
-  require @leads_on(network, links, to, jumps_after, node),
-    network.links.has(link),
-    @is_step(from, link, to)
-  claim @leads_on(network, links + [link], from, jumps_before, node)
+  require @leads_on(network, links, to, node), network.links.has(link), @is_step(from, link, to)
+  claim @leads_on(network, links + [link], from, node)
+  claim turns(@in_order(links + [link])).jump_count
+    == turns(@in_order(links)).jump_count + turn_of(link).jump_count
 
   if @direction is :forward {
     prove (links + [link]).reversed() == [link] + links.reversed()
@@ -198,16 +183,6 @@ spec fn is_as_good(place: Place, other: Place) -> Bool {
 spec fn is_outdone(visits: [Visit], at: Int) -> Bool {
   0 <= at < visits.size
     and any earlier in 0..at { is_as_good(visits[earlier].place, visits[at].place) }
-}
-
-// Each count is that of one of the visits.
-spec fn lists_jumps(fewest_jumps: FewestJumps, visits: [Visit]) -> Bool {
-  every key, fewest in fewest_jumps {
-    any visit in visits {
-      key == (phase_of(visit.place.context), visit.place.stop)
-        and fewest == jumps_of(visit.place.context)
-    }
-  }
 }
 
 // The search visited every start, and followed every link that it could from each visit that wasn't
@@ -237,9 +212,9 @@ spec fn Found.has_reached(self, place: Place, max_length: Int) -> Bool {
 }
 
 spec fn Found.has_followed(self, network: Network, visit: Visit, link: Link) -> Bool {
-  context = @query.context_after(visit.place.context, link.role) else return true
+  context = @searched().context_after(visit.place.context, link.role) else return true
   place = Place { context, stop: link.far_end(@query.direction) }
-  @query.is_dead_end(network, place) or @has_reached(place, visit.length + link.length)
+  @searched().is_dead_end(network, place) or @has_reached(place, visit.length + link.length)
 }
 
 spec fn Query.has_begun(self, search: Search, count: Int) -> Bool {
@@ -281,12 +256,10 @@ proof fn Query.extensions_stay(self, network: Network, before: Search, search: S
 // Only the latest visit can be left to deal with, and a finished search has run out of offers
 // unless it has met its goal.
 spec fn Run.is_at_its_stage(self) -> Bool {
-  if @stage is :over_limit { return @query.can_count() }
   visits = @search.visits
   has_met_goal = @query.has_met_goal(@arrivals)
   left = if @stage is :pending or has_met_goal { 1 } else { 0 }
   left <= visits.size
-    and @query.keeps_watched_limit(@jump_counts, @arrivals)
     and @query.has_dealt_with(@network, @search, visits.size - left)
     and if @stage is :finished {
       every offer in @search.offers {
@@ -298,19 +271,14 @@ spec fn Run.is_at_its_stage(self) -> Bool {
     }
 }
 
-spec fn Query.can_count(self) -> Bool { @jumps is :at_most(limit) and limit <= max_list_size }
-
-// The queries are the same, except that one may count jumps.
-pub spec fn Query.asks_the_same(self, other: Query) -> Bool {
-  @starts == other.starts
-    and @direction == other.direction
-    and @rule == other.rule
-    and @jumps == other.jumps
-    and @goal == other.goal
+spec fn Run.is_for(self, query: Query, network: Network) -> Bool {
+  @query == query and identical(@network, network)
 }
 
-spec fn Run.answers(self, query: Query, network: Network) -> Bool {
-  @query.asks_the_same(query) and identical(@network, network)
+spec fn Run.continues(self, before: Run) -> Bool { @is_for(before.query, before.network) }
+
+spec fn Run.has_advanced(self, before: Run) -> Bool {
+  @continues(before) and 0 <= @steps_left() < before.steps_left()
 }
 
 // This is why a run ends.
@@ -321,6 +289,7 @@ spec fn Run.steps_left(self) -> Int {
 
 // A search that stops at its goal hasn't extended that visit, but couldn't find anything nearer.
 proof fn Found.search_is_complete(self, network: Network, search: Search) {
+  require @watched_jumps is none
   require @visits == search.visits, @query.has_begun(search, @query.starts.size)
   require @query.has_dealt_with(
     network,
@@ -341,7 +310,7 @@ spec fn Query.context_at_end(self, links: [Link]) -> Size {
   turn = @far_turn(links)
   if turn is none { return @first_context() }
   phase = if descends(turn, @direction) { descending } else { climbing }
-  context_of(phase, if @counts_jumps { turns(links).jump_count } else { 0 })
+  context_of(phase, if @jumps is :at_most(_) { turns(links).jump_count } else { 0 })
 }
 
 // This is why the search may skip dead ends.
@@ -355,8 +324,8 @@ proof fn Found.visit_goes_on(self, network: Network, at: Int, from: Place, link:
   require @is_complete(network), is_nearest_first(@visits)
   require 0 <= at < @visits.size, is_as_good(@visits[at].place, from)
   require network.links.has(link),
-    @query.is_step(from, link, to),
-    not @query.is_dead_end(network, to)
+    @searched().is_step(from, link, to),
+    not @searched().is_dead_end(network, to)
   decreases at
   claim @has_reached(to, @visits[at].length + link.length)
 
@@ -369,11 +338,11 @@ proof fn Found.visit_goes_on(self, network: Network, at: Int, from: Place, link:
 proof fn Found.visits_end(self, network: Network, links: [Link], start: Size, stop: Size) {
   require allows_jumps(@query.jumps, turns(links).jump_count)
 
-  spec end = Place { context: @query.context_at_end(links), stop }
+  spec end = Place { context: @searched().context_at_end(links), stop }
 
   require @is_complete(network), is_nearest_first(@visits)
   require network.is_finished, @query.starts.has(start)
-  require @query.can_take(network, links, start, stop), not @query.is_dead_end(network, end)
+  require @query.can_take(network, links, start, stop), not @searched().is_dead_end(network, end)
   require @query.may_begin_climbing() or not climbs(@query.near_turn(links), @query.direction)
   decreases links.size
 
@@ -388,8 +357,12 @@ proof fn Found.visits_end(self, network: Network, links: [Link], start: Size, st
       prove turns([link]) == turn_of(link)
     }
 
-    before = Place { context: @query.context_at_end(rest), stop: link.near_end(@query.direction) }
-    @query.dead_ends_lead_nowhere(network, before, link, end)
+    before = Place {
+      context: @searched().context_at_end(rest),
+      stop: link.near_end(@query.direction),
+    }
+
+    @searched().dead_ends_lead_nowhere(network, before, link, end)
     @visits_end(network, rest, start, before.stop)
     if @visits.find_where(
       visit => is_as_good(visit.place, before) and visit.length <= route_length(rest)
