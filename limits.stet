@@ -53,7 +53,7 @@ type WatchingRun {
   run: Run,
   limit: JumpLimit,
   // The jumps on the way to each visit.
-  jump_counts: List<Size> = [],
+  jump_counts: List<JumpCount> = [],
   is_over_limit: Bool = false,
 }
   claim @run.query.jumps is :followed
@@ -107,7 +107,7 @@ type CountingRun { run: Run, fewest_jumps: FewestJumps = Map() }
   claim lists_jumps(@fewest_jumps, @run.search.visits)
 
 // For each phase and stop, the fewest jumps of any visit so far.
-type FewestJumps = Map<(Size, Size), Size>
+type FewestJumps = Map<(Phase, Size), JumpCount>
 
 fn CountingRun.advance(edit self) {
   proved require @run.stage is not :finished
@@ -129,9 +129,10 @@ fn note_jumps(edit fewest_jumps: FewestJumps, visits: [Visit]) -> Bool {
   }
 
   place = visits[visits.size - 1].place
-  key = (phase_of(place.context), place.stop)
-  if fewest_jumps.get(key) is some(fewest) and fewest <= jumps_of(place.context) { return false }
-  fewest_jumps[key] = jumps_of(place.context)
+  Context { phase, jump_count } = context_of(place)
+  key = (phase, place.stop)
+  if fewest_jumps.get(key) is some(fewest) and fewest <= jump_count { return false }
+  fewest_jumps[key] = jump_count
   true
 }
 
@@ -183,7 +184,7 @@ inline fn Run.count_next_links(self, choice: LinkChoice) -> Size {
   for at, role in [Role.level, :enter, :leave, :jump] {
     invariant 0 <= count <= at * max_group_size
 
-    context = @query.context_after(place.context, role) else continue
+    context = @query.context_after(context_of(place), role) else continue
     if choice is :needing_a_jump and role is not :jump and not @query.needs_jump(context) {
       continue
     }

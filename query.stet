@@ -2,6 +2,7 @@
 
 part run, limits, proofs/query, proofs/limits
 
+import ./context { Context, JumpCount, Phase, context_bound, context_of }
 import ./network { Approaches, Direction, Link, LinkGroups, Network, Role, climbs, descends }
 import ./paths { JumpLimit, Jumps, Rule, allows_jumps }
 import ./proofs/routes { Turns, is_chain, route_length, turn_of, turns, turns_join }
@@ -31,29 +32,11 @@ fn Query.approaches(self, network: Network) -> read Approaches {
   if @direction is :forward { network.forward_approaches } else { network.backward_approaches }
 }
 
-// Between one jump and the next, a path has all its unopened closings before all its unclosed
-// openings. So from either end, a search may first climb out of sections and then descend into
-// others, and only a jump lets it climb again. These are its phases. In `level`, it hasn't
-// descended, but its rule doesn't let it climb. `descending` is the lowest, so that descending
-// can't make a context overflow.
-const descending = 0
-const level = 1
-const climbing = 2
-const phase_count = 3
-
-// A search's context is its phase and the number of jumps that it has counted. They share a number,
-// since another field in Place would make summarizing and every other query pay for it.
-fn context_of(phase: Size, jumps: Size) -> Int { jumps * phase_count + phase }
-
-fn phase_of(context: Size) -> Size { context % phase_count }
-
-fn jumps_of(context: Size) -> Size { context / phase_count }
-
-fn Query.may_jump(self, context: Size) -> Bool {
+fn Query.may_jump(self, context: Context) -> Bool {
   match @jumps {
     :followed => true
     :left_out => false
-    :at_most(limit) => jumps_of(context) < limit
+    :at_most(limit) => context.jump_count < limit
   }
 }
 
@@ -65,36 +48,34 @@ fn Query.may_end_descending(self) -> Bool {
   if @direction is :forward { @rule.may_end_inside } else { @rule.may_begin_inside }
 }
 
-// A search that may end descending has no use for `level`, which saves visiting stops twice.
-fn Query.first_context(self) -> Size {
-  if @may_begin_climbing() { climbing } else if @may_end_descending() { descending } else { level }
+// A search that may end descending has no use for `staying`, which saves visiting stops twice.
+fn Query.first_context(self) -> Context {
+  if @may_begin_climbing() { return Context { phase: :climbing } }
+  Context { phase: if @may_end_descending() { :descending } else { :staying } }
 }
 
 // Whether the search has descended where only a jump can make its path obey the rule. Until then,
 // the nodes that it visits aren't answers.
-fn Query.needs_jump(self, context: Size) -> Bool {
-  phase_of(context) == descending and not @may_end_descending()
+fn Query.needs_jump(self, context: Context) -> Bool {
+  context.phase is :descending and not @may_end_descending()
 }
 
 // Returns the search's context once it has followed a link, or none if it mustn't follow it.
-fn Query.context_after(self, context: Size, role: Role) -> Size? {
+fn Query.context_after(self, context: Context, role: Role) -> Context? {
   if role is :level | :summary(_) { return context }
   if role is :jump {
     if not @may_jump(context) { return none }
-    return if @jumps is :at_most(_) {
-      context_of(climbing, jumps_of(context) + 1)
-    } else {
-      climbing
-    }
+    jump_count = if @jumps is :at_most(_) { context.jump_count + 1 } else { 0 }
+    return Context { phase: :climbing, jump_count }
   }
 
   descends = (role is :enter) == (@direction is :forward)
   if not descends {
-    return if phase_of(context) == climbing { context } else { none }
+    return if context.phase is :climbing { context } else { none }
   }
 
   if not @may_end_descending() and not @may_jump(context) { return none }
-  context_of(descending, jumps_of(context))
+  Context { ..context, phase: :descending }
 }
 
 // What a query found. `arrivals` has each node that's an answer, nearest first, with the position
@@ -105,13 +86,13 @@ pub type Found {
   pub readonly arrivals: Map<Size, Size>,
   network: ProofOnly<Network>,
   // The jumps on the way to each visit, if the search only watched the query's limit.
-  watched_jumps: ProofOnly<List<Size>?> = proof_only(none),
+  watched_jumps: ProofOnly<List<JumpCount>?> = proof_only(none),
 }
   claim @is_sound(@network)
 
 // Whether a visit to the place finds a node that the query asks about.
 fn Query.is_answer(self, network: Network, place: Place) -> Bool {
-  place.stop < network.node_count and @asks_about(place.stop) and not @needs_jump(place.context)
+  place.stop < network.node_count and @asks_about(place.stop) and not @needs_jump(context_of(place))
 }
 
 // Records the latest visit if it's the first answer at its node, and says whether it was.
@@ -139,7 +120,12 @@ fn Query.note_arrival(
 
 // The links at a stop that are worth following into a context. Where the search will need a jump,
 // it only takes those that lead to one.
-inline fn Query.links_into(self, network: Network, stop: Size, context: Size) -> read LinkGroups? {
+inline fn Query.links_into(
+  self,
+  network: Network,
+  stop: Size,
+  context: Context,
+) -> read LinkGroups? {
   from network
   proved require stop < network.outgoing.size
 
@@ -151,7 +137,7 @@ fn Query.extend(self, network: Network, edit search: Search, visit: Size) {
   proved require network.is_finished
   proved require visit == search.visits.size - 1
     and search.visits[visit].place.stop < network.outgoing.size
-    and has_counted_at_most(search.visits[visit].place, visit)
+    and search.visits[visit].place.context < context_bound(visit)
   claim @grows_soundly(network, old search, search)
   claim @is_extended(network, search, search.visits[visit])
 
@@ -167,14 +153,14 @@ inline fn Query.follow_group(self, network: Network, edit search: Search, visit:
   proved require network.is_finished
   proved require visit == search.visits.size - 1
     and search.visits[visit].place.stop < network.outgoing.size
-    and has_counted_at_most(search.visits[visit].place, visit)
+    and search.visits[visit].place.context < context_bound(visit)
   claim @grows_soundly(network, old search, search)
   claim every at in @links_at(network, search.visits[visit].place.stop).group(role) {
     @has_followed(network, search, search.visits[visit], network.links[at])
   }
 
   place = search.visits[visit].place
-  context = @context_after(place.context, role) else return
+  context = @context_after(context_of(place), role) else return
   groups = @links_into(network, place.stop, context) else return
   positions = groups.group(role)
 
@@ -182,7 +168,7 @@ inline fn Query.follow_group(self, network: Network, edit search: Search, visit:
   prove network.are_approaches(@approaches(network), @direction)
   prove every at in @links_at(network, place.stop).group(role) {
     positions.has(at)
-      or @is_dead_end(network, Place { context, stop: network.links[at].far_end(@direction) })
+      or @is_dead_end(network, State { context, stop: network.links[at].far_end(@direction) })
   }
 
   // Without this step, an importer's claims can't name a query that its code doesn't make.
@@ -195,7 +181,7 @@ inline fn Query.follow_group(self, network: Network, edit search: Search, visit:
 
     link = network.links[at]
     stop = if @direction is :forward { link.to } else { link.from }
-    search.follow(Step { visit, link: at }, link.length, Place { context, stop })
+    search.follow(Step { visit, link: at }, link.length, context.place_at(stop))
   }
 }
 
@@ -219,7 +205,8 @@ pub fn Found.route(self, network: Network, node: Size) -> Route? {
   length = @visits[at].length
   while @visits[at].last is some(step) {
     // The links so far are the rest of a route that obeys the rule.
-    invariant at < @visits.size and @searched().leads_on(network, links, @visits[at].place, node)
+    invariant at < @visits.size
+      and @searched().leads_on(network, links, state_of(@visits[at]), node)
     invariant if @watched_jumps is some(counts) {
       allows_jumps(@query.jumps, counts[at] + turns(@query.in_order(links)).jump_count)
     }
@@ -231,9 +218,9 @@ pub fn Found.route(self, network: Network, node: Size) -> Route? {
     proof @searched().step_back(
       network,
       links,
-      @visits[step.visit].place,
+      state_of(@visits[step.visit]),
       network.links[step.link],
-      @visits[at].place,
+      state_of(@visits[at]),
       node,
     )
     links.push(network.links[step.link])

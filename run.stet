@@ -48,7 +48,7 @@ fn Run.new(take query: Query, network: Network) -> Run {
       and query.is_sound_so_far(network, search)
       and query.has_begun(search, at)
 
-    search.begin_at(Place { context: query.first_context(), stop: start })
+    search.begin_at(query.first_context().place_at(start))
   }
 
   Run { query, network, search }
@@ -79,7 +79,7 @@ fn Run.advance(edit self) -> Size? {
   prove @query.has_dealt_with(@network, @search, @search.visits.size)
   next = @search.next()
   prove @query.is_sound_so_far(@network, @search)
-  proof @search.visits_are_bounded(@query.context_count(), @network.outgoing.size)
+  proof @search.visits_are_bounded(@query.context_bound(), @network.outgoing.size)
   visit = next else {
     @stage = :finished
     return none

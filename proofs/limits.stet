@@ -3,7 +3,7 @@
 part of query
 
 // Each count is the number of jumps on the way to its visit.
-spec fn lists_jump_counts(network: Network, counts: [Size], visits: [Visit]) -> Bool {
+spec fn lists_jump_counts(network: Network, counts: [JumpCount], visits: [Visit]) -> Bool {
   counts.size == visits.size and every at, visit in visits {
     counts[at] <= at
       and if visit.last is some(step) {
@@ -15,7 +15,7 @@ spec fn lists_jump_counts(network: Network, counts: [Size], visits: [Visit]) -> 
 }
 
 // No answer's way has more jumps than the limit.
-spec fn are_within(limit: Int, counts: [Size], arrivals: Map<Size, Size>) -> Bool {
+spec fn are_within(limit: Int, counts: [JumpCount], arrivals: Map<Size, Size>) -> Bool {
   every _, at in arrivals { at < counts.size and counts[at] <= limit }
 }
 
@@ -30,8 +30,8 @@ spec fn WatchingRun.is_for(self, query: Query, network: Network) -> Bool {
 spec fn lists_jumps(fewest_jumps: FewestJumps, visits: [Visit]) -> Bool {
   every key, fewest in fewest_jumps {
     any visit in visits {
-      key == (phase_of(visit.place.context), visit.place.stop)
-        and fewest == jumps_of(visit.place.context)
+      key == (context_of(visit.place).phase, visit.place.stop)
+        and fewest == context_of(visit.place).jump_count
     }
   }
 }

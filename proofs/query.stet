@@ -29,22 +29,28 @@ spec fn Query.far_turn(self, links: [Link]) -> Role? {
   if @direction is :forward { turns(links).last } else { turns(links).first }
 }
 
-// The place is a door that nothing leaves. Or the search would need a jump to get from there to an
+// A place, with its context unpacked.
+spec data State { context: Context, stop: Size }
+
+spec fn state_of(visit: Visit) -> State {
+  State { context: context_of(visit.place), stop: visit.place.stop }
+}
+
+spec fn was_offered(search: Search, state: State, max_length: Int) -> Bool {
+  any offer in search.offers { state_of(offer) == state and offer.length <= max_length }
+}
+
+// The stop is a door that nothing leaves. Or the search would need a jump to get from there to an
 // answer, and has no way to one.
-spec fn Query.is_dead_end(self, network: Network, place: Place) -> Bool {
-  (@direction is :forward and network.is_blind_door(place.stop))
-    or (@needs_jump(place.context)
-      and (not @may_jump(place.context) or not @approaches(network).has(place.stop)))
+spec fn Query.is_dead_end(self, network: Network, state: State) -> Bool {
+  (@direction is :forward and network.is_blind_door(state.stop))
+    or (@needs_jump(state.context)
+      and (not @may_jump(state.context) or not @approaches(network).has(state.stop)))
 }
 
-// Every context that the search uses is less than this.
-spec fn Query.context_count(self) -> Int {
-  if @jumps is :at_most(limit) { (limit + 1) * phase_count } else { phase_count }
-}
-
-// Each jump takes a visit, so a context can't overflow, however high the limit is.
-spec fn has_counted_at_most(place: Place, jumps: Int) -> Bool {
-  place.context < (jumps + 1) * phase_count
+// Every place that the search uses has a context number below this.
+spec fn Query.context_bound(self) -> Int {
+  context_bound(if @jumps is :at_most(limit) { limit } else { 0 })
 }
 
 pub spec fn Query.can_search(self, network: Network) -> Bool {
@@ -83,19 +89,21 @@ spec fn Query.is_sound_visit(
   count: Int,
 ) -> Bool {
   Visit { place, length, last } = visit
-  if place.context >= @context_count() or place.stop >= network.outgoing.size { return false }
-  if not has_counted_at_most(place, count) { return false }
+  if place.context >= @context_bound() or place.stop >= network.outgoing.size { return false }
 
-  step =
-    last else return @starts.has(place.stop) and place.context == @first_context() and length == 0
+  // Each jump takes a visit, which is why a context fits in a Place, however high the limit is.
+  if place.context >= context_bound(count) { return false }
+
+  step = last
+    else return @starts.has(place.stop) and context_of(place) == @first_context() and length == 0
   earlier = visits.get(step.visit) else return false
   link = network.links.get(step.link) else return false
   step.visit < count
-    and @is_step(earlier.place, link, place)
+    and @is_step(state_of(earlier), link, state_of(visit))
     and length == capped(earlier.length + link.length)
 }
 
-spec fn Query.is_step(self, from: Place, link: Link, to: Place) -> Bool {
+spec fn Query.is_step(self, from: State, link: Link, to: State) -> Bool {
   from.stop == link.near_end(@direction)
     and to.stop == link.far_end(@direction)
     and @context_after(from.context, link.role) == to.context
@@ -142,24 +150,24 @@ spec fn Query.in_order(self, links: [Link]) -> [Link] {
   if @direction is :forward { links.reversed() } else { links }
 }
 
-// The search could have gone from the place to the node by these links, which are listed from the
+// The search could have gone from the state to the node by these links, which are listed from the
 // node's end.
-spec fn Query.leads_on(self, network: Network, links: [Link], place: Place, node: Size) -> Bool {
+spec fn Query.leads_on(self, network: Network, links: [Link], state: State, node: Size) -> Bool {
   route = @in_order(links)
-  @can_take(network, route, place.stop, node)
-    and (phase_of(place.context) == climbing or not climbs(@near_turn(route), @direction))
+  @can_take(network, route, state.stop, node)
+    and (state.context.phase is :climbing or not climbs(@near_turn(route), @direction))
     and (@may_end_descending() or not descends(@far_turn(route), @direction))
-    and (@far_turn(route) is not none or not @needs_jump(place.context))
-    and allows_jumps(@jumps, jumps_of(place.context) + turns(route).jump_count)
+    and (@far_turn(route) is not none or not @needs_jump(state.context))
+    and allows_jumps(@jumps, state.context.jump_count + turns(route).jump_count)
 }
 
 proof fn Query.step_back(
   self,
   network: Network,
   links: [Link],
-  from: Place,
+  from: State,
   link: Link,
-  to: Place,
+  to: State,
   node: Size,
 ) {
   require @leads_on(network, links, to, node), network.links.has(link), @is_step(from, link, to)
@@ -173,23 +181,23 @@ proof fn Query.step_back(
   }
 }
 
-// The places are the same, except that the first may have counted fewer jumps.
-spec fn is_as_good(place: Place, other: Place) -> Bool {
-  place.stop == other.stop
-    and phase_of(place.context) == phase_of(other.context)
-    and jumps_of(place.context) <= jumps_of(other.context)
+// The states are the same, except that the first may have counted fewer jumps.
+spec fn is_as_good(state: State, other: State) -> Bool {
+  state.stop == other.stop
+    and state.context.phase == other.context.phase
+    and state.context.jump_count <= other.context.jump_count
 }
 
 spec fn is_outdone(visits: [Visit], at: Int) -> Bool {
   0 <= at < visits.size
-    and any earlier in 0..at { is_as_good(visits[earlier].place, visits[at].place) }
+    and any earlier in 0..at { is_as_good(state_of(visits[earlier]), state_of(visits[at])) }
 }
 
 // The search visited every start, and followed every link that it could from each visit that wasn't
 // outdone, as far as it had to go.
 pub spec fn Found.is_complete(self, network: Network) -> Bool {
   (every start in @query.starts {
-    @has_reached(Place { context: @query.first_context(), stop: start }, 0)
+    @has_reached(State { context: @query.first_context(), stop: start }, 0)
   })
     and every at, visit in @visits {
       is_outdone(@visits, at) or every link in network.links {
@@ -204,22 +212,22 @@ spec fn Query.has_met_goal(self, arrivals: Map<Size, Size>) -> Bool {
 
 spec fn Found.stopped_at_goal(self) -> Bool { @query.has_met_goal(@arrivals) }
 
-// The search got to as good a place within `max_length`, unless it had met its goal by then.
-spec fn Found.has_reached(self, place: Place, max_length: Int) -> Bool {
+// The search got to as good a state within `max_length`, unless it had met its goal by then.
+spec fn Found.has_reached(self, state: State, max_length: Int) -> Bool {
   (any visit in @visits {
-    is_as_good(visit.place, place) and visit.length <= max_length
+    is_as_good(state_of(visit), state) and visit.length <= max_length
   }) or (@stopped_at_goal() and max_length >= radius(@visits))
 }
 
 spec fn Found.has_followed(self, network: Network, visit: Visit, link: Link) -> Bool {
-  context = @searched().context_after(visit.place.context, link.role) else return true
-  place = Place { context, stop: link.far_end(@query.direction) }
-  @searched().is_dead_end(network, place) or @has_reached(place, visit.length + link.length)
+  context = @searched().context_after(context_of(visit.place), link.role) else return true
+  state = State { context, stop: link.far_end(@query.direction) }
+  @searched().is_dead_end(network, state) or @has_reached(state, visit.length + link.length)
 }
 
 spec fn Query.has_begun(self, search: Search, count: Int) -> Bool {
   every at, start in @starts {
-    at >= count or search.has_seen(Place { context: @first_context(), stop: start }, 0)
+    at >= count or was_offered(search, State { context: @first_context(), stop: start }, 0)
   }
 }
 
@@ -243,9 +251,9 @@ spec fn Query.has_followed(
   visit: Visit,
   link: Link,
 ) -> Bool {
-  context = @context_after(visit.place.context, link.role) else return true
-  place = Place { context, stop: link.far_end(@direction) }
-  @is_dead_end(network, place) or search.has_seen(place, visit.length + link.length)
+  context = @context_after(context_of(visit.place), link.role) else return true
+  state = State { context, stop: link.far_end(@direction) }
+  @is_dead_end(network, state) or was_offered(search, state, visit.length + link.length)
 }
 
 proof fn Query.extensions_stay(self, network: Network, before: Search, search: Search, count: Int) {
@@ -284,7 +292,7 @@ spec fn Run.has_advanced(self, before: Run) -> Bool {
 // This is why a run ends.
 spec fn Run.steps_left(self) -> Int {
   if not @is_going() { return 0 }
-  @query.context_count() * @network.outgoing.size - @search.visits.size + 1
+  @query.context_bound() * @network.outgoing.size - @search.visits.size + 1
 }
 
 // A search that stops at its goal hasn't extended that visit, but couldn't find anything nearer.
@@ -304,32 +312,34 @@ proof fn Found.search_is_complete(self, network: Network, search: Search) {
   claim @is_complete(network)
 }
 
-spec fn Query.context_at_end(self, links: [Link]) -> Size {
+spec fn Query.context_at_end(self, links: [Link]) -> Context {
   require allows_jumps(@jumps, turns(links).jump_count)
 
   turn = @far_turn(links)
   if turn is none { return @first_context() }
-  phase = if descends(turn, @direction) { descending } else { climbing }
-  context_of(phase, if @jumps is :at_most(_) { turns(links).jump_count } else { 0 })
+  Context {
+    phase: if descends(turn, @direction) { :descending } else { :climbing },
+    jump_count: if @jumps is :at_most(_) { turns(links).jump_count } else { 0 },
+  }
 }
 
 // This is why the search may skip dead ends.
-proof fn Query.dead_ends_lead_nowhere(self, network: Network, from: Place, link: Link, to: Place) {
+proof fn Query.dead_ends_lead_nowhere(self, network: Network, from: State, link: Link, to: State) {
   require network.is_finished, network.links.has(link), @is_step(from, link, to)
   claim not @is_dead_end(network, from) or @is_dead_end(network, to)
 }
 
 // This is why the search may skip a visit that's outdone: fewer jumps never rule out a link.
-proof fn Found.visit_goes_on(self, network: Network, at: Int, from: Place, link: Link, to: Place) {
+proof fn Found.visit_goes_on(self, network: Network, at: Int, from: State, link: Link, to: State) {
   require @is_complete(network), is_nearest_first(@visits)
-  require 0 <= at < @visits.size, is_as_good(@visits[at].place, from)
+  require 0 <= at < @visits.size, is_as_good(state_of(@visits[at]), from)
   require network.links.has(link),
     @searched().is_step(from, link, to),
     not @searched().is_dead_end(network, to)
   decreases at
   claim @has_reached(to, @visits[at].length + link.length)
 
-  if @visits[..at].find_where(earlier => is_as_good(earlier.place, @visits[at].place))
+  if @visits[..at].find_where(earlier => is_as_good(state_of(earlier), state_of(@visits[at])))
       is some(better) {
     @visit_goes_on(network, better, from, link, to)
   }
@@ -338,7 +348,7 @@ proof fn Found.visit_goes_on(self, network: Network, at: Int, from: Place, link:
 proof fn Found.visits_end(self, network: Network, links: [Link], start: Size, stop: Size) {
   require allows_jumps(@query.jumps, turns(links).jump_count)
 
-  spec end = Place { context: @searched().context_at_end(links), stop }
+  spec end = State { context: @searched().context_at_end(links), stop }
 
   require @is_complete(network), is_nearest_first(@visits)
   require network.is_finished, @query.starts.has(start)
@@ -357,7 +367,7 @@ proof fn Found.visits_end(self, network: Network, links: [Link], start: Size, st
       prove turns([link]) == turn_of(link)
     }
 
-    before = Place {
+    before = State {
       context: @searched().context_at_end(rest),
       stop: link.near_end(@query.direction),
     }
@@ -365,7 +375,7 @@ proof fn Found.visits_end(self, network: Network, links: [Link], start: Size, st
     @searched().dead_ends_lead_nowhere(network, before, link, end)
     @visits_end(network, rest, start, before.stop)
     if @visits.find_where(
-      visit => is_as_good(visit.place, before) and visit.length <= route_length(rest)
+      visit => is_as_good(state_of(visit), before) and visit.length <= route_length(rest)
     ) is some(at) {
       @visit_goes_on(network, at, before, link, end)
     }
