@@ -3,6 +3,8 @@
 // Counting jumps can visit each stop once for every number of them, so the query first searches as
 // if it had no limit, and only watches its paths' jumps. If each answer keeps to the limit, it's
 // also the shortest that does.
+//
+// What's marked inline runs for each visit, where a call would add a few percent to a query's work.
 
 part of query
 
@@ -64,7 +66,7 @@ fn WatchingRun.is_going(self) -> Bool { @run.is_going() and not @is_over_limit }
 
 fn WatchingRun.has_answered(self) -> Bool { not @run.is_going() and not @is_over_limit }
 
-fn WatchingRun.advance(edit self) {
+inline fn WatchingRun.advance(edit self) {
   proved require @run.stage is not :finished and not @is_over_limit
   claim @limit == old @limit and @run.has_advanced(old @run)
 
@@ -81,7 +83,7 @@ fn WatchingRun.advance(edit self) {
 }
 
 // How many links the next `advance` will offer that a run that counted would have left alone.
-fn WatchingRun.work_beyond_limit(self) -> Size {
+inline fn WatchingRun.work_beyond_limit(self) -> Size {
   claim result <= max_links_at_stop
 
   jumps = @jump_counts.last() else return 0

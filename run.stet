@@ -57,7 +57,8 @@ fn Run.new(take query: Query, network: Network) -> Run {
 fn Run.is_going(self) -> Bool { @stage is not :finished }
 
 // Goes on from the latest visit, makes the next if there is one, and returns its position.
-fn Run.advance(edit self) -> Size? {
+// It's inline because a call for each visit would add a few percent to a query's work.
+inline fn Run.advance(edit self) -> Size? {
   proved require @stage is not :finished
   claim @has_advanced(old self)
   claim if result is some(visit) {
