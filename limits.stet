@@ -126,6 +126,9 @@ fn CountingRun.advance(edit self) {
 // Otherwise a search would go round a circle of jumps until it had used up its limit.
 fn note_jumps(edit fewest_jumps: FewestJumps, visits: [Visit]) -> Bool {
   proved require visits.size > 0
+
+  // This condition can't be a `proved require`, since it calls `context_of`, as the code does. An
+  // importer that says `must terminate` or `must not panic` would then be refused.
   claim if lists_jumps(old fewest_jumps, visits[..visits.size - 1]) {
     lists_jumps(fewest_jumps, visits) and (result or is_outdone(visits, visits.size - 1))
   }

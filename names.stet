@@ -68,6 +68,8 @@ pub fn Names.covers(self, edge: NumberedEdge) -> Bool {
 }
 
 pub fn Names.named(self, edge: NumberedEdge) -> Edge<Node, Tag> {
+  // This can't be a `proved require`, since it calls a Set's `size`, as the code does. An importer
+  // that says `must terminate` or `must not panic` would then be refused.
   require @covers(edge)
   claim result == @with_names(edge)
 

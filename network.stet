@@ -59,7 +59,7 @@ pub type Network {
   // The ways to a jump, for a search that follows the edges and for one that goes against them.
   pub readonly forward_approaches: Approaches = Map(),
   pub readonly backward_approaches: Approaches = Map(),
-  // Whether it has all its links and approaches.
+  // Whether it has all its links and approaches. No more can be added then.
   pub readonly is_finished: ProofOnly<Bool> = proof_only(false),
 }
   claim every edge in @edges { edge.from < @node_count and edge.to < @node_count }
@@ -82,6 +82,9 @@ pub fn Network.new(node_count: Size, take edges: List<NumberedEdge>) -> Network 
   network.add_unmatched_links()
   network.forward_approaches = network.find_approaches(:forward)
   network.backward_approaches = network.find_approaches(:backward)
+
+  // Hiding has to come after this. Network's claim only lets `outgoing` leave out links once it's
+  // finished, since until then a blind door could still be given a summary.
   network.is_finished = proof_only(true)
   network.hide_blind_doors()
   network

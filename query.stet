@@ -69,8 +69,8 @@ fn Query.context_after(self, context: Context, role: Role) -> Context? {
     return Context { phase: :climbing, jump_count }
   }
 
-  descends = (role is :enter) == (@direction is :forward)
-  if not descends {
+  is_descent = (role is :enter) == (@direction is :forward)
+  if not is_descent {
     return if context.phase is :climbing { context } else { none }
   }
 
@@ -103,6 +103,9 @@ fn Query.note_arrival(
   visits: [Visit],
 ) -> Bool {
   proved require visits.size > 0
+
+  // This condition can't be a `proved require`, since it calls `is_answer`, as the code does. An
+  // importer that says `must terminate` or `must not panic` would then be refused.
   claim if @lists_arrivals(network, old arrivals, visits[..visits.size - 1]) {
     @lists_arrivals(network, arrivals, visits)
   }

@@ -7,6 +7,7 @@ pub spec fn Names.covers_all(self, edges: [NumberedEdge]) -> Bool {
   every edge in edges { @covers(edge) }
 }
 
+// This repeats `Names.named` on purpose, since it's what that is checked against.
 pub spec fn Names.with_names(self, edge: NumberedEdge) -> Edge<Node, Tag> {
   require @covers(edge)
 

@@ -116,7 +116,9 @@ spec fn Query.is_sound_so_far(self, network: Network, search: Search) -> Bool {
     }
 }
 
-// The search has been offered more, and is still sound if it was before.
+// The search has been offered more, and is still sound if it was before. That condition can't be a
+// `proved require` of `extend`, since it calls `context_after`, as the code does. An importer that
+// says `must terminate` or `must not panic` would then be refused.
 spec fn Query.grows_soundly(self, network: Network, before: Search, search: Search) -> Bool {
   search.has_grown(before)
     and if @is_sound_so_far(network, before) { @is_sound_so_far(network, search) }
