@@ -1,9 +1,10 @@
 # matched
-Reachability for graphs whose entry and exit edges have to pair up like brackets.
+This Stet package finds which nodes of a graph reach which, when the edges that enter and leave a shared section have to pair up like brackets. You can use it to trace where a value goes in a program, or what a result depends on, and to get a path that shows why.
 
-When several callers share one routine or subflow, an ordinary search invents paths that enter from one caller and return to another. Here each edge is *plain*, *opening* or *closing*, and a closing edge can only be taken if its tag is that of the most recent unclosed opening. Sections may enter themselves recursively, and there's no depth cutoff. A fourth kind of edge, the *jump*, is for flow through shared state, such as a global.
+When several callers share one routine or subflow, an ordinary search invents paths that enter from one caller and return to another. Here you mark each edge as *plain*, *opening* or *closing*, and a path can only take a closing edge whose tag is that of its most recent unclosed opening. Sections may enter themselves recursively, and there's no depth cutoff.
 
-Add the package to your project with `stet add PATH/TO/matched me/matched`.
+## Getting started
+Add the package to your project with `stet add PATH/TO/matched me/matched`. Then build a graph, summarize it, and ask your questions. A *slice* is everything that some nodes affect or depend on, and a *witness* is a shortest path that shows why.
 
 ```stet
 import me/matched { Graph }
@@ -49,7 +50,7 @@ Nodes and tags can be of any type that can be a Map's key and owns its data, suc
 
 A query on the summaries fails with `UnknownNode` if it names a node that isn't in the graph.
 
-`jumps` is `:followed`, the default, `:left_out` or `:at_most(limit)`. The rule says which paths count. None of them lets an opening be closed by the wrong tag. This table is for paths that don't jump.
+You can leave out `rule` and `jumps`. The rule says which paths count, and no rule lets an opening be closed by the wrong tag. This table is for paths without jumps, which the next section explains.
 
 | Rule | A path | Like |
 |-|-|-|
@@ -60,7 +61,7 @@ A query on the summaries fails with `UnknownNode` if it names a node that isn't 
 A balanced slice steps over the routines that it passes through, though its witnesses show their edges. To get the nodes inside them too, as in a classic program slice, use `:partial`. Use it too to show that a value can't get somewhere, if either end may be inside a routine.
 
 ## Shared state
-A value that's stored in a global, a heap cell or a queue outlives the call that stored it. Give that state a node, with a jump to it from each write, and a jump from it to each read.
+A value that's stored in a global, a heap cell or a queue outlives the call that stored it. A fourth kind of edge, the *jump*, is for that. Give the state a node, with a jump to it from each write, and a jump from it to each read.
 
 ```stet
 import me/matched { Graph }
@@ -77,54 +78,32 @@ fn main() {
   Console.print("{summaries.reaches("secret", "log", jumps: :left_out)}")  // false
   Console.print("{summaries.reaches("secret", "log", jumps: :at_most(2))}")  // true
   Console.print("{summaries.reaches("secret", "log", jumps: :at_most(1))}")  // false
-
-  if summaries.path("secret", "log") is some(witness) {
-    // secret -> value (open 1), value -> global (jump), global -> result (jump),
-    // result -> log (close 2)
-    for edge in witness.iter() { Console.print("{edge}") }
-  }
 }
 ```
 
-**Use a plain edge** where the value stays within one call, as with a local variable. The path remembers who called, and returns only there. **Use a jump** where another call may read the value. With plain edges to and from the global, the secret above would still have call 1 open, so it couldn't leave by call 2, and every rule would miss the leak. A jump that isn't needed makes the opposite mistake, and reports flow to callers that never get the value.
+Use a jump only where another call may read the value. With plain edges to and from the global, the secret above couldn't leave by call 2, so you'd miss the leak. A jump that isn't needed makes the opposite mistake, and reports flow to callers that never get the value.
 
-- A jump counts as one edge, and may be taken at any depth, under every rule. It abandons all of the path's unclosed openings.
-- Once a path has jumped, nothing says who entered the section that it's in. So under every rule, it may take any closing edge while it has nothing open.
-- An opening that's made after a jump has to be matched as usual, unless another jump abandons it. A `:balanced` path still has to end with nothing open, so above, the balanced slice of "secret" has "global" and "result", but not "value".
+A jump counts as one edge, and may be taken at any depth, under every rule. It abandons the path's unclosed openings, and from then on the path may take any closing edge while it has nothing open. A later opening has to be matched as usual, unless another jump abandons it, and a balanced path still has to end with nothing open.
 
-Flow through shared state is less certain than direct flow. To tell them apart, ask again with `jumps: :left_out`, on the same summaries. The query then answers as if the jumps hadn't been added, except that their ends are still known nodes.
+Flow through shared state is less certain than direct flow, so each query chooses its `jumps`:
 
-Each further trip through shared state is less certain again, so any query can give a **jump limit**, as `jumps: :at_most(limit)`. A write to a global and a read from it are two jumps, so `:at_most(2)` finds the leaks that need at most one global.
+- `:followed`, the default, lets a path take any number of jumps.
+- `:left_out` answers as if the jumps hadn't been added, though their ends are still known nodes.
+- `:at_most(limit)` lets each path take up to that many, counting any from a node to itself. A write to a global and a read from it are two jumps. A node that's beyond the limit is just not reached. A witness is the shortest path that keeps to the limit, so it may be longer than it is with no limit.
 
-- The limit is the most jumps that a path may take. Each jump counts as one, also a jump from a node to itself, and no other edge counts. In a slice from several nodes, each path has the whole limit.
-- A node that's beyond the limit is just not reached. `:at_most(0)` finds the same nodes as `:left_out`, with witnesses of the same lengths.
-- A witness is the shortest path that keeps to the limit, so it may be longer than it is with no limit.
-- The limit is a `JumpLimit`, which is any Int from 0 up. A negative literal doesn't compile, and a negative Int panics, so convert one from outside with `JumpLimit.of(n)`, which returns none for it.
+A limit is any Int from 0 up. A negative literal doesn't compile, and a negative Int panics in your own code, so convert one from outside with `JumpLimit.of(n)`, which returns none for it.
 
 ## Costs
-- Summarizing stores a stretch for each entry and each node that the entry reaches by a balanced path. For separate routines that each have one entry, with a tag for each call, that's about the size of the graph, and 200,000 nodes take under a second. An *entry* is a node that an opening edge leads to, so a routine may have one for each value that it's passed. That costs far more if the values depend on one another (see "Calls that pass many values").
-- If many entries flow into one large region, it's their product: 1,000 entries into 10,000 nodes took 2 seconds and 1 GB. Routines become one region if they all read and write one global node by plain edges, or all call one helper with the same tag. Either way, 3,000 small ones took 5 seconds and 1.3 GB.
-- Jumps are never part of a stretch, so they don't join routines into a region. With jumps, 100,000 small routines around one global were summarized and sliced both ways in about a second. Summarizing also lists the ways to each jump, in time and memory that are linear in the edges and summaries. That added a fifth to the time for those routines, and up to tripled it for a graph with no sections to summarize.
-- If many edges share a few tags, the time can be cubic in the number of nodes, even in a sparse graph. A random one with 5,000 nodes, 10,000 edges and 10 tags took 26 seconds.
-- A query is one shortest-path search, over just the edges and summaries that it can take. If its rule won't let it stop inside a section, it steps over that section, and only goes in along the ways to a jump. So a balanced query never looks at an opening that can't be closed and leads to no jump.
-- A jump limit that rules out no shortest path costs about as much time and memory as no limit, whatever else the graph holds, so it's safe to write a large number for "plenty". For `path` and `reaches`, only the shortest paths to the goal matter. The query searches as if it had no limit, and checks its answers. Wherever that takes it beyond the limit, a second search that keeps to the limit gets an equal turn, and the first to finish answers. That can take up to about three times as long as the quicker of the two alone, but the query doesn't pay for all that lies beyond its limit.
-- A limit that does rule out a shortest path can cost up to about `limit + 1` times as much **time and memory**, even if an equally short path keeps to it. The query then goes on from a node again whenever a longer way gets there with fewer jumps, and keeps each of those visits, though it never goes round a circle to use up its limit. This happens in ordinary programs, such as those whose globals are each shared by a few neighboring routines. One with 200,000 nodes was summarized in 270 MB, and a slice of it took 0.3 seconds with no limit or a limit of 2 or 10,000, but 4 seconds and 600 MB more with a limit of 50. In a pipeline of 5,000 routines that each pass a value both directly and through a global, a limit of 1,000 took 5 seconds and 1.3 GB, and one of 10,000 took 0.02 seconds and 23 MB.
-- `slice.witness` retraces its path, an edge or a summary at a time. So asking for every node's witness is quadratic on a long chain, and took 6 seconds for 40,000 nodes.
-- Even a shortest witness can be exponentially long, as when each routine calls the next one twice. Its `length` is known at once (it's none from 2^63 - 1 edges up), and `iter()` doesn't store the path. `edges()` does, so look at the length first if the graph isn't your own.
+For separate routines that each have one entry, with a tag for each call, summarizing takes time and memory in proportion to the graph, and 200,000 nodes take under a second. (An *entry* is a node that an opening edge leads to.) Jumps keep it in proportion, though they can triple the time. A query only pays for the edges that it can take. These things cost much more:
 
-## Calls that pass many values
-Say that a call passes W values and gets W back, each by an edge of its own, and each result depends on every argument. Summarizing then stores W² summaries for that call, and follows them all again from each entry of the calling routine that reaches them. So if that routine is passed W values too, **C calls take memory in proportion to C × W², and time to C × W³**, though they have only C × W edges. A query that passes through them takes time in proportion to C × W². Each graph here has about 200,000 edges.
+- **Many entries that lead into one large region** cost their number times its size, which can be gigabytes for a few thousand routines. Routines merge into one region if they share a global by plain edges, or call one helper with the same tag. So use jumps for shared state, and give each call its own tag.
+- **Many edges that share a few tags** can make the time to summarize cubic in the number of nodes, even in a sparse graph. Here too, give each call its own tag.
+- **A jump limit that rules out a shortest path** can cost up to about `limit + 1` times the time and memory of no limit, even if an equally short path keeps to it. That happens in ordinary programs, where a limit of 50 or 1,000 can take seconds and a gigabyte. So keep a limit small, or give none. One so large that it rules out no shortest path costs about as much as none. For `path` and `reaches`, only the paths between their two nodes matter.
+- **Asking for every node's witness** takes quadratic time on a long chain. Use `has` and `nodes` to see what's in a slice, and ask for just the witnesses that you need.
+- **A witness can be exponentially long,** as when each routine calls the next one twice, and `edges()` stores all of it. If the graph isn't your own, look at `length` first, or use `iter()`, which doesn't store the path.
+- **Calls that pass many values** are costly if each value has its own edges, and each result depends on every argument. Summarizing C calls of W values can then take memory in proportion to C × W², and time to C × W³, so 500 calls of 200 values take minutes and over 6 GB. A query through them takes time in proportion to C × W².
 
-| Calls | Values | Time to summarize | Memory |
-|-|-|-|-|
-| 100,000 | 1 | 0.1 s | 0.2 GB |
-| 10,000 | 10 | 1 s | 0.4 GB |
-| 2,000 | 50 | 10 s | 1.7 GB |
-| 1,000 | 100 | 40 s | 3.2 GB |
-| 500 | 200 | 3 to 4 minutes | 6.5 GB |
-| 500 | 200, bundled as below | 0.1 s | 0.1 GB |
-
-**Bundle the values that depend on one another,** so that a call has one opening edge and one closing edge for them all.
+To make such calls cheap, bundle the values that depend on one another, so that a call has one opening edge and one closing edge for them all. These 500 calls of 200 values take well under a second:
 
 ```stet
 import me/matched { Graph }
@@ -144,7 +123,7 @@ fn main() {
 }
 ```
 
-Do the same where the calling routine is called, so that it has one entry, with plain edges from there to its values. The same values then reach one another, and witnesses pass through the bundles' nodes. Don't bundle values that are independent, since that would report flow between them, and they're cheap as they are: if each result depends only on its own argument, 500 calls of 200 values take 0.2 seconds. If they fall into groups, give each group a bundle, and W is then the number of bundles that depend on one another.
+Do the same where the calling routine is called, so that it has one entry, with plain edges from there to its values. The same values then reach one another, and witnesses pass through the bundles' nodes. If the values fall into groups, give each group a bundle. Don't bundle independent values, since that would report flow between them, and they're cheap as they are.
 
 ## What's proved
 A *path* here is a list of the edges that you added, joined end to end, that obeys the rule. It has no jumps if the query leaves them out, and no more than its limit if it has one. `is_allowed_path` in paths.stet is the exact definition.
@@ -155,33 +134,34 @@ A *path* here is a list of the edges that you added, joined end to end, that obe
 - `witness.length` is exactly the number of edges that `edges()` and `iter()` give. It's none exactly when there are 2^63 - 1 or more.
 - `slice.nodes()` lists each of the slice's nodes once, and a node never comes before one with a shorter witness.
 - No witness has more jumps than its query's limit.
-- A limit of 0 finds the same nodes as leaving jumps out, with witnesses of the same lengths.
+- A limit of 0 finds the same nodes as leaving jumps out, with witnesses of the same lengths. Leaving them out allows just the paths that the graph would have without them.
 - If `reaches` is true with one limit, it's true with any higher limit, and with no limit.
 - A query fails exactly when it names an unknown node, and `UnknownNode` has the position of the first.
 - Every call finishes, and none panics. Your program may say `must terminate` and `must not panic`, and its release then proves that for your own types. The second refuses a recursive type of node or tag, since hashing one could run out of stack.
 
-The definition of a path is checked too. Laws in proved.stet say the same thing by counting brackets, with no stack:
+The definition of a path is itself checked, by laws in proved.stet:
 
 - The edge that ends a section has the tag of the edge that began it, under every rule, unless the path itself jumps between the two.
 - Before its first jump, a `:balanced` or `:unfinished` path never takes a closing edge while nothing is open. A `:balanced` one closes or abandons each of its openings.
-- Any list of the graph's edges that's joined end to end, and keeps those two laws, is a path.
+- Any list of the graph's edges that's joined end to end, and keeps to those two laws and the query's choice of jumps, is a path.
 - With only plain edges, the paths are just the ordinary ones, under every rule.
 
-Where the proofs stop:
+The proofs have these limits:
 
 - In "shorter", all lengths of 2^63 - 1 edges or more count as equal.
-- The calls are proved for five types, each as both node and tag: Int, Text, and one tuple, one record and one variant. The code only hashes, compares and copies nodes and tags, but there's no proof for all types at once. The laws that compare two queries' jump limits are proved for Ints. The laws about brackets are proved for the numbers that stand for nodes and tags inside the package, and numbering is proved not to change what's a path.
-- A call can still run out of memory, or take very long. A high jump limit that still rules out shortest paths can do that even on a graph that's otherwise quick to search.
-- A negative Int in `:at_most(n)` panics in your own code, before the query is called.
-- std's Map, Set and Heap are taken to do what they claim.
-
-Your own claims can rely on what's proved of each call. They can't use the laws in proved.stet, such as that a limit of 0 is the same as leaving jumps out, since that file is private. In a claim:
-
-- Write `witness.edge_list()` in place of `witness.edges()`. The prover refuses `edges()` unless your code reads a witness's edges too.
-- If your code makes a query, and the claim repeats it with other `jumps`, put the claim inside `if summaries.reaches(…) returns other { … }`. Otherwise the prover doesn't know that the second call returns.
+- The calls are proved for five types, each as both node and tag: Int, Text, and one tuple, one record and one variant. The laws that compare choices of jumps are proved for Ints. The laws about brackets are proved for the numbers that stand for nodes and tags inside the package, and numbering is proved not to change what's a path.
+- A call can still run out of memory, or take very long.
+- The standard library's Map, Set and Heap are taken to do what they claim.
 
 ## What's only tested
-- That by default the rule is `:balanced` and jumps are followed with no limit, that a negative limit is refused, and how an edge prints.
-- Other types of nodes and tags. tests/types.tests compares a few with a slow model, tests/model.tests, which also checks the proved answers on graphs of up to 48 nodes.
-- That a program that imports the package can be released, which proves many of the claims again (test/importer.sh), also if it says `must terminate` and `must not panic` (test/importer_demands.sh), and can prove claims of its own about the queries (test/importer_claims.sh).
-- The costs are only measured. test/large.stet runs graphs with 200,000 callers or levels of nesting, test/query_cost.stet checks that edges which a query can't take don't slow it down, and test/jump_cost.stet compares jumps with dead ends. It and tests/costs.tests also check that a high jump limit doesn't make a query slow where jumps go round in circles, and test/limit_cost.stet compares the time of every query under a generous limit with its time under none. tests/wide_calls.tests checks that bundling a call's values is quick, and keeps the flow between them. Memory was measured by hand.
+- Tests check that the defaults are `:balanced` and `:followed`, that a negative limit is refused, and how an edge and an `UnknownNode` print.
+- A few other types of nodes and tags are compared with a slow model, tests/model.tests, which also checks the proved answers on graphs of up to 48 nodes.
+- Scripts in test/ check that a program that imports the package can be released, also if it says `must terminate` and `must not panic`, and can prove claims of its own.
+- No cost is proved. Tests run graphs with 200,000 callers or levels of nesting, and check that jumps, generous limits, bundled calls and edges that a query can't take all stay cheap. Memory was measured by hand.
+
+## Writing your own claims
+Your own claims can rely on what's proved of each call. They can't cite the laws in proved.stet, such as those that compare jump limits, since that file is private.
+
+- Write `witness.edge_list()` in place of `witness.edges()`. The prover refuses `edges()` unless your code reads a witness's edges too.
+- To say that no path that the query allows is shorter, write `witness.is_shortest(summaries.edge_list(), from, to, rule, jumps)`.
+- If your code makes a query, and the claim repeats it with other `jumps`, put the claim inside `if summaries.reaches(…) returns other { … }`. Otherwise the prover doesn't know that the second call returns.

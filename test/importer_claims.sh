@@ -72,7 +72,8 @@ import me/matched { Graph, Jumps, Summaries, Witness }
 
 fn evidence(summaries: Summaries<Int, Int>, jumps: Jumps) -> Witness<Int, Int>? {
   claim if succeeds and result is some(witness) {
-    witness.is_unbeaten_within(summaries.edges_for(jumps), 1, 2, :balanced, jumps)
+    witness.is_shortest(summaries.edge_list(), 1, 2, :balanced, jumps)
+      and witness.is_unbeaten_within(summaries.edges_for(jumps), 1, 2, :balanced, jumps)
       and every edge in witness.edge_list() { summaries.edges_for(jumps).has(edge) }
   }
 
