@@ -14,6 +14,7 @@ fn Query.run_with_limit(take self, network: Network, limit: JumpLimit) -> Found 
 
   var watching = WatchingRun { run: Run(Query { ..self, jumps: :followed }, network), limit }
   while watching.is_going() and watching.work_beyond_limit() == 0 {
+    // The prover can find this by itself, but that slows an importer's release.
     invariant watching.is_for(old self, network)
     decreases watching.run.steps_left()
 
@@ -38,8 +39,13 @@ fn race(edit watching: WatchingRun, edit counting: CountingRun) {
 
   var credit = 0
   while watching.is_going() {
-    invariant watching.limit == old watching.limit and watching.run.continues(old watching.run)
-    invariant counting.run.continues(old counting.run) and 0 <= credit <= max_links_at_stop
+    // Each run stays on its own query.
+    invariant watching.limit == old watching.limit
+      and watching.run.continues(old watching.run)
+      and counting.run.continues(old counting.run)
+
+    // Credit is only left over if it's too little to pay for one stop's links.
+    invariant 0 <= credit <= max_links_at_stop
     decreases watching.run.steps_left()
 
     credit = counting.spend(credit + watching.work_beyond_limit())
@@ -147,6 +153,7 @@ fn CountingRun.spend(edit self, credit: Size) -> Size {
 
   var left = credit
   while left > 0 and @run.is_going() {
+    // The prover can find this by itself, but that slows an importer's release.
     invariant @run.continues(old @run) and 0 <= left <= credit
     decreases @run.steps_left()
 
@@ -163,6 +170,7 @@ fn CountingRun.run_to_end(edit self) {
   claim @run.continues(old @run) and @run.stage is :finished
 
   while @run.is_going() {
+    // The prover can find this by itself, but that slows an importer's release.
     invariant @run.continues(old @run)
     decreases @run.steps_left()
 
@@ -180,23 +188,36 @@ const max_links_at_stop = group_count * max_group_size
 type LinkChoice = all | needing_a_jump
 
 // Counts links that the next `advance` will offer, which is how a race measures work.
-inline fn Run.count_next_links(self, choice: LinkChoice) -> Size {
+fn Run.count_next_links(self, choice: LinkChoice) -> Size {
   claim result <= max_links_at_stop
 
   if @stage is not :pending { return 0 }
-  place = @search.visits[@search.visits.size - 1].place
-  var count = 0
-  for at, role in [Role.level, :enter, :leave, :jump] {
-    invariant 0 <= count <= at * max_group_size
+  @query.count_links(@network, @search.visits[@search.visits.size - 1].place, choice)
+}
 
-    context = @query.context_after(context_of(place), role) else continue
-    if choice is :needing_a_jump and role is not :jump and not @query.needs_jump(context) {
-      continue
-    }
+// Counts links that `extend` would offer from a place.
+fn Query.count_links(self, network: Network, place: Place, choice: LinkChoice) -> Size {
+  proved require place.stop < network.outgoing.size
+  claim result <= max_links_at_stop
 
-    groups = @query.links_into(@network, place.stop, context) else continue
-    count += groups.group(role).size
-  }
+  @count_group(network, place, choice, :level)
+    + @count_group(network, place, choice, :enter)
+    + @count_group(network, place, choice, :leave)
+    + @count_group(network, place, choice, :jump)
+}
 
-  count
+inline fn Query.count_group(
+  self,
+  network: Network,
+  place: Place,
+  choice: LinkChoice,
+  role: Role,
+) -> Size {
+  proved require place.stop < network.outgoing.size
+  claim result <= max_group_size
+
+  context = @context_after(context_of(place), role) else return 0
+  if choice is :needing_a_jump and role is not :jump and not @needs_jump(context) { return 0 }
+  groups = @links_into(network, place.stop, context) else return 0
+  groups.group(role).size
 }

@@ -158,28 +158,24 @@ inline fn Query.follow_group(self, network: Network, edit search: Search, visit:
     and search.visits[visit].place.stop < network.outgoing.size
     and search.visits[visit].place.context < context_bound(visit)
   claim @grows_soundly(network, old search, search)
-  claim every at in @links_at(network, search.visits[visit].place.stop).group(role) {
-    @has_followed(network, search, search.visits[visit], network.links[at])
-  }
+  claim @has_followed_group(network, search, search.visits[visit], role)
 
   place = search.visits[visit].place
   context = @context_after(context_of(place), role) else return
+  proof @only_dead_ends_are_skipped(network, place, role, context)
   groups = @links_into(network, place.stop, context) else return
   positions = groups.group(role)
-
-  // Without this step, the next takes a long search.
-  prove network.are_approaches(@approaches(network), @direction)
-  prove every at in @links_at(network, place.stop).group(role) {
-    positions.has(at)
-      or @is_dead_end(network, State { context, stop: network.links[at].far_end(@direction) })
-  }
 
   // Without this step, an importer's claims can't name a query that its code doesn't make.
   prove every at in positions { at < network.links.size }
   for index, at in positions {
     invariant @grows_soundly(network, old search, search)
     invariant every done in positions[..index] {
-      @has_followed(network, search, search.visits[visit], network.links[done])
+      was_offered(
+        search,
+        State { context, stop: network.links[done].far_end(@direction) },
+        search.visits[visit].length + network.links[done].length,
+      )
     }
 
     link = network.links[at]

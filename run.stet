@@ -11,6 +11,7 @@ pub fn Query.run(take self, network: Network) -> Found {
 
   var run = Run(self, network)
   while run.is_going() {
+    // The prover can find this by itself, but that slows an importer's release.
     invariant run.is_for(old self, network)
     decreases run.steps_left()
 
@@ -57,8 +58,7 @@ fn Run.new(take query: Query, network: Network) -> Run {
 fn Run.is_going(self) -> Bool { @stage is not :finished }
 
 // Goes on from the latest visit, makes the next if there is one, and returns its position.
-// It's inline because a call for each visit would add a few percent to a query's work.
-inline fn Run.advance(edit self) -> Size? {
+fn Run.advance(edit self) -> Size? {
   proved require @stage is not :finished
   claim @has_advanced(old self)
   claim if result is some(visit) {

@@ -258,6 +258,43 @@ spec fn Query.has_followed(
   @is_dead_end(network, state) or was_offered(search, state, visit.length + link.length)
 }
 
+// The link leaves the stop, and is in the role's group.
+spec fn Query.is_in_group(self, link: Link, stop: Size, role: Role) -> Bool {
+  link.near_end(@direction) == stop
+    and (link.role == role or (role is :level and link.role is :summary(_)))
+}
+
+spec fn Query.has_followed_group(
+  self,
+  network: Network,
+  search: Search,
+  visit: Visit,
+  role: Role,
+) -> Bool {
+  every link in network.links {
+    not @is_in_group(link, visit.place.stop, role) or @has_followed(network, search, visit, link)
+  }
+}
+
+proof fn Query.only_dead_ends_are_skipped(
+  self,
+  network: Network,
+  place: Place,
+  role: Role,
+  context: Context,
+) {
+  require network.is_finished, place.stop < network.outgoing.size
+  require @context_after(context_of(place), role) == context
+  claim every at, link in network.links {
+    not @is_in_group(link, place.stop, role)
+      or @is_dead_end(network, State { context, stop: link.far_end(@direction) })
+      or (@links_into(network, place.stop, context) is some(groups) and groups.group(role).has(at))
+  }
+
+  // Without this step, the proof takes a long search.
+  prove network.are_approaches(@approaches(network), @direction)
+}
+
 proof fn Query.extensions_stay(self, network: Network, before: Search, search: Search, count: Int) {
   require search.has_grown(before), @has_dealt_with(network, before, count)
   claim @has_dealt_with(network, search, count)
@@ -312,6 +349,14 @@ proof fn Found.search_is_complete(self, network: Network, search: Search) {
   }
 
   claim @is_complete(network)
+
+  // Without these steps, the proof takes a long search.
+  prove @searched() == @query
+  prove every visit in @visits {
+    every link in network.links {
+      not @query.has_followed(network, search, visit, link) or @has_followed(network, visit, link)
+    }
+  }
 }
 
 spec fn Query.context_at_end(self, links: [Link]) -> Context {
