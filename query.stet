@@ -168,6 +168,14 @@ inline fn Query.follow_group(self, network: Network, edit search: Search, visit:
 
   // Without this step, an importer's claims can't name a query that its code doesn't make.
   prove every at in positions { at < network.links.size }
+
+  // Without this step, the loop's proof takes a long search.
+  prove every at in positions {
+    network.links[at].near_end(@direction) == place.stop
+      and network.links[at].far_end(@direction) < network.outgoing.size
+      and @context_after(context_of(place), network.links[at].role) == context
+  }
+
   for index, at in positions {
     invariant @grows_soundly(network, old search, search)
     invariant every done in positions[..index] {
