@@ -3,6 +3,7 @@
 # package's claims again, so a proof that only just passes here could refuse every user's release.
 set -eu
 
+. test/importer_programs.sh
 . test/new_importer.sh
 
 cat > src/main.stet <<'END'
@@ -43,3 +44,13 @@ true false true"
 sed 's/:at_most(1)/:at_most(-1)/' src/main.stet > negative && mv negative src/main.stet
 if stet check > refusal 2>&1; then exit 1; fi
 grep JumpLimit refusal
+
+# README.md's first example prints what its comments say.
+write_readme_example
+stet release
+test "$(out/main)" = "true
+false
+a calls, in, out, a resumes
+a calls -> in (open 1)
+in -> out
+out -> a resumes (close 1)"
