@@ -21,10 +21,17 @@ fn Query.run_with_limit(take self, network: Network, limit: JumpLimit) -> Found 
     watching.advance()
   }
 
-  if watching.has_answered() { return watching.into_found() }
+  watching.finish()
+}
 
-  query = Query { ..watching.run.query, jumps: :at_most(limit) }
-  var counting = CountingRun { run: Run(query, network) }
+// Returns the run's answers if it has them, and otherwise races it against a run that counts.
+fn WatchingRun.finish(take self) -> Found {
+  claim result.answers((old self).query(), old @run.network)
+
+  if @has_answered() { return @into_found() }
+
+  query = Query { ..@run.query, jumps: :at_most(@limit) }
+  var counting = CountingRun { run: Run(query, @run.network) }, watching = self
   race(edit watching, edit counting)
   if watching.has_answered() { watching.into_found() } else { counting.run.into_found() }
 }

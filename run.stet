@@ -9,6 +9,15 @@ pub fn Query.run(take self, network: Network) -> Found {
   // With a limit of 0, a search never jumps, so it has nothing to keep track of.
   if @jumps is :at_most(limit) and limit > 0 { return @run_with_limit(network, limit) }
 
+  // Keep loops out of this function. An importer's release has to show that each kind of run ends,
+  // and can then work on both proofs at once.
+  @run_plainly(network)
+}
+
+fn Query.run_plainly(take self, network: Network) -> Found {
+  proved require @can_search(network)
+  claim result.answers(old self, network)
+
   var run = Run(self, network)
   while run.is_going() {
     // The prover can find this by itself, but that slows an importer's release.
@@ -44,10 +53,8 @@ fn Run.new(take query: Query, network: Network) -> Run {
   claim result.stage is :idle and result.search.visits.size == 0
 
   var search = Search()
-  for at, start in query.starts {
+  for start in query.starts {
     invariant search.visits.size == 0
-      and query.is_sound_so_far(network, search)
-      and query.has_begun(search, at)
 
     search.begin_at(query.first_context().place_at(start))
   }
