@@ -165,3 +165,5 @@ Your own claims can rely on what's proved of each call. They can't cite the laws
 - Write `witness.edge_list()` in place of `witness.edges()`. The prover refuses `edges()` unless your code reads a witness's edges too.
 - To say that no path that the query allows is shorter, write `witness.is_shortest(summaries.edge_list(), from, to, rule, jumps)`.
 - If your code makes a query, and the claim repeats it with other `jumps`, put the claim inside `if summaries.reaches(…) returns other { … }`. Otherwise the prover doesn't know that the second call returns.
+
+Claims that name queries that your code doesn't make can roughly double the time of a release from an empty cache, from about 20 seconds to 45 on four cores. With the cache, a release after a small edit takes under a second.
